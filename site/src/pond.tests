@@ -1,0 +1,38 @@
+import ./sketches { cell_at, duck_at, sketch }
+
+fn wake(pond: Pond, duck: Duck) -> Text {
+  pond.cells().filter(cell => pond.wake_reaches(duck, cell)).map(cell => cell.name()).join(" ")
+}
+
+test "a wake spreads along the two diagonals behind its duck" {
+  pond = sketch(1, [".....", ".....", ".....", ".....", "....."])
+  expect wake(pond, duck_at("C3", :north)) == "B4 D4 A5 E5"
+  expect wake(pond, duck_at("C3", :east)) == "A1 B2 B4 A5"
+  expect wake(pond, duck_at("C3", :south)) == "A1 E1 B2 D2"
+  expect wake(pond, duck_at("C3", :west)) == "E1 D2 D4 E5"
+  expect wake(pond, duck_at("A1", :south)) == ""
+}
+
+test "reeds stop an arm, but pads and the reeds beside it don't" {
+  pond = sketch(1, [".#...", "..#1.", "....1", ".....", "....."])
+  expect wake(pond, duck_at("C1", :north)) == "B2 D2 A3 E3"
+  expect wake(pond, duck_at("A4", :south)) == "B3"
+  expect pond.arm(cell_at("A4"), :north_east) == [cell_at("B3")]
+  expect pond.arm(cell_at("B3"), :north_east).is_empty()
+}
+
+test "a pad counts every arm, even one that passes under another duck" {
+  pond = sketch(3, ["....", "....", "..3.", "...."])
+  flock = [duck_at("A1", :north), duck_at("B2", :west), duck_at("B4", :south)]
+  expect pond.arms_at(flock, cell_at("C3")) == 3
+  expect pond.arms_at([], cell_at("C3")) == 0
+}
+
+test "an answer has the right number of ducks on open water, and matches every pad" {
+  pond = sketch(1, ["...", "1.1", ".#."])
+  expect pond.is_solved_by([duck_at("B1", :north)])
+  expect not pond.is_solved_by([duck_at("B1", :east)])
+  expect not pond.is_solved_by([duck_at("B3", :south)])
+  expect not pond.is_solved_by([duck_at("B1", :north), duck_at("A1", :south)])
+  expect pond.possible_ducks().size == 24
+}

@@ -1,0 +1,26 @@
+// Short ways for tests to write ponds, cells and ducks.
+import ./grid { Cell, Duck, Heading }
+import ./pond { Pad, Pond }
+
+// Reads rows such as "1.#", where a digit is a pad, "#" is reeds and "." is open water.
+pub fn sketch(duck_count: Size, rows: [Str]) -> Pond {
+  var drawn = Pond { size: rows.size, reeds: [], pads: [], duck_count }
+  for row, line in rows {
+    for column, symbol in line.bytes {
+      cell = Cell { column, row }
+      if symbol == '#' { drawn.reeds.push(cell) }
+      if symbol.to_digit(10) is some(number) { drawn.pads.push(Pad { cell, number }) }
+    }
+  }
+
+  drawn
+}
+
+// Reads a name such as "C4".
+pub fn cell_at(name: Str) -> Cell { Cell { column: name[0] - 'A', row: name[1] - '1' } }
+
+pub fn duck_at(name: Str, heading: Heading) -> Duck { Duck { cell: cell_at(name), heading } }
+
+pub fn names(ducks: [Duck]) -> List<Text> {
+  ducks.map(duck => "{duck.cell.name()} {duck.heading.name}").sorted()
+}
