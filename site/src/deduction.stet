@@ -1,0 +1,140 @@
+// The steps of reasoning that solve a pond. Each is proved to keep every answer within reach, so a
+// pond that they solve has no other answer.
+import ./grid { Duck }
+import ./needs { Need, is_met }
+import ./notes { Notes, lead_to }
+import ./pond { Pond }
+
+// The kinds of step, easiest first. Each skill includes those before it.
+pub type Skill = tracing | pairing | supposing
+
+pub type Step =
+  // The need has no sources to spare, so this one is a duck.
+  | only_source(need: Need, duck: Duck)
+  // Every source of `first` also reaches `second` and leaves it no room, so its other sources go.
+  | same_source(first: Need, second: Need, others: List<Duck>)
+  // If this source of the need were a duck, `starved` would be left with too few sources.
+  | dead_end(need: Need, arrow: Duck, starved: Need)
+
+pub spec fn is_right(step: Step, answer: [Duck]) -> Bool {
+  match step {
+    :only_source(_, duck) => answer.has(duck)
+    :same_source(_, _, others) => every duck in answer { not others.has(duck) }
+    :dead_end(_, arrow, _) => not answer.has(arrow)
+  }
+}
+
+// The easiest step that the skill allows, if there's one.
+pub fn next_step(pond: Pond, notes: Notes, skill: Skill) -> Step? {
+  claim if result is some(step) {
+    every answer: List<Duck> {
+      if lead_to(notes, pond, answer) { is_right(step, answer) }
+    }
+  }
+
+  waiting = needs.all(pond, notes)
+  for need in waiting {
+    if only_source(need) is some(step) { return step }
+  }
+
+  if skill == :tracing { return none }
+  for second in waiting {
+    for first in waiting {
+      if same_source(first, second) is some(step) { return step }
+    }
+  }
+
+  if skill == :pairing { return none }
+  for need in waiting {
+    if dead_end(pond, notes, need) is some(step) { return step }
+  }
+
+  none
+}
+
+pub fn Step.apply(self, edit notes: Notes) {
+  claim every pond: Pond {
+    every answer: List<Duck> {
+      if lead_to(old notes, pond, answer) and is_right(self, answer) {
+        lead_to(notes, pond, answer)
+      }
+    }
+  }
+
+  match self {
+    :only_source(_, duck) => notes.place(duck)
+    :same_source(_, _, others) => notes.rub_out(others)
+    :dead_end(_, arrow, _) => notes.rub_out([arrow])
+  }
+}
+
+fn only_source(need: Need) -> Step? {
+  claim if result is some(step) {
+    every answer: List<Duck> {
+      if is_met(need, answer) { is_right(step, answer) }
+    }
+  }
+
+  if need.sources.size != need.missing { return none }
+  duck = try need.sources.first()
+  prove every answer: List<Duck> {
+    if is_met(need, answer) { answer.has(duck) }
+  } by {
+    pigeonhole(answer.filter(other => need.sources.has(other)), other => other, need.sources)
+  }
+
+  :only_source(need, duck)
+}
+
+fn same_source(first: Need, second: Need) -> Step? {
+  claim if result is some(step) {
+    every answer: List<Duck> {
+      if is_met(first, answer) and is_met(second, answer) { is_right(step, answer) }
+    }
+  }
+
+  if first.missing < second.missing or first.sources.size >= second.sources.size { return none }
+  if not first.sources.all(arrow => second.sources.has(arrow)) { return none }
+  others = second.sources.filter(arrow => not first.sources.has(arrow))
+  prove every answer: List<Duck> {
+    answer.count(duck => second.sources.has(duck))
+      == answer.count(duck => first.sources.has(duck)) + answer.count(duck => others.has(duck))
+  }
+
+  :same_source(first, second, others)
+}
+
+// As a person would, this only supposes where one dead end would settle the need.
+fn dead_end(pond: Pond, notes: Notes, need: Need) -> Step? {
+  claim if result is some(step) {
+    every answer: List<Duck> {
+      if lead_to(notes, pond, answer) { is_right(step, answer) }
+    }
+  }
+
+  if need.sources.size != need.missing + 1 { return none }
+  for arrow in need.sources {
+    if starved_by(pond, notes, arrow) is some(starved) { return :dead_end(need, arrow, starved) }
+  }
+
+  none
+}
+
+fn starved_by(pond: Pond, notes: Notes, arrow: Duck) -> Need? {
+  claim if result is not none {
+    every answer: List<Duck> {
+      if lead_to(notes, pond, answer) { not answer.has(arrow) }
+    }
+  }
+
+  var supposed = copy notes
+  supposed.place(arrow)
+  starved = try needs.all(pond, supposed).first_where(need => need.sources.size < need.missing)
+  prove every answer: List<Duck> {
+    if is_met(starved, answer) { false }
+  } by {
+    pigeonhole(answer.filter(duck => starved.sources.has(duck)), duck => duck, starved.sources)
+  }
+
+  starved
+}
