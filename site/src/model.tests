@@ -1,0 +1,74 @@
+// A slow and plain version of the rules, which shares no logic with the real ones.
+import ./grid { Cell, Duck, Heading }
+import ./pond { Pond }
+
+fn steps_behind(heading: Heading) -> [(Int, Int); 2] {
+  match heading {
+    :north => [(-1, 1), (1, 1)]
+    :south => [(-1, -1), (1, -1)]
+    :east => [(-1, -1), (-1, 1)]
+    :west => [(1, -1), (1, 1)]
+  }
+}
+
+// Walks along every arm, and returns how often each pad was crossed.
+pub fn counts(pond: Pond, flock: [Duck]) -> List<Int> {
+  var crossings = List.filled(pond.pads.size, 0)
+  for duck in flock {
+    for (across, down) in steps_behind(duck.heading) {
+      var column: Int = duck.cell.column + across, row: Int = duck.cell.row + down
+      while 0 <= column < pond.size and 0 <= row < pond.size {
+        cell = Cell { column, row }
+        if pond.reeds.has(cell) { break }
+        if pond.pads.find_where(pad => pad.cell == cell) is some(at) { crossings[at] += 1 }
+        column += across
+        row += down
+      }
+    }
+  }
+
+  crossings
+}
+
+// Tries every flock, and gives up on one only when a pad has too many arms.
+pub fn answers(pond: Pond) -> List<List<Duck>> {
+  var choices = List<(Duck, List<Int>)>()
+  for row in 0..pond.size {
+    for column in 0..pond.size {
+      cell = Cell { column, row }
+      if pond.reeds.has(cell) or pond.pads.any(pad => pad.cell == cell) { continue }
+      for heading in Heading.all {
+        duck = Duck { cell, heading }
+        choices.push((duck, counts(pond, [duck])))
+      }
+    }
+  }
+
+  search(choices, pond.pads.map(pad => Int(pad.number)), pond.duck_count)
+}
+
+fn search(choices: [(Duck, List<Int>)], missing: [Int], ducks_left: Int) -> List<List<Duck>> {
+  var found = List<List<Duck>>()
+  if ducks_left == 0 {
+    if missing.all(arms => arms == 0) { found.push([]) }
+    return found
+  }
+
+  fitting = choices.filter(choice => fits(choice.1, missing))
+  for at, (duck, crossings) in fitting {
+    still_missing = List.filled_by(missing.size, pad => missing[pad] - crossings[pad])
+    for rest in search(fitting[at + 1..], still_missing, ducks_left - 1) {
+      if rest.all(other => other.cell != duck.cell) { found.push(rest + [duck]) }
+    }
+  }
+
+  found
+}
+
+fn fits(crossings: [Int], missing: [Int]) -> Bool {
+  for pad, arms in crossings {
+    if arms > missing[pad] { return false }
+  }
+
+  true
+}
