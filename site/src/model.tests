@@ -30,7 +30,7 @@ pub fn counts(pond: Pond, flock: [Duck]) -> List<Int> {
   crossings
 }
 
-// Tries every flock, and gives up on one only when a pad has too many arms.
+// Tries every flock, and gives up on one only when a pad has too many arms or can't get enough.
 pub fn answers(pond: Pond) -> List<List<Duck>> {
   var choices = List<(Duck, List<Int>)>()
   for row in 0..pond.size {
@@ -55,6 +55,10 @@ fn search(choices: [(Duck, List<Int>)], missing: [Int], ducks_left: Int) -> List
   }
 
   fitting = choices.filter(choice => fits(choice.1, missing))
+  for pad, arms in missing {
+    if fitting.sum(choice => choice.1[pad]) < arms { return found }
+  }
+
   for at, (duck, crossings) in fitting {
     still_missing = List.filled_by(missing.size, pad => missing[pad] - crossings[pad])
     for rest in search(fitting[at + 1..], still_missing, ducks_left - 1) {

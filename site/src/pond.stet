@@ -84,6 +84,10 @@ pub fn Pond.arm(self, from: Cell, diagonal: Diagonal) -> List<Cell> {
   }
 }
 
+pub fn Pond.wake(self, duck: Duck) -> [List<Cell>; 2] {
+  [@arm(duck.cell, duck.heading.left), @arm(duck.cell, duck.heading.right)]
+}
+
 pub fn Pond.wake_reaches(self, duck: Duck, cell: Cell) -> Bool {
   @arm_reaches(duck.cell, duck.heading.left, cell)
     or @arm_reaches(duck.cell, duck.heading.right, cell)
