@@ -1,0 +1,80 @@
+// Puts one frame together, from the water up.
+import browser
+import math { pi }
+import ./brush { Pen, fill, label, noise, placed, stroke, faded }
+import ./plants
+import ./scenery
+import ../grid { Cell, column_name }
+import ../layout { Point, center }
+import ../pond { Pond }
+
+// All that a frame shows.
+pub data Scene { pond: Pond, seconds: F64 }
+
+pub fn draw_backdrop(pen: Pen, width: F64) {
+  start(pen, width / 100.0, 0.0)
+  scenery.draw(pen)
+}
+
+pub fn draw(pen: Pen, width: F64, scene: Scene) {
+  start(pen, layout.cell_width(scene.pond, width), width * layout.margin)
+  draw_glints(pen, F64(scene.pond.size), scene.seconds)
+  draw_grid(pen, scene.pond)
+  draw_pads(pen, scene)
+  for cell in scene.pond.reeds {
+    placed(pen, center(cell), 0.0, () => plants.draw_reeds(pen, seed_of(cell), scene.seconds))
+  }
+}
+
+fn start(pen: Pen, scale: F64, offset: F64) {
+  pen.reset_transform()
+  pen.clear_rect(0, 0, pen.canvas.width, pen.canvas.height)
+  pen.translate(offset, offset)
+  pen.scale(scale, scale)
+  pen.line_cap = :round
+  pen.line_join = :round
+}
+
+fn seed_of(cell: Cell) -> F64 { F64(cell.column) * 1.7 + F64(cell.row) * 23.3 }
+
+// Sunlight on the water. Each glint fades in and out, and then turns up somewhere else.
+fn draw_glints(pen: Pen, size: F64, seconds: F64) {
+  for glint in 0..16 {
+    time = seconds / 5.0 + noise(F64(glint))
+    age = time - time.floor()
+    seed = F64(glint) + 31.0 * time.floor()
+    at = Point(noise(seed + 0.2), noise(seed + 0.5)) * (size - 0.6) + Point(age * 0.15, 0.3)
+    pen.begin_path()
+    pen.move_to(at.x, at.y)
+    pen.bezier_curve_to(at.x + 0.15, at.y - 0.08, at.x + 0.25, at.y + 0.08, at.x + 0.4, at.y)
+    faded(pen, 0.12 * (pi * age).sin(), () => stroke(pen, 0.025, "white"))
+  }
+}
+
+// The cells are checkered because a wake stays on its duck's color, which makes it easy to follow.
+fn draw_grid(pen: Pen, pond: Pond) {
+  for cell in pond.cells() {
+    pen.begin_path()
+    pen.round_rect(F64(cell.column) + 0.02, F64(cell.row) + 0.02, 0.96, 0.96, [0.14])
+    is_light = (cell.column + cell.row) % 2 == 0
+    fill(pen, if is_light { "rgb(190 245 240 / 0.09)" } else { "rgb(0 30 50 / 0.07)" })
+  }
+
+  height = F64(pond.size) * 0.026
+  for line in 0..pond.size {
+    middle = F64(line) + 0.5
+    label(pen, column_name(line), Point(middle, -0.72 * height), height, "#d9f3ea")
+    label(pen, "{line + 1}", Point(-0.72 * height, middle), height, "#d9f3ea")
+  }
+}
+
+fn draw_pads(pen: Pen, scene: Scene) {
+  for pad in scene.pond.pads {
+    placed(
+      pen,
+      center(pad.cell),
+      0.0,
+      () => plants.draw_pad(pen, pad.number, 0, seed_of(pad.cell), scene.seconds),
+    )
+  }
+}
