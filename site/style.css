@@ -100,6 +100,56 @@ main > header p { color: var(--soft-ink) }
   height: 100%;
 }
 
+#pond {
+  touch-action: pinch-zoom;
+  user-select: none;
+  -webkit-tap-highlight-color: transparent;
+}
+
+#pond.aiming { cursor: pointer }
+
+/* The panel */
+
+.panel {
+  grid-area: panel;
+  align-self: start;
+  display: grid;
+  gap: 0.75rem;
+  padding: 1rem;
+  border-radius: 1.25rem;
+  background: var(--paper);
+  box-shadow: 0 8px 24px -10px rgb(30 60 30 / 0.4);
+}
+
+.tally, .tally div {
+  display: flex;
+  align-items: center;
+  justify-content: space-between;
+  font-weight: 700;
+}
+
+.duck-icon {
+  display: block;
+  width: 1.5rem;
+  height: 1.5rem;
+  fill: #ffd84d;
+  stroke: #7a5610;
+  stroke-width: 1.4;
+  stroke-linejoin: round;
+}
+
+.tally span:not(.placed) .duck-icon { fill: #f0ecd9; stroke: #a9a68f }
+
+.message {
+  display: grid;
+  gap: 0.5rem;
+  align-content: center;
+  min-height: 7.5rem;
+  padding: 0.75rem 1rem;
+  border-radius: var(--radius);
+  background: #e6f1e6;
+}
+
 @media (max-width: 52rem) {
   main {
     grid-template: "header" "stage" "panel" / minmax(0, 36rem);

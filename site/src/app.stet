@@ -1,5 +1,6 @@
 // Wakes on the Pond: find the hidden ducks from the ripples that reach the lily pads.
 import widgets/tabs
+import ./panel { Panel }
 import ./board { Board }
 import ./game
 import ./generator { Level }
@@ -20,5 +21,6 @@ view Page() {
       </tabs.Tabs>
     </header>
     <tabs.Panel id="levels" class="stage"><Board/></tabs.Panel>
+    <Panel/>
   </main>
 }

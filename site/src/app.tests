@@ -7,13 +7,94 @@
 //     4 . . 1 1 0
 //     5 0 1 1 . 1
 import test_tabs { open_tab, wait }
-import ./playing { Player }
+import test_tabs { css }
+import ./playing { Player, settle }
 
 with test_tabs
 
 test "the pond's pads and reeds are drawn in their cells" {
-  player = Player { tab: open_tab("/") }
-  wait(50ms)
-  expect ["A1", "B1", "A2", "D2", "E4"].map(cell => player.plant(cell))
-    == ["full", "waiting", "nothing", "reeds", "full"]
+  player = Player()
+  settle()
+  expect player.cells_where(cell => player.plant(cell) == "waiting") == "B1 A3 C3 C4 D4 B5 C5 E5"
+  expect ["A1", "A2", "D2", "E4"].map(cell => player.plant(cell))
+    == ["full", "nothing", "reeds", "full"]
+  expect player.tally() == "0 of 3 ducks"
+}
+
+test "a duck faces the arrow that was tapped, and fills the pads behind it" {
+  player = Player()
+  player.tap("B2", :north)
+  settle()
+  expect player.bill("B2") == :north and player.tally() == "1 of 3 ducks"
+  expect ["A3", "C3", "D4", "E5"].map(cell => player.plant(cell))
+    == ["full", "waiting", "full", "full"]
+  expect player.message() == "5 pads are still waiting for ripples."
+
+  // The first of C3's two beads is filled, and only a full pad has a flower.
+  expect player.color("C3", -0.052, 0.24).g < 100 and player.color("C3", 0.052, 0.24).g > 200
+  expect player.color("D4", 0.25, -0.25).r == 255 and player.color("C3", 0.25, -0.25).r < 230
+}
+
+test "an arm is drawn under pads as far as the bank, but stops at reeds" {
+  player = Player()
+  player.tap("B4", :west)
+  settle()
+  expect player.color("C3", 0.36, -0.36).a > 55 and player.color("C5", 0.36, 0.36).a > 55
+  expect player.color("E1", 0.0, 0.0).a < 55 and player.color("A3", 0.36, 0.36).a < 55
+}
+
+test "a pad with too many arms turns red until the duck is lifted" {
+  player = Player()
+  player.tap("B2", :east)
+  settle()
+  expect player.plant("A1") == "flooded"
+  expect player.message() == "Too many ripples! The pad at A1 wants 0 arms and has 1."
+  player.tap("B2", :west)
+  settle()
+  expect player.plant("A1") == "full" and player.bill("B2") is none
+  expect player.tally() == "0 of 3 ducks"
+}
+
+test "a drag turns a duck" {
+  player = Player()
+  player.tap("B2", :east)
+  player.tab.pointer_down()
+  player.point("B4", :east)
+  player.tab.pointer_up()
+  settle()
+  expect player.bill("B2") == :south and player.tally() == "1 of 3 ducks"
+}
+
+test "there are no more ducks than the pond hides" {
+  player = Player()
+  for cell in ["D1", "E1"] { player.tap(cell, :south) }
+  player.tap("B2", :north)
+  expect player.message()
+    == "That's every duck, but not every ripple. The pad at B1 wants 1 arm and has 0."
+  player.tap("B4", :west)
+  expect player.tally() == "3 of 3 ducks" and player.message().starts_with("Every duck is already")
+}
+
+test "a touch that's interrupted places nothing, and a second finger is ignored" {
+  player = Player()
+  (x, y) = player.pixel("B2", 0.0, -0.3)
+  player.tab.finger_down(css("#pond"), x, y)
+  player.tab.cancel_touch()
+  expect player.tally() == "0 of 3 ducks"
+
+  (other_x, other_y) = player.pixel("B4", 0.3, 0.0)
+  player.tab.finger_down(css("#pond"), x, y)
+  player.tab.finger_down(css("#pond"), other_x, other_y, finger: 2)
+  player.tab.finger_up(finger: 2)
+  player.tab.finger_up()
+  settle()
+  expect player.tally() == "1 of 3 ducks" and player.bill("B2") == :north
+}
+
+test "the right flock wins, and can't then be disturbed" {
+  player = Player()
+  player.solve_first_puddle()
+  expect player.tab.is_visible("You found the flock!")
+  player.tap("B2", :north)
+  expect player.tally() == "3 of 3 ducks"
 }

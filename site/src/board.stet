@@ -1,12 +1,25 @@
 // The canvas that the pond is drawn on.
 import browser
+import ./paint/motion { Motion }
+import ./pointer
 import ./game
 import ./paint/picture { Scene }
 
 pub view Board() {
   <div class="board">
     <canvas aria-hidden="true" on.mount={await keep_backdrop(element)}></canvas>
-    <canvas id="pond" role="img" aria-label="The pond" on.mount={await animate(element)}></canvas>
+    <canvas
+      id="pond"
+      role="img"
+      aria-label="The pond"
+      on.mount={await animate(element)}
+      on.pointerdown={pointer.press(event)}
+      on.pointermove={pointer.slide(event)}
+      on.pointerup={pointer.release(event)}
+      on.pointercancel={pointer.cancel()}
+      on.pointerleave={pointer.leave()}
+      class.aiming={pointer.aim is not none}
+    ></canvas>
   </div>
 }
 
@@ -21,9 +34,26 @@ fn keep_backdrop(canvas: HTMLCanvasElement) {
 
 fn animate(canvas: HTMLCanvasElement) {
   pen = canvas.get_context("2d") else return
+  var motion = Motion {}, seconds = 0.0
+  var last_frame = await Window.next_frame()
   loop {
     now = await Window.next_frame()
-    picture.draw(pen, fit(canvas), Scene { pond: game.pond, seconds: now / 1000.0 })
+
+    // A hidden tab gets no frames, so a long gap counts as a short one.
+    elapsed = min(now - last_frame, 100.0) / 1000.0
+    last_frame = now
+
+    // For someone who wants less motion, the water is still and everything arrives at once.
+    is_still = Window.matches_media("(prefers-reduced-motion: reduce)")
+    if not is_still { seconds += elapsed }
+    motion = motion.advanced(game.pond, game.notes, if is_still { 10.0 } else { elapsed })
+    picture.draw(pen, fit(canvas), Scene {
+      pond: game.pond,
+      notes: game.notes,
+      aim: pointer.aim,
+      motion,
+      seconds,
+    })
   }
 }
 

@@ -22,6 +22,13 @@ pub fn Notes.new(pond: Pond) -> Notes {
   Notes { ducks: [], arrows: pond.possible_ducks() }
 }
 
+// The game is won when this is true.
+pub fn Notes.solve(self, pond: Pond) -> Bool {
+  claim result == is_answer(pond, @ducks)
+
+  pond.is_solved_by(@ducks)
+}
+
 pub fn Notes.duck_at(self, cell: Cell) -> Duck? { @ducks.first_where(duck => duck.cell == cell) }
 
 // How many more arms a pad is waiting for. It's negative if the pad has too many.

@@ -1,9 +1,17 @@
 // Helpers for page tests, which point at the canvas and read it as a person would.
-import test_tabs { BrowserTab, TestColor, css }
+import test_tabs { BrowserTab, TestColor, css, open_tab, wait }
+import ./grid { Heading }
 import ./sketches { cell_at }
 
 // A tab, and how many cells wide its pond is.
 pub data Player { tab: BrowserTab, size: Int = 5 }
+
+// Drawing is slow in a test, so the tab has few frames.
+pub fn Player.new(address: Str = "/", size: Int = 5) -> Player {
+  tab = open_tab(address)
+  tab.set_frame_rate(10)
+  Player { tab, size }
+}
 
 // The pixel that's `right` and `down` from the middle of a cell, where 1 is the cell's width.
 pub fn Player.pixel(self, name: Str, right: F64, down: F64) -> (F64, F64) {
@@ -27,4 +35,48 @@ pub fn Player.plant(self, name: Str) -> Str {
   if leaf == (TestColor { r: 200, g: 80, b: 46, a: 255 }) { return "flooded" }
   if @color(name, 0.0, 0.37) == (TestColor { r: 39, g: 76, b: 54, a: 255 }) { return "reeds" }
   "nothing"
+}
+
+// Points at one of a cell's four arrows.
+pub fn Player.point(self, name: Str, heading: Heading) {
+  (x, y) = @pixel(name, 0.27 * F64(heading.dx), 0.27 * F64(heading.dy))
+  @tab.point_at(css("#pond"), x, y)
+}
+
+pub fn Player.tap(self, name: Str, heading: Heading) {
+  @point(name, heading)
+  @tab.pointer_down()
+  @tab.pointer_up()
+}
+
+// Leaves time for wakes to spread and flowers to open.
+pub fn settle() { wait(1s) }
+
+// The cells that pass a test, in reading order.
+pub fn Player.cells_where(self, passes: fn(Str) -> Bool) -> Text {
+  var found = List<Text>()
+  for row in 1..=@size {
+    for column in "ABCDEFGHI"[..@size].chars {
+      if passes("{column}{row}") { found.push("{column}{row}") }
+    }
+  }
+
+  found.join(" ")
+}
+
+// Which way the duck in a cell is drawn, going by where its orange or yellow bill is.
+pub fn Player.bill(self, name: Str) -> Heading? {
+  Heading.all.first_where(heading => {
+    color = @color(name, 0.38 * F64(heading.dx), 0.38 * F64(heading.dy))
+    color.a == 255 and color.r > 230 and color.b < 70
+  })
+}
+
+pub fn Player.tally(self) -> Text { @tab.texts(css(".tally p")).join("") }
+pub fn Player.message(self) -> Text { @tab.texts(css(".message :is(h2, p)")).join(" ") }
+
+pub fn Player.solve_first_puddle(self) {
+  @tap("B2", :north)
+  @tap("D3", :east)
+  @tap("B4", :west)
 }

@@ -1,15 +1,20 @@
 // Puts one frame together, from the water up.
 import browser
 import math { pi }
-import ./brush { Pen, fill, label, noise, placed, stroke, faded }
+import ./brush { Pen, fill, label, noise, placed, ring, stroke, faded }
 import ./plants
+import ./ducks { Breed }
+import ./wakes
+import ./motion { Motion, spring }
+import ../moves { Move }
+import ../notes { Notes }
 import ./scenery
-import ../grid { Cell, column_name }
-import ../layout { Point, center }
+import ../grid { Cell, Duck, column_name }
+import ../layout { Point, ahead, center }
 import ../pond { Pond }
 
 // All that a frame shows.
-pub data Scene { pond: Pond, seconds: F64 }
+pub data Scene { pond: Pond, notes: Notes, aim: Move?, motion: Motion, seconds: F64 }
 
 pub fn draw_backdrop(pen: Pen, width: F64) {
   start(pen, width / 100.0, 0.0)
@@ -20,10 +25,10 @@ pub fn draw(pen: Pen, width: F64, scene: Scene) {
   start(pen, layout.cell_width(scene.pond, width), width * layout.margin)
   draw_glints(pen, F64(scene.pond.size), scene.seconds)
   draw_grid(pen, scene.pond)
-  draw_pads(pen, scene)
-  for cell in scene.pond.reeds {
-    placed(pen, center(cell), 0.0, () => plants.draw_reeds(pen, seed_of(cell), scene.seconds))
-  }
+  for duck, age in scene.motion.ducks { wakes.draw(pen, scene.pond, duck, age, scene.seconds) }
+  if scene.aim is some(:place(duck)) { wakes.outline(pen, scene.pond, duck, "#d5f6f8") }
+  draw_plants(pen, scene)
+  draw_ducks(pen, scene)
 }
 
 fn start(pen: Pen, scale: F64, offset: F64) {
@@ -68,13 +73,40 @@ fn draw_grid(pen: Pen, pond: Pond) {
   }
 }
 
-fn draw_pads(pen: Pen, scene: Scene) {
+fn draw_plants(pen: Pen, scene: Scene) {
   for pad in scene.pond.pads {
-    placed(
-      pen,
-      center(pad.cell),
-      0.0,
-      () => plants.draw_pad(pen, pad.number, 0, seed_of(pad.cell), scene.seconds),
-    )
+    arms = scene.pond.arms_at(scene.notes.ducks, pad.cell)
+    seed = seed_of(pad.cell)
+    placed(pen, center(pad.cell), 0.0, () => {
+      plants.draw_pad(pen, pad.number, arms, seed, scene.seconds)
+      if scene.motion.flowers.get(pad.cell) is some(age) {
+        plants.draw_flower(pen, spring(age * 2.0 - 0.4), seed)
+      }
+    })
   }
+
+  for cell in scene.pond.reeds {
+    placed(pen, center(cell), 0.0, () => plants.draw_reeds(pen, seed_of(cell), scene.seconds))
+  }
+}
+
+fn draw_ducks(pen: Pen, scene: Scene) {
+  for duck, age in scene.motion.ducks {
+    is_turning = scene.aim is some(:place(aimed)) and aimed.cell == duck.cell
+    if age < 0.7 {
+      faded(pen, 0.7 - age, () => ring(pen, center(duck.cell), 0.3 + age * 0.6, 0.04, "white"))
+    }
+
+    if not is_turning { draw_sitting_duck(pen, duck, scene.seconds) }
+  }
+
+  if scene.aim is some(:place(duck)) {
+    faded(pen, 0.55, () => draw_sitting_duck(pen, duck, scene.seconds))
+  }
+}
+
+fn draw_sitting_duck(pen: Pen, duck: Duck, seconds: F64) {
+  own_time = seconds + seed_of(duck.cell)
+  angle = ahead(duck.heading).angle() + 0.04 * (own_time * 1.6).sin()
+  placed(pen, center(duck.cell), angle, () => ducks.draw(pen, Breed.at(duck.cell), own_time))
 }

@@ -52,6 +52,20 @@ fn draw_beads(pen: Pen, number: Int, arms: Int, ink: Str) {
   }
 }
 
+// The flower on a pad that has just the arms that it wants. It's fully open at 1.
+pub fn draw_flower(pen: Pen, openness: F64, seed: F64) {
+  heart = Point(0.25, -0.25)
+  for (length, turn, color) in [(0.2, 0.0, "#f58fb4"), (0.14, 0.5, "#ffe3ee")] {
+    for petal in 0..8 {
+      tip = heart
+        + Point.toward(seed + openness + tau * (F64(petal) + turn) / 8.0) * (length * openness)
+      blade(pen, heart, tip, 0.5 * length * openness, color)
+    }
+  }
+
+  dot(pen, heart, 0.04 * max(openness, 0.0), "#ffc933")
+}
+
 pub fn draw_reeds(pen: Pen, seed: F64, seconds: F64) {
   oval(pen, Point(0.0, 0.24), 0.45, 0.22, "rgb(190 240 225 / 0.16)")
   oval(pen, Point(0.0, 0.24), 0.38, 0.16, "#274c36")

@@ -1,0 +1,50 @@
+// Follows the mouse or a finger over the pond.
+import ./game
+import ./gesture { Gesture }
+import ./layout { Point }
+
+var gesture: Gesture? = none
+
+// The id of the pointer that's down. Any other is ignored until it lifts.
+var pressed: Int? = none
+
+// The move that the pointer is about to make.
+pub live aim = if @gesture is some(gesture) { gesture.move(game.pond, game.notes) } else { none }
+
+pub fn press(event: PointerEvent) {
+  if is_extra(event) or event.button != 0 { return }
+  @pressed = event.id
+  @gesture = gesture_at(event)
+}
+
+pub fn slide(event: PointerEvent) {
+  if is_extra(event) { return }
+  if @pressed is none { @gesture = gesture_at(event) }
+  if edit @gesture is some(gesture) { gesture.to = point_of(event) }
+}
+
+pub fn release(event: PointerEvent) {
+  if @pressed != event.id { return }
+  if @aim is some(move) { game.play(move) }
+  cancel()
+}
+
+pub fn leave() {
+  if @pressed is none { cancel() }
+}
+
+pub fn cancel() {
+  @pressed = none
+  @gesture = none
+}
+
+fn is_extra(event: PointerEvent) -> Bool { @pressed is some(id) and id != event.id }
+
+fn gesture_at(event: PointerEvent) -> Gesture {
+  Gesture { tool: :duck, from: point_of(event), to: point_of(event) }
+}
+
+fn point_of(event: PointerEvent) -> Point {
+  bank = event.width * layout.margin
+  Point(event.x - bank, event.y - bank) / layout.cell_width(game.pond, event.width)
+}

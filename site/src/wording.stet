@@ -1,0 +1,37 @@
+// What the page says about the state of play.
+import ./moves { Refusal }
+import ./notes { Notes }
+import ./pond { Pad, Pond }
+
+pub fn refusal(reason: Refusal) -> Text {
+  match reason {
+    :not_open_water => "Ducks only swim on open water."
+    :no_ducks_left => "Every duck is already on the pond. Tap one to lift it off first."
+    :under_a_duck => "There's a duck on those arrows. Lift it off first."
+    :still_waiting(pad) =>
+      "The pad at {pad.cell.name()} is still waiting. The lit arrows would reach it."
+  }
+}
+
+pub fn progress(pond: Pond, notes: Notes) -> Text {
+  if pond.pads.first_where(pad => notes.missing(pond, pad) < 0) is some(pad) {
+    return "Too many ripples! {shortfall(pond, notes, pad)}"
+  }
+
+  waiting = pond.pads.filter(pad => notes.missing(pond, pad) > 0)
+  if notes.ducks.size == pond.duck_count and waiting.first() is some(pad) {
+    return "That's every duck, but not every ripple. {shortfall(pond, notes, pad)}"
+  }
+
+  if notes.ducks.is_empty() {
+    "Each duck trails a V of ripples along the two diagonals behind it. A lily pad counts the arms that cross it, and reeds stop an arm short."
+  } else {
+    "{waiting.size.with_noun("pad is", "pads are")} still waiting for ripples."
+  }
+}
+
+fn shortfall(pond: Pond, notes: Notes, pad: Pad) -> Text {
+  "The pad at {pad.cell.name()} wants {arms(pad.number)} and has {pond.arms_at(notes.ducks, pad.cell)}."
+}
+
+fn arms(count: Int) -> Text { count.with_noun("arm", "arms") }
