@@ -43,6 +43,8 @@ h1 {
   letter-spacing: -0.02em;
 }
 
+main :is(h1, h2, p) { margin: 0 }
+
 h1 em {
   font-size: 0.7em;
   font-weight: 400;
@@ -149,6 +151,34 @@ main > header p { color: var(--soft-ink) }
   border-radius: var(--radius);
   background: #e6f1e6;
 }
+
+.tools, .switch, .history {
+  display: flex;
+  gap: 0.5rem;
+}
+
+.tools button { min-height: 2.75rem; font-weight: 600 }
+.switch, .switch button, .history button { flex: auto }
+
+.switch {
+  gap: 0;
+  border-radius: var(--radius);
+  background: #efebd6;
+}
+
+.switch button { border: 0; background: none; box-shadow: none }
+.switch [aria-pressed="true"] { color: white; background: var(--water) }
+
+.tip { font-size: 0.875rem; color: var(--soft-ink) }
+
+.history {
+  gap: 0;
+  margin-bottom: -0.5rem;
+  padding-top: 0.5rem;
+  border-top: 1px solid #e6e1c8;
+}
+
+.history button { padding-inline: 0.25rem }
 
 @media (max-width: 52rem) {
   main {

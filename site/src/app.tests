@@ -8,6 +8,7 @@
 //     5 0 1 1 . 1
 import test_tabs { open_tab, wait }
 import test_tabs { css }
+import ./grid { Heading }
 import ./playing { Player, settle }
 
 with test_tabs
@@ -97,4 +98,52 @@ test "the right flock wins, and can't then be disturbed" {
   expect player.tab.is_visible("You found the flock!")
   player.tap("B2", :north)
   expect player.tally() == "3 of 3 ducks"
+}
+
+test "the pencil, or the right button, rubs an arrow out and puts it back" {
+  player = Player()
+  player.tab.click("Pencil")
+  player.tap("B2", :east)
+  settle()
+  expect player.arrows("B2") == "nsw" and player.arrows("A2") == "nesw"
+  player.tab.click("Duck")
+  for heading in [Heading.east, Heading.south] {
+    player.point("B2", heading)
+    player.tab.right_click(css("#pond"))
+  }
+
+  settle()
+  expect player.arrows("B2") == "new" and player.tally() == "0 of 3 ducks"
+}
+
+test "a waiting pad lights the arrows that reach it, and a full pad rubs them out" {
+  player = Player()
+  player.tap("B1", :north)
+  settle()
+  expect player.gold("A2") == "sw" and player.gold("D3") == "es" and player.gold("B2") == ""
+  expect player.tab.is_disabled("Undo")
+  player.point("A1", :north)
+  settle()
+  expect player.coral("B2") == "es" and player.gold("A2") == ""
+  player.tap("A1", :north)
+  settle()
+  expect player.arrows("B2") == "nw"
+}
+
+test "moves and starting over can be undone and redone" {
+  player = Player()
+  expect ["Undo", "Redo", "Start over"].all(button => player.tab.is_disabled(button))
+  player.tap("B2", :north)
+  player.tap("B4", :east)
+  player.tab.click("Start over")
+  expect player.tally() == "0 of 3 ducks"
+  player.tab.click("Undo")
+  player.tab.click("Undo")
+  expect player.tally() == "1 of 3 ducks"
+  player.tab.click("Redo")
+  expect player.tally() == "2 of 3 ducks"
+
+  // One pond's moves mean nothing on another.
+  player.tab.click("Lake")
+  expect player.tab.is_disabled("Undo") and player.tab.is_disabled("Redo")
 }

@@ -17,7 +17,8 @@ pub view Board() {
       on.pointermove={pointer.slide(event)}
       on.pointerup={pointer.release(event)}
       on.pointercancel={pointer.cancel()}
-      on.pointerleave={pointer.leave()}
+      on.pointerleave={pointer.leave(event)}
+      on.contextmenu={event.prevent_default()}
       class.aiming={pointer.aim is not none}
     ></canvas>
   </div>

@@ -1,11 +1,15 @@
 // The counts, messages and buttons beside the pond.
+import icons { Icon }
 import ./game
+import ./pointer
 import ./wording
 
 pub view Panel() {
   <div class="panel">
     <Tally/>
     <Message/>
+    if not game.is_solved { <Tools/> }
+    <History/>
   </div>
 }
 
@@ -31,6 +35,39 @@ view Message() {
     } else {
       <p>{wording.progress(game.pond, game.notes)}</p>
     }
+  </div>
+}
+
+view Tools() {
+  <div class="tools">
+    <div class="switch" role="group" aria-label="Tool">
+      <button aria-pressed={pointer.tool == :duck} on.click={pointer.choose_tool(:duck)}>
+        <DuckIcon/>"Duck"
+      </button>
+      <button aria-pressed={pointer.tool == :pencil} on.click={pointer.choose_tool(:pencil)}>
+        <Icon name={icons.pencil}/>"Pencil"
+      </button>
+    </div>
+  </div>
+  <p class="tip">
+    match pointer.tool {
+      :duck => "Tap an arrow to place a duck facing that way. Drag a duck to turn it, or tap to lift it."
+      :pencil => "Tap an arrow to rub it out or put it back. Tap a full pad to rub out all that reach it."
+    }
+  </p>
+}
+
+view History() {
+  <div class="history">
+    <button class="ghost" disabled={not game.history.can_undo()} on.click={game.undo_move()}>
+      <Icon name={icons.undo_2}/>"Undo"
+    </button>
+    <button class="ghost" disabled={not game.history.can_redo()} on.click={game.redo_move()}>
+      <Icon name={icons.redo_2}/>"Redo"
+    </button>
+    <button class="ghost" disabled={game.is_untouched} on.click={game.start_over()}>
+      <Icon name={icons.rotate_ccw}/>"Start over"
+    </button>
   </div>
 }
 

@@ -80,3 +80,22 @@ pub fn Player.solve_first_puddle(self) {
   @tap("D3", :east)
   @tap("B4", :west)
 }
+
+// The first letters of the headings whose arrows are drawn in a cell.
+pub fn Player.arrows(self, name: Str) -> Text { @arrows_where(name, 0.26, color => color.a > 115) }
+
+// The same, for those that are lit in gold, and in coral.
+pub fn Player.gold(self, name: Str) -> Text {
+  @arrows_where(name, 0.38, color => color == (TestColor { r: 255, g: 217, b: 90, a: 255 }))
+}
+
+pub fn Player.coral(self, name: Str) -> Text {
+  @arrows_where(name, 0.38, color => color == (TestColor { r: 255, g: 155, b: 133, a: 255 }))
+}
+
+fn Player.arrows_where(self, name: Str, distance: F64, passes: fn(TestColor) -> Bool) -> Text {
+  Heading.all
+    .filter(heading => passes(@color(name, distance * F64(heading.dx), distance * F64(heading.dy))))
+    .map(heading => heading.name[..1])
+    .join("")
+}

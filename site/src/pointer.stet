@@ -1,8 +1,12 @@
 // Follows the mouse or a finger over the pond.
 import ./game
-import ./gesture { Gesture }
+import ./gesture { Gesture, Tool }
 import ./layout { Point }
 
+const left_button = 0
+const right_button = 2
+
+pub var tool = Tool.duck
 var gesture: Gesture? = none
 
 // The id of the pointer that's down. Any other is ignored until it lifts.
@@ -11,8 +15,13 @@ var pressed: Int? = none
 // The move that the pointer is about to make.
 pub live aim = if @gesture is some(gesture) { gesture.move(game.pond, game.notes) } else { none }
 
+pub fn choose_tool(tool: Tool) {
+  @tool = tool
+  cancel()
+}
+
 pub fn press(event: PointerEvent) {
-  if is_extra(event) or event.button != 0 { return }
+  if is_extra(event) or not [left_button, right_button].has(event.button) { return }
   @pressed = event.id
   @gesture = gesture_at(event)
 }
@@ -26,11 +35,14 @@ pub fn slide(event: PointerEvent) {
 pub fn release(event: PointerEvent) {
   if @pressed != event.id { return }
   if @aim is some(move) { game.play(move) }
-  cancel()
+  @pressed = none
+
+  // A finger can't hover, so a pad that it taps keeps its arrows lit.
+  if @aim is not some(:tidy(_)) { @gesture = none }
 }
 
-pub fn leave() {
-  if @pressed is none { cancel() }
+pub fn leave(event: PointerEvent) {
+  if @pressed is none and not event.touch { cancel() }
 }
 
 pub fn cancel() {
@@ -41,7 +53,12 @@ pub fn cancel() {
 fn is_extra(event: PointerEvent) -> Bool { @pressed is some(id) and id != event.id }
 
 fn gesture_at(event: PointerEvent) -> Gesture {
-  Gesture { tool: :duck, from: point_of(event), to: point_of(event) }
+  is_pencil = event.button == right_button or event.shift or event.ctrl
+  Gesture {
+    tool: if is_pencil { :pencil } else { @tool },
+    from: point_of(event),
+    to: point_of(event),
+  }
 }
 
 fn point_of(event: PointerEvent) -> Point {

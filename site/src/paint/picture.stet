@@ -3,6 +3,7 @@ import browser
 import math { pi }
 import ./brush { Pen, fill, label, noise, placed, ring, stroke, faded }
 import ./plants
+import ./arrows
 import ./ducks { Breed }
 import ./wakes
 import ./motion { Motion, spring }
@@ -27,6 +28,7 @@ pub fn draw(pen: Pen, width: F64, scene: Scene) {
   draw_grid(pen, scene.pond)
   for duck, age in scene.motion.ducks { wakes.draw(pen, scene.pond, duck, age, scene.seconds) }
   if scene.aim is some(:place(duck)) { wakes.outline(pen, scene.pond, duck, "#d5f6f8") }
+  arrows.draw_all(pen, scene.pond, scene.notes, scene.aim)
   draw_plants(pen, scene)
   draw_ducks(pen, scene)
 }
