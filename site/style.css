@@ -123,7 +123,17 @@ main > header p { color: var(--soft-ink) }
   box-shadow: 0 8px 24px -10px rgb(30 60 30 / 0.4);
 }
 
-.tally, .tally div {
+.pager {
+  margin: -0.5rem -0.5rem 0;
+  padding-bottom: 0.5rem;
+  border-bottom: 1px solid #e6e1c8;
+}
+
+.pager hgroup { display: flex; align-items: baseline; gap: 0.6rem }
+.panel h2 { font-size: 1.35rem }
+.onward { min-height: 2.75rem }
+
+.pager, .tally, .tally div {
   display: flex;
   align-items: center;
   justify-content: space-between;

@@ -1,5 +1,6 @@
 // Wakes on the Pond: find the hidden ducks from the ripples that reach the lily pads.
 import widgets/tabs
+import widgets/tooltips
 import ./panel { Panel }
 import ./board { Board }
 import ./game
@@ -14,7 +15,7 @@ view Page() {
         id="levels"
         aria-label="Level"
         items={Level.all}
-        selected={game.level}
+        selected={game.name.level}
         on.select={game.choose_level(value)}
       >
         view label(level) { {level.title} }
@@ -22,5 +23,6 @@ view Page() {
     </header>
     <tabs.Panel id="levels" class="stage"><Board/></tabs.Panel>
     <Panel/>
+    <tooltips.Tooltips/>
   </main>
 }

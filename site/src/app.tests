@@ -147,3 +147,63 @@ test "moves and starting over can be undone and redone" {
   player.tab.click("Lake")
   expect player.tab.is_disabled("Undo") and player.tab.is_disabled("Redo")
 }
+
+test "each pond keeps its notes, and the page opens where it was left" {
+  player = Player()
+  player.tap("B2", :north)
+  player.tap("E4", :north)
+  player.tab.click("Lake")
+  player.tab.click("Next pond")
+  player.tab.visit("/")
+  expect player.tab.address() == "/#lake-2" and player.tally() == "0 of 5 ducks"
+  player.tab.click("Puddle")
+  settle()
+  expect player.bill("B2") == :north and player.arrows("D3") == "es"
+  player.tab.click("Lake")
+  expect player.tab.is_visible("Lake 2")
+  player.tab.back()
+  expect player.tab.is_visible("Puddle 1") and player.tab.is_disabled("Previous pond")
+}
+
+test "a link opens its pond, and a broken one opens the latest" {
+  player = Player(address: "/#pond-40")
+  expect player.tab.is_visible("Pond 40")
+  player.tab.visit("/#ocean-0")
+  expect player.tab.address() == "/#pond-40"
+}
+
+test "a solved pond is counted once, and leads on to the next" {
+  player = Player()
+  player.solve_first_puddle()
+  player.tab.click("Start over")
+  player.solve_first_puddle()
+  player.tab.click("On to Puddle 2")
+  expect player.tab.texts(css(".pager hgroup")) == ["Puddle 2 1 solved"]
+  expect player.tally() == "0 of 3 ducks"
+}
+
+test "two tabs share a pond, and neither undoes the other's work" {
+  (first, second) = (Player(), Player())
+  first.tap("B2", :north)
+  second.tap("D3", :east)
+  expect first.tally() == "2 of 3 ducks" and first.tab.is_disabled("Undo")
+  second.tab.click("Lake")
+  expect first.tab.is_visible("Puddle 1")
+}
+
+test "a pond can be played when nothing can be saved" {
+  player = Player()
+  player.tab.set_storage_full(true)
+  player.solve_first_puddle()
+  expect player.tab.is_visible("You found the flock!")
+}
+
+test "a press that began on one pond does nothing to the next" {
+  player = Player()
+  player.tab.click("Next pond")
+  player.point("B2", :north)
+  player.tab.pointer_down()
+  player.tab.back()
+  player.tab.pointer_up()
+  expect player.tally() == "0 of 3 ducks"
+}

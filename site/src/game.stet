@@ -1,53 +1,80 @@
-// The game that's being played, and every way to change it.
+// The game that's being played, and every way to change it. The address says which pond is open,
+// and the notes on it are read from the saved journal.
+import router
+import storage
+import extra/undo
 import ./generator { Level }
+import ./journal { Journal, PondName }
 import ./moves { Move, Refusal }
 import ./notes { Notes }
 
-import extra/undo
-
-pub var level = Level.puddle
-
-live puzzle = generator.generate(@level, 1)
-pub live pond = @puzzle.pond
-
-pub var notes = Notes(@pond)
 pub var history = undo.History<Notes>.new()
 
 // Why the latest move did nothing.
 pub var refusal: Refusal? = none
 
+// Undo must never erase what was done in another tab.
+live saved = storage.slot("journal", Journal(), on.outside_change: forget_moves())
+
+pub live name = PondName.parse(router.fragment()) else @saved.value.latest()
+live puzzle = generator.generate(@name.level, @name.number)
+pub live pond = @puzzle.pond
+pub live notes = @saved.value.notes_on(@name, @pond)
+
 pub live is_solved = @notes.solve(@pond)
 pub live is_untouched = @notes == Notes(@pond)
+pub live solved_count = @saved.value.solved_count(@name.level)
 
-pub fn choose_level(level: Level) {
-  @level = level
-  @notes = Notes(@pond)
-  @history.clear()
-  @refusal = none
+task arrive {
+  restart on router.fragment()
+
+  opened = @name
+  forget_moves()
+  @saved.change(it => it.visit(opened))
+  if router.fragment() != opened.slug() { router.replace("#{opened.slug()}") }
 }
+
+pub fn open(chosen: PondName?) {
+  if chosen is some(other) and other != @name { router.step("#{other.slug()}") }
+}
+
+pub fn choose_level(level: Level) { open(@saved.value.latest_at(level)) }
 
 pub fn play(move: Move) {
   if @is_solved { return }
-  @refusal = none
-  current_pond = @pond
-  @history.change(edit @notes, (edit it) => moves.play(current_pond, edit it, move)) catch reason {
+  var changed = copy @notes
+  moves.play(@pond, edit changed, move) catch reason {
     @refusal = reason
+    return
   }
+
+  step_to(changed)
 }
 
-pub fn start_over() {
-  if @is_untouched { return }
-  @history.record(@notes)
-  @notes = Notes(@pond)
-  @refusal = none
-}
+pub fn start_over() { step_to(Notes(@pond)) }
 
 pub fn undo_move() {
-  @history.undo(edit @notes)
-  @refusal = none
+  var earlier = copy @notes
+  if @history.undo(edit earlier) { keep(earlier) }
 }
 
 pub fn redo_move() {
-  @history.redo(edit @notes)
+  var later = copy @notes
+  if @history.redo(edit later) { keep(later) }
+}
+
+fn step_to(changed: Notes) {
+  if changed != @notes { @history.record(@notes) }
+  keep(changed)
+}
+
+fn keep(changed: Notes) {
+  (open_name, open_pond) = (@name, @pond)
+  @saved.change(it => it.write(open_name, open_pond, changed))
+  @refusal = none
+}
+
+fn forget_moves() {
+  @history.clear()
   @refusal = none
 }

@@ -6,11 +6,47 @@ import ./wording
 
 pub view Panel() {
   <div class="panel">
+    <Pager/>
     <Tally/>
     <Message/>
-    if not game.is_solved { <Tools/> }
+    if game.is_solved { <NextPond/> } else { <Tools/> }
     <History/>
   </div>
+}
+
+view Pager() {
+  <div class="pager">
+    <button
+      class="ghost icon"
+      aria-label="Previous pond"
+      data-tip="Previous pond"
+      disabled={game.name.previous() is none}
+      on.click={game.open(game.name.previous())}
+    >
+      <Icon name={icons.chevron_left}/>
+    </button>
+    <hgroup>
+      <h2>"{game.name.level.title} {game.name.number}"</h2>
+      <p>"{game.solved_count} solved"</p>
+    </hgroup>
+    <button
+      class="ghost icon"
+      aria-label="Next pond"
+      data-tip="Next pond"
+      disabled={game.name.next() is none}
+      on.click={game.open(game.name.next())}
+    >
+      <Icon name={icons.chevron_right}/>
+    </button>
+  </div>
+}
+
+view NextPond() {
+  next = game.name.next() else return
+
+  <button class="primary onward" on.click={game.open(next)}>
+    "On to {next.level.title} {next.number}"<Icon name={icons.arrow_right}/>
+  </button>
 }
 
 view Tally() {

@@ -15,6 +15,12 @@ var pressed: Int? = none
 // The move that the pointer is about to make.
 pub live aim = if @gesture is some(gesture) { gesture.move(game.pond, game.notes) } else { none }
 
+task let_go_between_ponds {
+  restart on game.name
+
+  cancel()
+}
+
 pub fn choose_tool(tool: Tool) {
   @tool = tool
   cancel()
