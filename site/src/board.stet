@@ -52,7 +52,7 @@ fn animate(canvas: HTMLCanvasElement) {
       pond: game.pond,
       notes: game.notes,
       aim: pointer.aim,
-      motion,
+      motion: copy motion,
       seconds,
     })
   }

@@ -34,4 +34,4 @@ fn shortfall(pond: Pond, notes: Notes, pad: Pad) -> Text {
   "The pad at {pad.cell.name()} wants {arms(pad.number)} and has {pond.arms_at(notes.ducks, pad.cell)}."
 }
 
-fn arms(count: Int) -> Text { count.with_noun("arm", "arms") }
+pub fn arms(count: Int) -> Text { count.with_noun("arm", "arms") }

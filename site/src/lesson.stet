@@ -1,0 +1,123 @@
+// Puts a hint into words, and says what to mark on the pond.
+import ./grid { Cell, Duck }
+import ./hints { Hint }
+import ./moves
+import ./needs { Need }
+import ./notes { Notes }
+import ./pond { Pond }
+import ./wording { arms }
+
+// The nudge comes first, with only the `pads` marked. The reason comes with the other marks: gold
+// `sources`, the `wakes` of some, coral `rejects`, and crosses on arrows `blocked` by a full pad.
+pub data Lesson {
+  nudge: Text,
+  reason: Text,
+  remedy: Text,
+  pads: List<Cell> = [],
+  sources: List<Duck> = [],
+  wakes: List<Duck> = [],
+  rejects: List<Duck> = [],
+  blocked: List<Duck> = [],
+  mistake: Cell? = none,
+}
+
+pub fn Lesson.of(hint: Hint, pond: Pond, notes: Notes) -> Lesson {
+  match hint {
+    :wrong_duck(duck) => Lesson {
+      nudge: "One of your ducks is in the wrong place, or faces the wrong way.",
+      reason: "The pads can't all be satisfied with a duck at {duck.cell.name()} facing {duck.heading.name}.",
+      remedy: "Lift it",
+      mistake: duck.cell,
+    }
+    :lost_arrow(arrow) => Lesson {
+      nudge: "Somewhere in row {arrow.cell.row + 1}, you've rubbed out an arrow that a duck needs.",
+      reason: "A duck needs one of the arrows that you rubbed out at {arrow.cell.name()}.",
+      remedy: "Put back",
+      mistake: arrow.cell,
+    }
+    :deduce(:only_source(need, duck)) =>
+      only_source(pond, need, duck).crossing_out(need, pond, notes)
+    :deduce(:same_source(first, second, others)) =>
+      same_source(first, second, others).crossing_out(first, pond, notes)
+    :deduce(:dead_end(need, arrow, starved)) =>
+      dead_end(pond, notes, need, arrow, starved).crossing_out(starved, pond, notes)
+  }
+}
+
+fn only_source(pond: Pond, need: Need, duck: Duck) -> Lesson {
+  pads = pond.wake(duck).filter_map(arm => telling_pad(pond, arm, need))
+  suppliers = if need.missing == 1 { "arrow can supply it" } else { "arrows can supply them" }
+  Lesson {
+    nudge: "One duck sends an arm to {pads.map(pad => pad.name()).join(" and its other arm to ")}. Follow the diagonals back to find it.",
+    reason: "{wants(need)}, and only the gold {suppliers}. So a duck at {duck.cell.name()} faces {duck.heading.name}.",
+    remedy: "Place it",
+    pads,
+    sources: need.sources,
+    wakes: [duck],
+  }
+}
+
+// The pad on an arm that gives its duck away, or else the nearest.
+fn telling_pad(pond: Pond, arm: [Cell], need: Need) -> Cell? {
+  if need.pad is some(pad) and arm.has(pad) { return pad }
+  arm.first_where(cell => pond.pad_at(cell) is not none)
+}
+
+fn same_source(first: Need, second: Need, others: [Duck]) -> Lesson {
+  (one, other) = (subject(first), subject(second))
+  (nudge, reason) = if second.pad is none {
+    (
+      "Compare the arms that {one} still needs with the number of ducks left.",
+      "{wants(first)}, with {second.missing.with_noun("duck", "ducks")} left to place. So no duck is free to miss it, as the coral arrows do.",
+    )
+  } else {
+    (
+      "The arms that {one} and {other} are waiting for need the same source.",
+      "Whichever gold arrows supply {one} will fill {other} too. That leaves no room at {other} for the coral ones.",
+    )
+  }
+
+  Lesson {
+    nudge,
+    reason,
+    remedy: "Rub out",
+    pads: pads_of([first, second]),
+    sources: first.sources,
+    wakes: first.sources,
+    rejects: others,
+  }
+}
+
+fn dead_end(pond: Pond, notes: Notes, need: Need, arrow: Duck, starved: Need) -> Lesson {
+  Lesson {
+    nudge: "There are just {need.sources.size} arrows that could still supply {subject(need)}. Try each, and see what it leaves for {subject(starved)}.",
+    reason: "Suppose a duck at {arrow.cell.name()} faced {arrow.heading.name}. It would take its cell and fill pads, and too few gold arrows would still fit to supply {subject(starved)}.",
+    remedy: "Rub out",
+    pads: pads_of([need, starved]),
+    sources: needs.candidates(pond, notes).filter(source => could_supply(pond, source, starved)),
+    wakes: [arrow],
+    rejects: [arrow],
+  }
+}
+
+// The solver passes over arrows that would cross a full pad, but the player may still have them.
+fn Lesson.crossing_out(take self, need: Need, pond: Pond, notes: Notes) -> Lesson {
+  usable = needs.candidates(pond, notes)
+  @blocked = notes.showing_arrows()
+    .filter(arrow => could_supply(pond, arrow, need) and not usable.has(arrow))
+  if not @blocked.is_empty() { @reason += " Crossed arrows would hit a full pad." }
+  self
+}
+
+fn could_supply(pond: Pond, arrow: Duck, need: Need) -> Bool {
+  if need.pad is some(pad) { pond.wake_reaches(arrow, pad) } else { true }
+}
+
+fn pads_of(both: [Need]) -> List<Cell> { both.filter_map(need => need.pad) }
+
+fn subject(need: Need) -> Text { need.pad?.name() else "the flock" }
+
+fn wants(need: Need) -> Text {
+  pad = need.pad else return "The flock is {need.missing} short"
+  "{pad.name()} still needs {arms(need.missing)}"
+}
