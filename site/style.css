@@ -162,6 +162,18 @@ main > header p { color: var(--soft-ink) }
   background: #e6f1e6;
 }
 
+.message.hinting { background: #fff0bd }
+.message.won { background: #fde4ec; text-align: center }
+
+.hint {
+  width: 7.25rem;
+  padding: 0;
+  border-color: #e5b72e;
+  background: #ffd95a;
+}
+
+.hint:hover { background: #ffe383 }
+
 .tools, .switch, .history {
   display: flex;
   gap: 0.5rem;
@@ -201,4 +213,9 @@ main > header p { color: var(--soft-ink) }
   main > header p { font-size: 0.875rem }
   h1 { font-size: 1.75rem }
   .stage { margin-inline: -0.75rem }
+
+  /* The tools and the hint come straight after the pond, so that they fit on one screen with it. */
+  .panel { gap: 0.5rem; padding: 0.75rem }
+  .message { min-height: 6.5rem; font-size: 0.9375rem; line-height: 1.35 }
+  .pager { order: 1; margin: 0.25rem 0 -0.25rem; padding: 0; border: 0 }
 }

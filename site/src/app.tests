@@ -207,3 +207,41 @@ test "a press that began on one pond does nothing to the next" {
   player.tab.pointer_up()
   expect player.tally() == "0 of 3 ducks"
 }
+
+test "a hint pairs two pads, then says why, and then places their duck" {
+  player = Player()
+  player.tab.click("Hint")
+  settle()
+  expect player.message()
+    == "One duck sends an arm to B1 and its other arm to C4. Follow the diagonals back to find it."
+  expect player.cells_where(cell => player.color(cell, 0.45, 0.0).r == 255) == "B1 C4"
+  expect player.gold("D3") == ""
+
+  player.tab.click("Why?")
+  settle()
+  expect player.message().contains("So a duck at D3 faces east.") and player.gold("D3") == "e"
+  player.tab.click("Place it")
+  settle()
+  expect player.bill("D3") == :east and player.tab.is_visible("Hint")
+  player.tab.click("Undo")
+  expect player.tally() == "0 of 3 ducks" and player.tab.is_visible("Hint")
+}
+
+test "a hint finds a wrong duck, and goes once the player has mended it" {
+  player = Player()
+  player.tap("D1", :south)
+  player.tab.click("Hint")
+  player.tab.click("Why?")
+  expect player.message().contains("D1 facing south") and player.tab.is_visible("Lift it")
+  player.tap("D1", :south)
+  expect player.tab.is_visible("Hint")
+  player.tab.click("Hint")
+  player.tab.click("Next pond")
+  expect player.tab.is_visible("Hint")
+}
+
+test "hints alone finish a marsh" {
+  player = Player(address: "/#marsh-1", size: 9)
+  while not player.tab.is_visible("You found the flock!") { player.tab.click(css(".hint")) }
+  expect player.tally() == "8 of 8 ducks"
+}

@@ -3,6 +3,7 @@ import browser
 import ./paint/motion { Motion }
 import ./pointer
 import ./game
+import ./hinting
 import ./paint/picture { Scene }
 
 pub view Board() {
@@ -48,13 +49,21 @@ fn animate(canvas: HTMLCanvasElement) {
     is_still = Window.matches_media("(prefers-reduced-motion: reduce)")
     if not is_still { seconds += elapsed }
     motion = motion.advanced(game.pond, game.notes, if is_still { 10.0 } else { elapsed })
-    picture.draw(pen, fit(canvas), Scene {
-      pond: game.pond,
-      notes: game.notes,
-      aim: pointer.aim,
-      motion: copy motion,
-      seconds,
-    })
+    picture.draw(pen, fit(canvas), scene(motion, seconds))
+  }
+}
+
+fn scene(motion: Motion, seconds: F64) -> Scene {
+  // A pad under the pointer would light its arrows in the same colors as a hint's.
+  would_confuse = hinting.is_explained and pointer.aim is some(:tidy(_))
+  Scene {
+    pond: game.pond,
+    notes: game.notes,
+    aim: if would_confuse { none } else { pointer.aim },
+    lesson: hinting.shown,
+    is_explained: hinting.is_explained,
+    motion,
+    seconds,
   }
 }
 

@@ -4,6 +4,7 @@ import router
 import storage
 import extra/undo
 import ./generator { Level }
+import ./hints { Hint }
 import ./journal { Journal, PondName }
 import ./moves { Move, Refusal }
 import ./notes { Notes }
@@ -17,7 +18,7 @@ pub var refusal: Refusal? = none
 live saved = storage.slot("journal", Journal(), on.outside_change: forget_moves())
 
 pub live name = PondName.parse(router.fragment()) else @saved.value.latest()
-live puzzle = generator.generate(@name.level, @name.number)
+pub live puzzle = generator.generate(@name.level, @name.number)
 pub live pond = @puzzle.pond
 pub live notes = @saved.value.notes_on(@name, @pond)
 
@@ -50,6 +51,14 @@ pub fn play(move: Move) {
 
   step_to(changed)
 }
+
+pub fn follow(hint: Hint) {
+  var changed = copy @notes
+  hint.follow(edit changed)
+  step_to(changed)
+}
+
+pub fn forget_refusal() { @refusal = none }
 
 pub fn start_over() { step_to(Notes(@pond)) }
 

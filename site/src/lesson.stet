@@ -89,9 +89,17 @@ fn same_source(first: Need, second: Need, others: [Duck]) -> Lesson {
 }
 
 fn dead_end(pond: Pond, notes: Notes, need: Need, arrow: Duck, starved: Need) -> Lesson {
+  filled =
+    pond.pads.filter(pad => notes.missing(pond, pad) == 1 and pond.wake_reaches(arrow, pad.cell))
+  taken = if filled.is_empty() {
+    "that cell"
+  } else {
+    filled.map(pad => pad.cell.name()).join(" and ")
+  }
+
   Lesson {
     nudge: "There are just {need.sources.size} arrows that could still supply {subject(need)}. Try each, and see what it leaves for {subject(starved)}.",
-    reason: "Suppose a duck at {arrow.cell.name()} faced {arrow.heading.name}. It would take its cell and fill pads, and too few gold arrows would still fit to supply {subject(starved)}.",
+    reason: "Suppose a duck at {arrow.cell.name()} faced {arrow.heading.name}. It would fill {taken}. Then too few gold arrows would still fit to supply {subject(starved)}.",
     remedy: "Rub out",
     pads: pads_of([need, starved]),
     sources: needs.candidates(pond, notes).filter(source => could_supply(pond, source, starved)),

@@ -31,5 +31,6 @@ test "a dead end shows the supposed duck and the sources that it spoils" {
     notes,
   )
   expect names(lesson.rejects) == ["D2 east"] and names(lesson.sources) == ["B2 south"]
-  expect lesson.reason.contains("D2 faced east") and lesson.reason.contains("supply A1")
+  expect lesson.reason.contains("D2 faced east. It would fill C1.")
+    and lesson.reason.contains("supply A1")
 }

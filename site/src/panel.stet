@@ -1,6 +1,7 @@
 // The counts, messages and buttons beside the pond.
 import icons { Icon }
 import ./game
+import ./hinting
 import ./pointer
 import ./wording
 
@@ -8,8 +9,9 @@ pub view Panel() {
   <div class="panel">
     <Pager/>
     <Tally/>
-    <Message/>
     if game.is_solved { <NextPond/> } else { <Tools/> }
+    <Message/>
+    if not game.is_solved { <Tip/> }
     <History/>
   </div>
 }
@@ -63,11 +65,20 @@ view Tally() {
 }
 
 view Message() {
-  <div class="message" role="status">
+  <div
+    class="message"
+    class.hinting={hinting.shown is not none}
+    class.won={game.is_solved}
+    role="status"
+  >
     if game.is_solved {
       <h2>"You found the flock!"</h2>
     } else if game.refusal is some(reason) {
       <p>{wording.refusal(reason)}</p>
+    } else if hinting.shown is some(lesson) {
+      <p>
+        if hinting.is_explained { {lesson.reason} } else { {lesson.nudge} }
+      </p>
     } else {
       <p>{wording.progress(game.pond, game.notes)}</p>
     }
@@ -84,13 +95,28 @@ view Tools() {
         <Icon name={icons.pencil}/>"Pencil"
       </button>
     </div>
+    <HintButton/>
   </div>
+}
+
+view Tip() {
   <p class="tip">
     match pointer.tool {
       :duck => "Tap an arrow to place a duck facing that way. Drag a duck to turn it, or tap to lift it."
       :pencil => "Tap an arrow to rub it out or put it back. Tap a full pad to rub out all that reach it."
     }
   </p>
+}
+
+view HintButton() {
+  <button class="hint" on.click={hinting.ask()}>
+    <Icon name={icons.lightbulb}/>
+    match hinting.shown {
+      none => "Hint"
+      some(lesson) if hinting.is_explained => "{lesson.remedy}"
+      some(_) => "Why?"
+    }
+  </button>
 }
 
 view History() {

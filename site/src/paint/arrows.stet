@@ -37,6 +37,13 @@ pub fn light(pen: Pen, arrow: Duck, color: Str) {
   draw(pen, arrow, 0.036, "#153c46")
 }
 
+pub fn cross_out(pen: Pen, arrow: Duck) {
+  dot(pen, spot(arrow), 0.125, "rgb(12 52 64 / 0.8)")
+  for stroke in [Point(0.06, 0.06), Point(0.06, -0.06)] {
+    line(pen, [spot(arrow) - stroke, spot(arrow) + stroke], 0.03, coral)
+  }
+}
+
 fn spot(arrow: Duck) -> Point { center(arrow.cell) + ahead(arrow.heading) * 0.26 }
 
 fn draw(pen: Pen, arrow: Duck, width: F64, color: Str) {

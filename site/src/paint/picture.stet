@@ -3,6 +3,8 @@ import browser
 import math { pi }
 import ./brush { Pen, fill, label, noise, placed, ring, stroke, faded }
 import ./plants
+import ./advice
+import ../lesson { Lesson }
 import ./arrows
 import ./ducks { Breed }
 import ./wakes
@@ -15,7 +17,15 @@ import ../layout { Point, ahead, center }
 import ../pond { Pond }
 
 // All that a frame shows.
-pub data Scene { pond: Pond, notes: Notes, aim: Move?, motion: Motion, seconds: F64 }
+pub data Scene {
+  pond: Pond,
+  notes: Notes,
+  aim: Move?,
+  lesson: Lesson?,
+  is_explained: Bool,
+  motion: Motion,
+  seconds: F64,
+}
 
 pub fn draw_backdrop(pen: Pen, width: F64) {
   start(pen, width / 100.0, 0.0)
@@ -29,6 +39,11 @@ pub fn draw(pen: Pen, width: F64, scene: Scene) {
   for duck, age in scene.motion.ducks { wakes.draw(pen, scene.pond, duck, age, scene.seconds) }
   if scene.aim is some(:place(duck)) { wakes.outline(pen, scene.pond, duck, "#d5f6f8") }
   arrows.draw_all(pen, scene.pond, scene.notes, scene.aim)
+  if scene.lesson is some(lesson) {
+    if scene.is_explained { advice.draw_reason(pen, scene.pond, lesson, scene.seconds) }
+    advice.draw_nudge(pen, lesson, scene.seconds)
+  }
+
   draw_plants(pen, scene)
   draw_ducks(pen, scene)
 }

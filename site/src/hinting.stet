@@ -1,0 +1,42 @@
+// The hint that's showing. Asking gives a nudge, then the reason, and then makes the move.
+import ./game
+import ./hints { Hint }
+import ./lesson { Lesson }
+
+var asked: Hint? = none
+var has_asked_why = false
+
+live available = hints.choose(game.puzzle, game.notes)
+
+// A hint stays while the player works on it. It goes when it's out of date, or to let a refusal
+// show.
+live is_current = @asked is not none and @asked == @available and game.refusal is none
+
+pub live shown = if @is_current and @asked is some(hint) {
+  Lesson.of(hint, game.pond, game.notes)
+} else {
+  none
+}
+
+pub live is_explained = @is_current and @has_asked_why
+
+task drop_stale_hint {
+  restart on @is_current
+
+  if not @is_current { dismiss() }
+}
+
+pub fn ask() {
+  if not @is_current {
+    @asked = @available
+    @has_asked_why = false
+  } else if not @has_asked_why {
+    @has_asked_why = true
+  } else if @asked.take() is some(hint) {
+    game.follow(hint)
+  }
+
+  game.forget_refusal()
+}
+
+pub fn dismiss() { @asked = none }
