@@ -7,7 +7,7 @@
 //     4 . . 1 1 0
 //     5 0 1 1 . 1
 import test_tabs { open_tab, wait }
-import test_tabs { css }
+import test_tabs { css, wait }
 import ./grid { Heading }
 import ./playing { Player, settle }
 
@@ -244,4 +244,24 @@ test "hints alone finish a marsh" {
   player = Player(address: "/#marsh-1", size: 9)
   while not player.tab.is_visible("You found the flock!") { player.tab.click(css(".hint")) }
   expect player.tally() == "8 of 8 ducks"
+}
+
+test "success sets the flock swimming, and Undo brings it home" {
+  player = Player()
+  player.solve_first_puddle()
+  settle()
+  expect player.bill("B2") == :north and player.arrows("D1") == "nesw"
+  wait(2s)
+  expect player.bill("B2") is none and player.arrows("D1") == ""
+  player.tab.click("Undo")
+  settle()
+  expect player.bill("B2") == :north and player.plant("B1") == "full"
+}
+
+test "the flock stays put for someone who wants less motion" {
+  player = Player()
+  player.tab.set_reduced_motion(true)
+  player.solve_first_puddle()
+  wait(3s)
+  expect player.bill("B2") == :north and player.tab.is_visible("You found the flock!")
 }

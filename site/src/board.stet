@@ -45,10 +45,14 @@ fn animate(canvas: HTMLCanvasElement) {
     elapsed = min(now - last_frame, 100.0) / 1000.0
     last_frame = now
 
-    // For someone who wants less motion, the water is still and everything arrives at once.
-    is_still = Window.matches_media("(prefers-reduced-motion: reduce)")
-    if not is_still { seconds += elapsed }
-    motion = motion.advanced(game.pond, game.notes, if is_still { 10.0 } else { elapsed })
+    if Window.matches_media("(prefers-reduced-motion: reduce)") {
+      motion.settle(game.pond, game.notes)
+    } else {
+      seconds += elapsed
+      if edit motion.swim is some(swim) { swim.lure = pointer.position }
+      motion.advance(game.pond, game.notes, elapsed)
+    }
+
     picture.draw(pen, fit(canvas), scene(motion, seconds))
   }
 }

@@ -9,9 +9,9 @@ pub view Panel() {
   <div class="panel">
     <Pager/>
     <Tally/>
-    if game.is_solved { <NextPond/> } else { <Tools/> }
+    if not game.is_solved { <Tools/> }
     <Message/>
-    if not game.is_solved { <Tip/> }
+    if game.is_solved { <NextPond/> } else { <Tip/> }
     <History/>
   </div>
 }
@@ -73,6 +73,7 @@ view Message() {
   >
     if game.is_solved {
       <h2>"You found the flock!"</h2>
+      <p>"Every ripple is accounted for. Point at the water, and the ducks will follow you."</p>
     } else if game.refusal is some(reason) {
       <p>{wording.refusal(reason)}</p>
     } else if hinting.shown is some(lesson) {

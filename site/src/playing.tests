@@ -6,10 +6,11 @@ import ./sketches { cell_at }
 // A tab, and how many cells wide its pond is.
 pub data Player { tab: BrowserTab, size: Int = 5 }
 
-// Drawing is slow in a test, so the tab has few frames.
+// Drawing is slow in a test, so the tab is small and has few frames.
 pub fn Player.new(address: Str = "/", size: Int = 5) -> Player {
   tab = open_tab(address)
   tab.set_frame_rate(10)
+  tab.resize(1000, 600)
   Player { tab, size }
 }
 

@@ -13,7 +13,13 @@ var gesture: Gesture? = none
 var pressed: Int? = none
 
 // The move that the pointer is about to make.
-pub live aim = if @gesture is some(gesture) { gesture.move(game.pond, game.notes) } else { none }
+pub live aim = if not game.is_solved and @gesture is some(gesture) {
+  gesture.move(game.pond, game.notes)
+} else {
+  none
+}
+
+pub live position = @gesture?.to
 
 task let_go_between_ponds {
   restart on game.name

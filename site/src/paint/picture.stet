@@ -3,6 +3,7 @@ import browser
 import math { pi }
 import ./brush { Pen, fill, label, noise, placed, ring, stroke, faded }
 import ./plants
+import ../swim { Swim }
 import ./advice
 import ../lesson { Lesson }
 import ./arrows
@@ -35,6 +36,25 @@ pub fn draw_backdrop(pen: Pen, width: F64) {
 pub fn draw(pen: Pen, width: F64, scene: Scene) {
   start(pen, layout.cell_width(scene.pond, width), width * layout.margin)
   draw_glints(pen, F64(scene.pond.size), scene.seconds)
+  if scene.motion.swim is some(swim) {
+    if swim.pace() < 1.0 {
+      faded(pen, 1.0 - swim.pace(), () => draw_workings(pen, scene))
+    }
+
+    wakes.draw_trails(pen, swim)
+    draw_pads(pen, scene, swim.pads)
+    draw_swimmers(pen, swim, scene.seconds)
+  } else {
+    draw_workings(pen, scene)
+    draw_pads(pen, scene, scene.pond.pads.map(pad => center(pad.cell)))
+    draw_ducks(pen, scene)
+  }
+
+  draw_reeds(pen, scene)
+}
+
+// The marks on the water that are only there for the puzzle.
+fn draw_workings(pen: Pen, scene: Scene) {
   draw_grid(pen, scene.pond)
   for duck, age in scene.motion.ducks { wakes.draw(pen, scene.pond, duck, age, scene.seconds) }
   if scene.aim is some(:place(duck)) { wakes.outline(pen, scene.pond, duck, "#d5f6f8") }
@@ -43,9 +63,6 @@ pub fn draw(pen: Pen, width: F64, scene: Scene) {
     if scene.is_explained { advice.draw_reason(pen, scene.pond, lesson, scene.seconds) }
     advice.draw_nudge(pen, lesson, scene.seconds)
   }
-
-  draw_plants(pen, scene)
-  draw_ducks(pen, scene)
 }
 
 fn start(pen: Pen, scale: F64, offset: F64) {
@@ -90,18 +107,20 @@ fn draw_grid(pen: Pen, pond: Pond) {
   }
 }
 
-fn draw_plants(pen: Pen, scene: Scene) {
-  for pad in scene.pond.pads {
+fn draw_pads(pen: Pen, scene: Scene, pad_places: [Point]) {
+  for i, pad in scene.pond.pads {
     arms = scene.pond.arms_at(scene.notes.ducks, pad.cell)
     seed = seed_of(pad.cell)
-    placed(pen, center(pad.cell), 0.0, () => {
+    placed(pen, pad_places[i], 0.0, () => {
       plants.draw_pad(pen, pad.number, arms, seed, scene.seconds)
       if scene.motion.flowers.get(pad.cell) is some(age) {
         plants.draw_flower(pen, spring(age * 2.0 - 0.4), seed)
       }
     })
   }
+}
 
+fn draw_reeds(pen: Pen, scene: Scene) {
   for cell in scene.pond.reeds {
     placed(pen, center(cell), 0.0, () => plants.draw_reeds(pen, seed_of(cell), scene.seconds))
   }
@@ -123,7 +142,19 @@ fn draw_ducks(pen: Pen, scene: Scene) {
 }
 
 fn draw_sitting_duck(pen: Pen, duck: Duck, seconds: F64) {
-  own_time = seconds + seed_of(duck.cell)
-  angle = ahead(duck.heading).angle() + 0.04 * (own_time * 1.6).sin()
-  placed(pen, center(duck.cell), angle, () => ducks.draw(pen, Breed.at(duck.cell), own_time))
+  draw_duck(pen, duck.cell, center(duck.cell), ahead(duck.heading).angle(), seconds)
+}
+
+fn draw_swimmers(pen: Pen, swim: Swim, seconds: F64) {
+  for duck in swim.swimmers { draw_duck(pen, duck.home, duck.at, duck.angle, seconds) }
+}
+
+fn draw_duck(pen: Pen, home: Cell, at: Point, angle: F64, seconds: F64) {
+  own_time = seconds + seed_of(home)
+  placed(
+    pen,
+    at,
+    angle + 0.04 * (own_time * 1.6).sin(),
+    () => ducks.draw(pen, Breed.at(home), own_time),
+  )
 }

@@ -1,11 +1,13 @@
 // The V of ripples behind a duck. Each arm's length comes from the rules, so it stops where they
 // do.
 import browser
+import ../swim { Ripple, Swim, ripple_life }
 import ./brush { Pen, faded, fill, line, placed, stroke, trace_path }
 import ../grid { Cell, Diagonal, Duck }
 import ../layout { Point, along, center }
 import ../pond { Pond }
 
+const foam = "#e2fbff"
 const ripple_gap = 0.17
 const cells_per_second = 9.0
 
@@ -34,6 +36,27 @@ pub fn outline(pen: Pen, pond: Pond, duck: Duck, color: Str) {
   pen.set_line_dash(List<F64>())
 }
 
+// The wakes of the swimming flock, clipped so that they stay off the bank.
+pub fn draw_trails(pen: Pen, swim: Swim) {
+  size = F64(swim.pond.size)
+  pen.save()
+  pen.begin_path()
+  pen.rect(-0.03 * size, -0.03 * size, 1.06 * size, 1.06 * size)
+  pen.clip()
+  for ripple in swim.ripples { draw_trailing(pen, ripple) }
+  pen.restore()
+}
+
+// Behind a swimming duck, each ripple spreads to both sides, and together they make its V.
+fn draw_trailing(pen: Pen, ripple: Ripple) {
+  radius = 0.17 + ripple.age * 0.42
+  for side in [-1.15, 1.15] {
+    pen.begin_path()
+    pen.arc(ripple.at.x, ripple.at.y, radius, ripple.angle + side - 0.4, ripple.angle + side + 0.4)
+    faded(pen, 0.5 * (1.0 - ripple.age / ripple_life), () => stroke(pen, 0.026, foam))
+  }
+}
+
 fn half_width(distance: F64) -> F64 { 0.02 + 0.085 * distance.sqrt() }
 
 fn draw_arm(pen: Pen, length: F64, seconds: F64) {
@@ -46,7 +69,7 @@ fn draw_arm(pen: Pen, length: F64, seconds: F64) {
     pen.move_to(distance - spread * 0.5, -spread)
     pen.quadratic_curve_to(distance + spread * 0.5, 0, distance - spread * 0.5, spread)
     swell = 0.62 + 0.25 * (distance * 3.5 - seconds * 2.6).sin()
-    faded(pen, min(swell, (length - distance) * 5.0), () => stroke(pen, 0.028, "#e2fbff"))
+    faded(pen, min(swell, (length - distance) * 5.0), () => stroke(pen, 0.028, foam))
     distance += ripple_gap
   }
 }

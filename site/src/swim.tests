@@ -1,0 +1,40 @@
+import ./generator { Level }
+
+test "each duck waits, and then sets off the way that it faces" {
+  puzzle = generator.generate(:puddle, 1)
+  var swim = Swim(puzzle.pond, puzzle.flock)
+  for _ in 0..10 { swim.advance(0.1) }
+  expect swim.swimmers.map(duck => duck.at) == puzzle.flock.map(duck => center(duck.cell))
+  for _ in 0..12 { swim.advance(0.1) }
+  for i, duck in puzzle.flock {
+    travel = swim.swimmers[i].at - center(duck.cell)
+    expect (travel / travel.length() - ahead(duck.heading)).length() < 0.01
+  }
+}
+
+test "the flock keeps swimming, off the bank and out of the reeds" {
+  puzzle = generator.generate(each(Level.puddle, Level.lake, Level.marsh), each(1..=3))
+  size = F64(puzzle.pond.size)
+  var swim = Swim(puzzle.pond, puzzle.flock)
+  var traveled = List.filled(puzzle.flock.size, 0.0)
+  for _ in 0..600 {
+    before = copy swim.swimmers
+    swim.advance(0.1)
+    for i, duck in swim.swimmers {
+      traveled[i] += (duck.at - before[i].at).length()
+      expect 0.25 < duck.at.x < size - 0.25 and 0.25 < duck.at.y < size - 0.25
+      expect puzzle.pond.reeds.all(reed => (duck.at - center(reed)).length() > 0.5)
+    }
+  }
+
+  expect traveled.all(cells => cells > 15.0)
+  expect swim.ripples.size <= 17 * puzzle.flock.size
+}
+
+test "the first duck comes to a lure" {
+  puzzle = generator.generate(:puddle, 1)
+  lure = Point(each(0.8, 4.2), 4.2)
+  var swim = Swim { ..Swim(puzzle.pond, puzzle.flock), lure }
+  for _ in 0..200 { swim.advance(0.1) }
+  expect (swim.swimmers[0].at - lure).length() < 1.0
+}
