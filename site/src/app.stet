@@ -1,13 +1,14 @@
 // Wakes on the Pond: find the hidden ducks from the ripples that reach the lily pads.
 import widgets/tabs
 import widgets/tooltips
+import ./keyboard
 import ./panel { Panel }
 import ./board { Board }
 import ./game
 import ./generator { Level }
 
 view Page() {
-  <main class="light">
+  <main class="light" on.keydown={keyboard.press(event)}>
     <header>
       <h1>"Wakes " <em>"on the"</em> " Pond"</h1>
       <p>"Find the hidden ducks by the ripples they leave."</p>

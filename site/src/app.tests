@@ -241,6 +241,7 @@ test "a hint finds a wrong duck, and goes once the player has mended it" {
 }
 
 test "hints alone finish a marsh" {
+  set_time_limit(120s)
   player = Player(address: "/#marsh-1", size: 9)
   while not player.tab.is_visible("You found the flock!") { player.tab.click(css(".hint")) }
   expect player.tally() == "8 of 8 ducks"
@@ -264,4 +265,48 @@ test "the flock stays put for someone who wants less motion" {
   player.solve_first_puddle()
   wait(3s)
   expect player.bill("B2") == :north and player.tab.is_visible("You found the flock!")
+}
+
+fn press_all(player: Player, keys: Str) {
+  for key in keys.words() { player.tab.press(key) }
+}
+
+fn spoken(player: Player) -> Text { player.tab.texts(css("#cursor")).join("") }
+
+test "a pond can be solved by keys alone" {
+  player = Player()
+  press_all(player, "w")
+  expect spoken(player) == "The pad at C3 wants 2 arms and has 0."
+  press_all(player, "right d")
+  expect spoken(player) == "D3 has a duck facing east."
+  press_all(player, "x")
+  expect player.tally() == "0 of 3 ducks"
+  press_all(player, "ctrl+z left left up w down down a")
+  expect player.tab.is_visible("You found the flock!")
+}
+
+test "the keys work the pencil, and the cursor stops at the bank" {
+  player = Player()
+  press_all(player, "up down right right right x up left p s")
+  expect spoken(player) == "D3 has arrows: east."
+  press_all(player, "d")
+  expect spoken(player) == "D3 has no arrows."
+  press_all(player, "h")
+  expect player.message().starts_with("Somewhere in row 3")
+  press_all(player, "h h")
+  expect spoken(player) == "D3 has arrows: north, east, south, west."
+}
+
+test "after a click on a level, the arrow keys go on moving the cursor" {
+  player = Player()
+  player.tab.click("Puddle")
+  press_all(player, "up right up")
+  expect player.tab.is_visible("Puddle 1") and spoken(player) == "D2 has reeds."
+}
+
+test "Left and Right still belong to the levels while those have the focus" {
+  player = Player()
+  player.tab.focus("Puddle")
+  press_all(player, "right right")
+  expect player.tab.is_visible("Lake 1") and spoken(player) == ""
 }

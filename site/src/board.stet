@@ -4,6 +4,8 @@ import ./paint/motion { Motion }
 import ./pointer
 import ./game
 import ./hinting
+import ./keyboard
+import ./wording
 import ./paint/picture { Scene }
 
 pub view Board() {
@@ -11,10 +13,14 @@ pub view Board() {
     <canvas aria-hidden="true" on.mount={await keep_backdrop(element)}></canvas>
     <canvas
       id="pond"
-      role="img"
-      aria-label="The pond"
+      role="application"
+      aria-label="The pond. The arrow keys move, and W, A, S and D choose a heading."
       on.mount={await animate(element)}
-      on.pointerdown={pointer.press(event)}
+      tabindex="0"
+      on.pointerdown={
+        keyboard.hide_cursor()
+        pointer.press(event)
+      }
       on.pointermove={pointer.slide(event)}
       on.pointerup={pointer.release(event)}
       on.pointercancel={pointer.cancel()}
@@ -22,6 +28,9 @@ pub view Board() {
       on.contextmenu={event.prevent_default()}
       class.aiming={pointer.aim is not none}
     ></canvas>
+    <p class="sr-only" id="cursor" aria-live="polite">
+      if keyboard.cursor is some(cell) { {wording.contents(game.pond, game.notes, cell)} }
+    </p>
   </div>
 }
 
@@ -58,12 +67,15 @@ fn animate(canvas: HTMLCanvasElement) {
 }
 
 fn scene(motion: Motion, seconds: F64) -> Scene {
+  aim = if pointer.aim is none { keyboard.aim } else { pointer.aim }
+
   // A pad under the pointer would light its arrows in the same colors as a hint's.
-  would_confuse = hinting.is_explained and pointer.aim is some(:tidy(_))
+  would_confuse = hinting.is_explained and aim is some(:tidy(_))
   Scene {
     pond: game.pond,
     notes: game.notes,
-    aim: if would_confuse { none } else { pointer.aim },
+    aim: if would_confuse { none } else { aim },
+    cursor: keyboard.cursor,
     lesson: hinting.shown,
     is_explained: hinting.is_explained,
     motion,

@@ -1,4 +1,5 @@
 // What the page says about the state of play.
+import ./grid { Cell }
 import ./moves { Refusal }
 import ./notes { Notes }
 import ./pond { Pad, Pond }
@@ -28,6 +29,19 @@ pub fn progress(pond: Pond, notes: Notes) -> Text {
   } else {
     "{waiting.size.with_noun("pad is", "pads are")} still waiting for ripples."
   }
+}
+
+// What's in a cell, for someone who can't see the canvas.
+pub fn contents(pond: Pond, notes: Notes, cell: Cell) -> Text {
+  if pond.pad_at(cell) is some(pad) { return shortfall(pond, notes, pad) }
+  if pond.reeds.has(cell) { return "{cell.name()} has reeds." }
+  if notes.duck_at(cell) is some(duck) {
+    return "{cell.name()} has a duck facing {duck.heading.name}."
+  }
+
+  headings = notes.arrows.filter(arrow => arrow.cell == cell).map(arrow => arrow.heading.name)
+  if headings.is_empty() { return "{cell.name()} has no arrows." }
+  "{cell.name()} has arrows: {headings.join(", ")}."
 }
 
 fn shortfall(pond: Pond, notes: Notes, pad: Pad) -> Text {

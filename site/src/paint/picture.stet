@@ -22,6 +22,7 @@ pub data Scene {
   pond: Pond,
   notes: Notes,
   aim: Move?,
+  cursor: Cell?,
   lesson: Lesson?,
   is_explained: Bool,
   motion: Motion,
@@ -56,6 +57,11 @@ pub fn draw(pen: Pen, width: F64, scene: Scene) {
 // The marks on the water that are only there for the puzzle.
 fn draw_workings(pen: Pen, scene: Scene) {
   draw_grid(pen, scene.pond)
+  if scene.cursor is some(cell) {
+    trace_cell(pen, cell)
+    stroke(pen, 0.045, "white")
+  }
+
   for duck, age in scene.motion.ducks { wakes.draw(pen, scene.pond, duck, age, scene.seconds) }
   if scene.aim is some(:place(duck)) { wakes.outline(pen, scene.pond, duck, "#d5f6f8") }
   arrows.draw_all(pen, scene.pond, scene.notes, scene.aim)
@@ -90,11 +96,15 @@ fn draw_glints(pen: Pen, size: F64, seconds: F64) {
   }
 }
 
+fn trace_cell(pen: Pen, cell: Cell) {
+  pen.begin_path()
+  pen.round_rect(F64(cell.column) + 0.02, F64(cell.row) + 0.02, 0.96, 0.96, [0.14])
+}
+
 // The cells are checkered because a wake stays on its duck's color, which makes it easy to follow.
 fn draw_grid(pen: Pen, pond: Pond) {
   for cell in pond.cells() {
-    pen.begin_path()
-    pen.round_rect(F64(cell.column) + 0.02, F64(cell.row) + 0.02, 0.96, 0.96, [0.14])
+    trace_cell(pen, cell)
     is_light = (cell.column + cell.row) % 2 == 0
     fill(pen, if is_light { "rgb(190 245 240 / 0.09)" } else { "rgb(0 30 50 / 0.07)" })
   }

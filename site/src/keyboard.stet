@@ -1,0 +1,81 @@
+// Playing by keys. One list of commands feeds both the keys and the help.
+import widgets/shortcuts { Command }
+import ./game
+import ./grid { Cell, Duck, Heading }
+import ./hinting
+import ./moves { Move }
+import ./pointer
+
+pub type Action = go(Heading) | choose(Heading) | touch | swap_tool | hint | undo | redo
+
+pub const commands: List<Command<Action>> = [
+  Command { id: :go(:north), label: "Move up", keys: "up" },
+  Command { id: :go(:west), label: "Move left", keys: "left" },
+  Command { id: :go(:south), label: "Move down", keys: "down" },
+  Command { id: :go(:east), label: "Move right", keys: "right" },
+  Command { id: :touch, label: "Tap a duck or a pad", keys: "x" },
+  Command { id: :swap_tool, label: "Duck or pencil", keys: "p" },
+  Command { id: :hint, label: "Hint", keys: "h" },
+  Command { id: :choose(:north), label: "North arrow", keys: "w" },
+  Command { id: :choose(:west), label: "West arrow", keys: "a" },
+  Command { id: :choose(:south), label: "South arrow", keys: "s" },
+  Command { id: :choose(:east), label: "East arrow", keys: "d" },
+  Command { id: :undo, label: "Undo", keys: "mod+z" },
+  Command { id: :redo, label: "Redo", keys: "mod+shift+z" },
+]
+
+var listener = shortcuts.Listener()
+
+// The cell that the keys act on. There's none until they're used.
+pub var cursor: Cell? = none
+
+// A pad under the cursor lights its arrows, as it does under the pointer.
+pub live aim: Move? = if @cursor is some(cell) and game.pond.pad_at(cell) is some(pad) {
+  :tidy(pad)
+} else {
+  none
+}
+
+task hide_cursor_between_ponds {
+  restart on game.name, game.is_solved
+
+  hide_cursor()
+}
+
+pub fn hide_cursor() { @cursor = none }
+
+pub fn press(event: KeyEvent) {
+  chosen = @listener.press(event, commands) else return
+  if event.repeat and chosen is not :go(_) | :undo | :redo { return }
+  match chosen {
+    :hint => hinting.ask()
+    :undo => game.undo_move()
+    :redo => game.redo_move()
+    :swap_tool => pointer.choose_tool(if pointer.tool == :duck { :pencil } else { :duck })
+    else => act_at_cursor(chosen)
+  }
+}
+
+fn act_at_cursor(chosen: Action) {
+  if game.is_solved { return }
+  pointer.cancel()
+  Window.focus("pond")
+
+  // The first key only shows the cursor, so that nothing happens where nobody was looking.
+  cell = @cursor else {
+    @cursor = Cell.at(game.pond.size / 2, game.pond.size / 2)
+    return
+  }
+
+  match chosen {
+    :go(way) => {
+      if Cell.at(cell.column + way.dx, cell.row + way.dy) is some(next)
+          and game.pond.contains(next) {
+        @cursor = next
+      }
+    }
+    :choose(heading) if pointer.tool == :duck => game.play(:place(Duck { cell, heading }))
+    :choose(heading) => game.play(:toggle_arrow(Duck { cell, heading }))
+    else => game.play(@aim else :lift(cell))
+  }
+}
