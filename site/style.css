@@ -22,7 +22,8 @@ main {
   display: grid;
   grid-template:
     "stage header" auto
-    "stage panel" 1fr / minmax(0, max(26rem, min(100dvh - 2rem, 60rem))) var(--side);
+    "stage panel" auto
+    "stage example" 1fr / minmax(0, max(26rem, min(100dvh - 2rem, 60rem))) var(--side);
   gap: 0.75rem 2rem;
   justify-content: center;
   padding: 1rem 1.5rem;
@@ -34,7 +35,7 @@ main > header {
   grid-area: header;
   display: grid;
   gap: 0.25rem;
-  padding-top: 1rem;
+  padding-top: 0.5rem;
 }
 
 h1 {
@@ -103,12 +104,14 @@ main > header p { color: var(--soft-ink) }
 }
 
 #pond {
+  border-radius: 12%;
   touch-action: pinch-zoom;
   user-select: none;
   -webkit-tap-highlight-color: transparent;
 }
 
 #pond.aiming { cursor: pointer }
+#pond.has-cursor { outline: none }
 
 /* The panel */
 
@@ -188,7 +191,7 @@ main > header p { color: var(--soft-ink) }
   background: #efebd6;
 }
 
-.switch button { border: 0; background: none; box-shadow: none }
+.switch button { padding-inline: 0.4rem; border: 0; background: none; box-shadow: none }
 .switch [aria-pressed="true"] { color: white; background: var(--water) }
 
 .tip { font-size: 0.875rem; color: var(--soft-ink) }
@@ -202,9 +205,36 @@ main > header p { color: var(--soft-ink) }
 
 .history button { padding-inline: 0.25rem }
 
+/* The rules */
+
+.example {
+  grid-area: example;
+  align-self: start;
+  position: relative;
+  display: grid;
+  place-content: end center;
+  width: 100%;
+  aspect-ratio: 74 / 44;
+  padding-bottom: 1.1rem;
+  border-radius: 1.25rem;
+  color: white;
+  background: var(--water);
+}
+
+.example canvas { position: absolute; inset: 0; width: 100%; height: 100% }
+.example button { position: relative; background: var(--paper) }
+
+dialog.help { width: 42rem; max-width: calc(100vw - 2rem); color: var(--ink); background: var(--paper) }
+.help header { display: flex; align-items: center; justify-content: space-between }
+.help h2 { margin: 0; font-size: 1.5rem }
+.help h3 { margin: 1rem 0 0.25rem }
+.help ul { margin: 0.25rem 0; padding-left: 1.25rem }
+.help li + li { margin-top: 0.25rem }
+.help dl { display: block; columns: 16rem; column-gap: 2rem; margin: 0; font-size: 0.875rem }
+
 @media (max-width: 52rem) {
   main {
-    grid-template: "header" "stage" "panel" / minmax(0, 36rem);
+    grid-template: "header" "stage" "panel" "example" / minmax(0, clamp(22rem, 100dvh - 2rem, 36rem));
     gap: 0.25rem;
     padding: 0 0.75rem 1rem;
   }
@@ -213,6 +243,7 @@ main > header p { color: var(--soft-ink) }
   main > header p { font-size: 0.875rem }
   h1 { font-size: 1.75rem }
   .stage { margin-inline: -0.75rem }
+  .example { margin-top: 0.5rem }
 
   /* The tools and the hint come straight after the pond, so that they fit on one screen with it. */
   .panel { gap: 0.5rem; padding: 0.75rem }

@@ -2,6 +2,7 @@
 import widgets/tabs
 import widgets/tooltips
 import ./keyboard
+import ./help { Help }
 import ./panel { Panel }
 import ./board { Board }
 import ./game
@@ -24,6 +25,7 @@ view Page() {
     </header>
     <tabs.Panel id="levels" class="stage"><Board/></tabs.Panel>
     <Panel/>
+    <Help/>
     <tooltips.Tooltips/>
   </main>
 }

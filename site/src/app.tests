@@ -310,3 +310,24 @@ test "Left and Right still belong to the levels while those have the focus" {
   press_all(player, "right right")
   expect player.tab.is_visible("Lake 1") and spoken(player) == ""
 }
+
+test "the help opens and closes, and keys don't reach the pond behind it" {
+  player = Player()
+  player.tab.click("How to play")
+  expect player.tab.is_visible("Working it out")
+  press_all(player, "h escape")
+  expect not player.tab.is_visible("Working it out") and player.tab.is_visible("Hint")
+}
+
+test "on a phone, the pond, the tools and a hint fit on one screen" {
+  player = Player(address: "/#marsh-1", size: 9)
+  player.tab.resize(360, 740)
+  press_all(player, "h h")
+  message = player.tab.bounding_box(css(".message"))
+  expect message.y + message.height <= 740.0 and not player.tab.overflows_horizontally(css("html"))
+}
+
+test "random clicks and keys never break the page" {
+  set_time_limit(120s)
+  Player().tab.run_random_steps(60)
+}

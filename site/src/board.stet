@@ -26,6 +26,7 @@ pub view Board() {
       on.pointercancel={pointer.cancel()}
       on.pointerleave={pointer.leave(event)}
       on.contextmenu={event.prevent_default()}
+      class.has-cursor={keyboard.cursor is not none}
       class.aiming={pointer.aim is not none}
     ></canvas>
     <p class="sr-only" id="cursor" aria-live="polite">

@@ -11,6 +11,16 @@ pub fn noise(seed: F64) -> F64 {
   scrambled - scrambled.floor()
 }
 
+// Wipes the canvas, and makes one unit `scale` pixels, with the origin `offset` pixels in.
+pub fn start(pen: Pen, scale: F64, offset: F64) {
+  pen.reset_transform()
+  pen.clear_rect(0, 0, pen.canvas.width, pen.canvas.height)
+  pen.translate(offset, offset)
+  pen.scale(scale, scale)
+  pen.line_cap = :round
+  pen.line_join = :round
+}
+
 // Runs `draw` with the origin moved to `at`, and the x axis turned to `angle`.
 pub fn placed(pen: Pen, at: Point, angle: F64, draw: fn()) {
   pen.save()

@@ -30,12 +30,12 @@ pub data Scene {
 }
 
 pub fn draw_backdrop(pen: Pen, width: F64) {
-  start(pen, width / 100.0, 0.0)
+  brush.start(pen, width / 100.0, 0.0)
   scenery.draw(pen)
 }
 
 pub fn draw(pen: Pen, width: F64, scene: Scene) {
-  start(pen, layout.cell_width(scene.pond, width), width * layout.margin)
+  brush.start(pen, layout.cell_width(scene.pond, width), width * layout.margin)
   draw_glints(pen, F64(scene.pond.size), scene.seconds)
   if scene.motion.swim is some(swim) {
     if swim.pace() < 1.0 {
@@ -69,15 +69,6 @@ fn draw_workings(pen: Pen, scene: Scene) {
     if scene.is_explained { advice.draw_reason(pen, scene.pond, lesson, scene.seconds) }
     advice.draw_nudge(pen, lesson, scene.seconds)
   }
-}
-
-fn start(pen: Pen, scale: F64, offset: F64) {
-  pen.reset_transform()
-  pen.clear_rect(0, 0, pen.canvas.width, pen.canvas.height)
-  pen.translate(offset, offset)
-  pen.scale(scale, scale)
-  pen.line_cap = :round
-  pen.line_join = :round
 }
 
 fn seed_of(cell: Cell) -> F64 { F64(cell.column) * 1.7 + F64(cell.row) * 23.3 }

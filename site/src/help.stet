@@ -1,0 +1,71 @@
+// The rules, as a picture that's always there and as a dialog.
+import browser
+import icons { Icon }
+import widgets/dialog
+import widgets/shortcuts
+import ./keyboard
+import ./paint/example
+
+pub view Help() {
+  var is_open = false
+
+  <aside class="example">
+    <canvas
+      width="1110"
+      height="660"
+      role="img"
+      aria-label="A duck faces north. One arm of its wake crosses two pads that show 1. Reeds stop the other before a pad that shows 0."
+      on.mount={paint_example(element)}
+    ></canvas>
+    <button on.click={@is_open = true}>
+      <Icon name={icons.book_open}/>"How to play"
+    </button>
+  </aside>
+  if @is_open {
+    <dialog.Dialog class="help" aria-label="How to play" on.close={@is_open = false}>
+      <header>
+        <h2>"How to play"</h2>
+        <button class="ghost icon" aria-label="Close" on.click={@is_open = false}>
+          <Icon name={icons.x}/>
+        </button>
+      </header>
+      <Rules/>
+      <h3>"Keys"</h3>
+      <shortcuts.Sheet commands={keyboard.commands}/>
+    </dialog.Dialog>
+  }
+}
+
+view Rules() {
+  <ul>
+    <li>"Ducks hide on open water, one to a cell, facing north, east, south or west."</li>
+    <li>
+      "Each trails two "
+      <b>"arms"</b>
+      " of ripples, along the diagonals behind it. An arm passes under pads and other ducks, and stops at reeds or the bank."
+    </li>
+    <li>
+      "A pad's number is exactly how many arms cross it. It flowers when they've all arrived, and turns red if it gets too many."
+    </li>
+    <li>
+      "Place every duck so that every pad is right. There's only one way, and you never need to guess."
+    </li>
+  </ul>
+  <h3>"Working it out"</h3>
+  <ul>
+    <li>
+      "Each small arrow is a duck that might be there. Rub out those that can't be, with the pencil or a right click."
+    </li>
+    <li>
+      <b>"Start by tapping the zeros."</b>
+      " Tapping any full pad rubs out the arrows that would send it another arm."
+    </li>
+    <li>
+      "Tap a waiting pad to light the arrows that reach it. If there's only one, that's a duck."
+    </li>
+  </ul>
+}
+
+fn paint_example(canvas: HTMLCanvasElement) {
+  if canvas.get_context("2d") is some(pen) { example.draw(pen, F64(canvas.width)) }
+}
