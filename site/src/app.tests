@@ -29,7 +29,8 @@ test "a duck faces the arrow that was tapped, and fills the pads behind it" {
   expect player.bill("B2") == :north and player.tally() == "1 of 3 ducks"
   expect ["A3", "C3", "D4", "E5"].map(cell => player.plant(cell))
     == ["full", "waiting", "full", "full"]
-  expect player.message() == "5 pads are still waiting for ripples."
+  expect player.message()
+    == "5 pads are still waiting for ripples. Tap a full pad to rub out the arrows that would send it more."
 
   // The first of C3's two beads is filled, and only a full pad has a flower.
   expect player.color("C3", -0.052, 0.24).g < 100 and player.color("C3", 0.052, 0.24).g > 200
@@ -330,4 +331,41 @@ test "on a phone, the pond, the tools and a hint fit on one screen" {
 test "random clicks and keys never break the page" {
   set_time_limit(120s)
   Player().tab.run_random_steps(60)
+}
+
+test "a finger can study a hint's pad without losing the hint" {
+  player = Player()
+  player.tab.click("Hint")
+  (x, y) = player.pixel("B1", 0.0, 0.0)
+  player.tab.finger_down(css("#pond"), x, y)
+  player.tab.finger_up()
+  settle()
+  expect player.gold("A2") == "sw" and player.message().starts_with("One duck sends an arm to B1")
+}
+
+test "a pairing hint marks the shared sources, and rubs out the others" {
+  player = Player(address: "/#marsh-1", size: 9)
+  player.tab.resize(1280, 800)
+  press_all(player, "h h h h h h h")
+  expect player.message() == "The arms that F3 and D1 are waiting for need the same source."
+  player.tab.press("h")
+  settle()
+  expect player.gold("H5") == "es" and player.coral("A4") == "sw" and player.coral("E2") == "es"
+  player.tab.press("h")
+  settle()
+  expect player.arrows("A4") == "ne" and player.arrows("H5") == "nesw"
+}
+
+// A 0 is hollow, a 1 has a stem, and a 2 is open on its upper left.
+fn digit_on(player: Player, cell: Str) -> Int {
+  leaf = player.color(cell, 0.27, 0.05)
+  if player.color(cell, 0.0, 0.0) == leaf { return 0 }
+  if player.color(cell, 0.0, -0.07) == leaf { 2 } else { 1 }
+}
+
+test "a pad shows its own number, however many arms have reached it" {
+  player = Player()
+  player.tap("B2", :north)
+  settle()
+  expect ["A1", "B1", "C3", "D4"].map(cell => digit_on(player, cell)) == [0, 1, 2, 1]
 }

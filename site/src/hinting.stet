@@ -8,9 +8,10 @@ var has_asked_why = false
 
 live available = hints.choose(game.puzzle, game.notes)
 
-// A hint stays while the player works on it. It goes when it's out of date, or to let a refusal
-// show.
-live is_current = @asked is not none and @asked == @available and game.refusal is none
+// A hint stays while the player works on it, as by tapping its pads. It goes when it's out of date,
+// or to make way for the reason that a move was refused.
+live is_current =
+  @asked is not none and @asked == @available and game.refusal is none | some(:still_waiting(_))
 
 pub live shown = if @is_current and @asked is some(hint) {
   Lesson.of(hint, game.pond, game.notes)

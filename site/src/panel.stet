@@ -74,12 +74,12 @@ view Message() {
     if game.is_solved {
       <h2>"You found the flock!"</h2>
       <p>"Every ripple is accounted for. Point at the water, and the ducks will follow you."</p>
-    } else if game.refusal is some(reason) {
-      <p>{wording.refusal(reason)}</p>
     } else if hinting.shown is some(lesson) {
       <p>
         if hinting.is_explained { {lesson.reason} } else { {lesson.nudge} }
       </p>
+    } else if game.refusal is some(reason) {
+      <p>{wording.refusal(reason)}</p>
     } else {
       <p>{wording.progress(game.pond, game.notes)}</p>
     }

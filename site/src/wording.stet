@@ -9,8 +9,7 @@ pub fn refusal(reason: Refusal) -> Text {
     :not_open_water => "Ducks only swim on open water."
     :no_ducks_left => "Every duck is already on the pond. Tap one to lift it off first."
     :under_a_duck => "There's a duck on those arrows. Lift it off first."
-    :still_waiting(pad) =>
-      "The pad at {pad.cell.name()} is still waiting. The lit arrows would reach it."
+    :still_waiting(pad) => "The pad at {pad.cell.name()} is still waiting. It lights the arrows that would reach it, and one of them must be a duck if your notes are right."
   }
 }
 
@@ -27,7 +26,7 @@ pub fn progress(pond: Pond, notes: Notes) -> Text {
   if notes.ducks.is_empty() {
     "Each duck trails a V of ripples along the two diagonals behind it. A lily pad counts the arms that cross it, and reeds stop an arm short."
   } else {
-    "{waiting.size.with_noun("pad is", "pads are")} still waiting for ripples."
+    "{waiting.size.with_noun("pad is", "pads are")} still waiting for ripples. Tap a full pad to rub out the arrows that would send it more."
   }
 }
 
