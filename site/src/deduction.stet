@@ -96,6 +96,9 @@ fn same_source(first: Need, second: Need) -> Step? {
   if first.missing < second.missing or first.sources.size >= second.sources.size { return none }
   if not first.sources.all(arrow => second.sources.has(arrow)) { return none }
   others = second.sources.filter(arrow => not first.sources.has(arrow))
+
+  // The ducks that meet the first need use up all of the second, which leaves none among the
+  // others.
   prove every answer: List<Duck> {
     answer.count(duck => second.sources.has(duck))
       == answer.count(duck => first.sources.has(duck)) + answer.count(duck => others.has(duck))
@@ -130,9 +133,7 @@ fn starved_by(pond: Pond, notes: Notes, arrow: Duck) -> Need? {
   var supposed = copy notes
   supposed.place(arrow)
   starved = try needs.all(pond, supposed).first_where(need => need.sources.size < need.missing)
-  prove every answer: List<Duck> {
-    if is_met(starved, answer) { false }
-  } by {
+  prove every answer: List<Duck> { not is_met(starved, answer) } by {
     pigeonhole(answer.filter(duck => starved.sources.has(duck)), duck => duck, starved.sources)
   }
 

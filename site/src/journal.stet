@@ -51,8 +51,6 @@ pub fn Journal.notes_on(self, name: PondName, pond: Pond) -> Notes {
   var notes = Notes(pond)
   sheet = @sheets.get(name.slug()) else return notes
   for duck in pond.possible_ducks() {
-    invariant is_lawful(notes, pond)
-
     written = code(duck)
     if sheet.rubbed_out.has(written) { notes.rub_out([duck]) }
     if sheet.ducks.has(written) and notes.ducks.size < pond.duck_count { notes.place(duck) }

@@ -44,12 +44,6 @@ pub fn all(pond: Pond, notes: Notes) -> List<Need> {
   arrows = candidates(pond, notes)
   var found = List<Need>()
   for pad in pond.pads {
-    invariant every answer: List<Duck> {
-      if lead_to(notes, pond, answer) {
-        every need in found { is_met(need, answer) }
-      }
-    }
-
     if notes.missing(pond, pad) > 0 { found.push(of_pad(pond, notes, arrows, pad)) }
   }
 

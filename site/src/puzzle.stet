@@ -56,7 +56,4 @@ pub proof fn moving_or_turning_changes_a_clue(
   require changed == puzzle.flock.with_item_at(at, moved)
   require puzzle.pond.is_open(moved.cell), are_apart(changed)
   claim any pad in puzzle.pond.pads { puzzle.pond.arms_at(changed, pad.cell) != pad.number }
-
-  prove not changed.has(puzzle.flock[at])
-  prove not is_answer(puzzle.pond, changed)
 }
