@@ -221,6 +221,9 @@ test "a hint pairs two pads, then says why, and then places their duck" {
   player.tab.click("Why?")
   settle()
   expect player.message().contains("So a duck at D3 faces east.") and player.gold("D3") == "e"
+
+  // Facing north would reach C4 too, but is crossed out for hitting the 0 at E4.
+  expect player.color("D3", 0.0, -0.26).r == 255 and player.color("D3", 0.0, 0.26).r < 255
   player.tab.click("Place it")
   settle()
   expect player.bill("D3") == :east and player.tab.is_visible("Hint")
@@ -292,6 +295,8 @@ test "the keys work the pencil, and the cursor stops at the bank" {
   expect spoken(player) == "D3 has arrows: east."
   press_all(player, "d")
   expect spoken(player) == "D3 has no arrows."
+  settle()
+  expect player.cells_where(cell => player.color(cell, 0.47, 0.0).r == 255) == "D3"
   press_all(player, "h")
   expect player.message().starts_with("Somewhere in row 3")
   press_all(player, "h h")
@@ -368,4 +373,30 @@ test "a pad shows its own number, however many arms have reached it" {
   player.tap("B2", :north)
   settle()
   expect ["A1", "B1", "C3", "D4"].map(cell => digit_on(player, cell)) == [0, 1, 2, 1]
+}
+
+test "pointing at an arrow previews its wake, and places nothing" {
+  player = Player()
+  player.point("C2", :east)
+  settle()
+
+  // The seventh dot of each arm is 0.51 cells along each way.
+  expect player.color("C2", -0.513, -0.513).a > 200 and player.color("C2", -0.513, 0.513).a > 200
+  expect player.color("C2", 0.513, -0.513).a < 100 and player.tally() == "0 of 3 ducks"
+}
+
+test "the swimming flock comes to the pointer" {
+  set_time_limit(120s)
+  player = Player()
+  player.solve_first_puddle()
+  player.point("A4", :east)
+  wait(8s)
+
+  // Only a duck is both opaque and no greener than it's red.
+  for _ in 0..4 {
+    wait(2s)
+    nearby = [(0.27, 0.0), (0.0, 0.0), (0.55, 0.0), (0.27, -0.3), (0.27, 0.3)]
+    colors = nearby.map(((right, down)) => player.color("A4", right, down))
+    expect colors.any(color => color.a == 255 and color.r >= color.g)
+  }
 }

@@ -16,9 +16,12 @@ pub table Level | title: Str | size: PondSize | ducks: Size | reeds: Size | skil
 
 // The same level and number always give the same puzzle.
 pub fn generate(level: Level, number: Int) -> Puzzle {
+  // A good pond has long wakes, and reeds that matter. So few puddles do that they'd soon repeat,
+  // so of those only the first has to, since it teaches the rules.
+  is_choosy = level != :puddle or number == 1
   var rng = random.stream(number, Int(level))
   loop {
-    crowded = crowded_puzzle(level, edit rng) else continue
+    crowded = crowded_puzzle(level, is_choosy, edit rng) else continue
     puzzle = thinned(crowded, level.skill, edit rng)
     if suits(level, puzzle.pond) { return puzzle }
   }
@@ -31,11 +34,11 @@ fn suits(level: Level, pond: Pond) -> Bool {
 }
 
 // Hides a flock among reeds, and covers all the rest of the water with pads.
-fn crowded_puzzle(level: Level, edit rng: Rng) -> Puzzle? {
+fn crowded_puzzle(level: Level, is_choosy: Bool, edit rng: Rng) -> Puzzle? {
   var pond = Pond { size: level.size, reeds: [], pads: [], duck_count: level.ducks }
   pond.reeds = rng.sample(pond.cells(), level.reeds)
-  flock = try scatter_flock(pond, edit rng)
-  if not reeds_matter(pond, flock) { return none }
+  flock = try scatter_flock(pond, is_choosy, edit rng)
+  if is_choosy and not reeds_matter(pond, flock) { return none }
 
   pond.pads = pond.cells()
     .filter(cell => pond.is_open(cell) and not flock.any(duck => duck.cell == cell))
@@ -48,16 +51,16 @@ fn without_reeds(pond: Pond) -> Pond { Pond { ..pond, reeds: [] } }
 
 // A duck with its tail to the bank makes a dull wake, though one that reeds cut short doesn't.
 fn has_room_for_a_wake(pond: Pond, duck: Duck) -> Bool {
-  pond.wake(duck).all(arm => not arm.is_empty())
-    and without_reeds(pond).wake(duck).sum(arm => arm.size) * 2 >= pond.size
+  without_reeds(pond).wake(duck).sum(arm => arm.size) * 2 >= pond.size
 }
 
 fn are_side_by_side(first: Cell, second: Cell) -> Bool {
   (first.column - second.column).abs() + (first.row - second.row).abs() <= 1
 }
 
-fn scatter_flock(pond: Pond, edit rng: Rng) -> List<Duck>? {
-  var choices = pond.possible_ducks().filter(duck => has_room_for_a_wake(pond, duck))
+fn scatter_flock(pond: Pond, is_choosy: Bool, edit rng: Rng) -> List<Duck>? {
+  var choices = pond.possible_ducks().filter(duck => pond.wake(duck).all(arm => not arm.is_empty()))
+  if is_choosy { choices.retain(duck => has_room_for_a_wake(pond, duck)) }
   var flock = List<Duck>()
   for _ in 0..pond.duck_count {
     duck = try rng.choice(choices)

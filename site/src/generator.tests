@@ -38,3 +38,7 @@ test "a pond's number always gives the same pond" {
   expect generate(:lake, 3).pond.pads
     == sketch(5, [".1#.0#.", ".#..10.", "..1...2", ".....3.", "..1..#1", ".1.....", "..0#120"]).pads
 }
+
+test "even the smallest ponds don't soon repeat" {
+  expect Set.of(List.filled_by(40, i => generate(:puddle, i + 1).pond.pads)).size == 40
+}
