@@ -1,12 +1,12 @@
 // Wakes on the Pond: find the hidden ducks from the ripples that reach the lily pads.
 import widgets/tabs
 import widgets/tooltips
-import ./keyboard
-import ./help { Help }
-import ./panel { Panel }
 import ./board { Board }
 import ./game
 import ./generator { Level }
+import ./help { Help }
+import ./keyboard
+import ./panel { Panel }
 
 view Page() {
   <main class="light" on.keydown={keyboard.press(event)}>

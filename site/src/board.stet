@@ -1,12 +1,12 @@
 // The canvas that the pond is drawn on.
 import browser
-import ./paint/motion { Motion }
-import ./pointer
 import ./game
 import ./hinting
 import ./keyboard
-import ./wording
+import ./paint/motion { Motion }
 import ./paint/picture { Scene }
+import ./pointer
+import ./wording
 
 pub view Board() {
   <div class="board">

@@ -2,8 +2,8 @@
 import json { Json }
 import ./generator { Level }
 import ./grid { Duck }
-import ./notes { Notes }
 import ./moves { is_lawful }
+import ./notes { Notes }
 import ./pond { Pond }
 
 pub type PondNumber = Int where 1 <= it <= 999_999

@@ -1,7 +1,6 @@
 // Puts a hint into words, and says what to mark on the pond.
 import ./grid { Cell, Duck }
 import ./hints { Hint }
-import ./moves
 import ./needs { Need }
 import ./notes { Notes }
 import ./pond { Pond }

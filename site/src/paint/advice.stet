@@ -1,12 +1,12 @@
 // A hint's marks on the pond.
 import browser
-import ./arrows { coral, gold }
-import ./brush { Pen, faded, ring }
-import ./wakes
 import ../grid { Cell }
 import ../layout { center }
 import ../lesson { Lesson }
 import ../pond { Pond }
+import ./arrows { coral, gold }
+import ./brush { Pen, faded, ring }
+import ./wakes
 
 pub fn draw_nudge(pen: Pen, lesson: Lesson, seconds: F64) {
   for pad in lesson.pads { draw_halo(pen, pad, gold, seconds) }

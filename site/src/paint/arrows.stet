@@ -1,12 +1,12 @@
 // The four pencil arrows in each open cell.
 import browser
-import ./brush { Pen, dot, line, placed, ring }
-import ./wakes
 import ../grid { Duck }
 import ../layout { Point, ahead, center }
 import ../moves { Move }
 import ../notes { Notes }
 import ../pond { Pad, Pond }
+import ./brush { Pen, dot, line, placed, ring }
+import ./wakes
 
 const pencil = "rgb(214 244 246 / 0.5)"
 

@@ -1,8 +1,8 @@
 // A duck, seen from above. It's drawn around the origin, and faces along the x axis.
 import browser
-import ./brush { Pen, blade, dot, fill, line, oval, placed }
 import ../grid { Cell }
 import ../layout { Point }
+import ./brush { Pen, blade, dot, fill, line, oval, placed }
 
 pub table Breed | body: Str | breast: Str | wing: Str | flash: Str | head: Str | bill: Str {
   mallard       | "#ebe7dc" | "#94502f"   | "#b3a691" | "#4a62d8"  | "#1f9a5a" | "#f7ce3e"

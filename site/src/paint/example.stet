@@ -1,12 +1,12 @@
 // A small pond that shows the rules: one arm crosses two pads, and reeds stop the other.
 import browser
+import ../grid { Cell, Duck }
+import ../layout { ahead, center }
+import ../pond { Pad, Pond }
 import ./brush { Pen, placed }
 import ./ducks
 import ./plants
 import ./wakes
-import ../grid { Cell, Duck }
-import ../layout { ahead, center }
-import ../pond { Pad, Pond }
 
 const duck = Duck { cell: Cell { column: 3, row: 0 }, heading: :north }
 const reeds = Cell { column: 5, row: 2 }

@@ -1,21 +1,21 @@
 // Puts one frame together, from the water up.
 import browser
 import math { pi }
-import ./brush { Pen, fill, label, noise, placed, ring, stroke, faded }
-import ./plants
-import ../swim { Swim }
-import ./advice
-import ../lesson { Lesson }
-import ./arrows
-import ./ducks { Breed }
-import ./wakes
-import ./motion { Motion, spring }
-import ../moves { Move }
-import ../notes { Notes }
-import ./scenery
 import ../grid { Cell, Duck, column_name }
 import ../layout { Point, ahead, center }
+import ../lesson { Lesson }
+import ../moves { Move }
+import ../notes { Notes }
 import ../pond { Pond }
+import ../swim { Swim }
+import ./advice
+import ./arrows
+import ./brush { Pen, faded, fill, label, noise, placed, ring, stroke }
+import ./ducks { Breed }
+import ./motion { Motion, spring }
+import ./plants
+import ./scenery
+import ./wakes
 
 // All that a frame shows.
 pub data Scene {

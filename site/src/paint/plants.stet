@@ -1,8 +1,8 @@
 // Lily pads and reeds. Each is drawn around the origin, and fills about one cell.
 import browser
 import math { tau }
-import ./brush { Pen, blade, dot, fill, label, line, noise, oval, placed, ring, stroke }
 import ../layout { Point }
+import ./brush { Pen, blade, dot, fill, label, line, noise, oval, placed, ring, stroke }
 
 const pad_radius = 0.39
 

@@ -1,8 +1,8 @@
 // The water and its bank, which never move. They're drawn in a square that's 100 units wide.
 import browser
 import math { tau }
-import ./brush { Pen, blade, dot, fill, noise, oval, stroke, trace_path }
 import ../layout { Point }
+import ./brush { Pen, blade, dot, fill, noise, oval, stroke, trace_path }
 
 const middle = Point { x: 50.0, y: 50.0 }
 const shore_points = 240

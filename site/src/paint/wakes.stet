@@ -1,11 +1,11 @@
 // The V of ripples behind a duck. Each arm's length comes from the rules, so it stops where they
 // do.
 import browser
-import ../swim { Ripple, Swim, ripple_life }
-import ./brush { Pen, faded, fill, line, placed, stroke, trace_path }
 import ../grid { Cell, Diagonal, Duck }
 import ../layout { Point, along, center }
 import ../pond { Pond }
+import ../swim { Ripple, Swim, ripple_life }
+import ./brush { Pen, faded, line, placed, stroke }
 
 const foam = "#e2fbff"
 const ripple_gap = 0.17
