@@ -11,8 +11,8 @@ pub view Help() {
 
   <aside class="example">
     <canvas
-      width="1110"
-      height="660"
+      width="740"
+      height="440"
       role="img"
       aria-label="A duck faces north. One arm of its wake crosses two pads that show 1. Reeds stop the other before a pad that shows 0."
       on.mount={paint_example(element)}
