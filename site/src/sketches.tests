@@ -16,6 +16,16 @@ pub fn sketch(duck_count: Size, rows: [Str]) -> Pond {
   drawn
 }
 
+// The rows that `sketch` would read as this pond, with a space between them.
+pub fn rows_of(pond: Pond) -> Text {
+  symbols = pond.cells().map(cell => {
+    if pond.pad_at(cell) is some(pad) { return "{pad.number}" }
+    if pond.reeds.has(cell) { "#" } else { "." }
+  })
+
+  symbols.chunks(pond.size).map(row => row.join("")).join(" ")
+}
+
 // Reads a name such as "C4".
 pub fn cell_at(name: Str) -> Cell { Cell { column: name[0] - 'A', row: name[1] - '1' } }
 
