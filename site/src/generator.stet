@@ -1,4 +1,4 @@
-// Makes ponds. Nothing here needs a proof, since `Puzzle.of` has the last word on each one.
+// Makes ponds. `Puzzle.of` has the last word on whether each has exactly one answer.
 import random { Rng }
 import ./deduction { Skill }
 import ./grid { Cell, Duck, Heading }
@@ -14,8 +14,18 @@ pub table Level | title: Str | size: PondSize | ducks: Size | reeds: Size | skil
   marsh  | "Marsh"  | 9 | 8 | 8 | :supposing | :pairing
 }
 
+// The pond has the level's size and ducks, and no clue is out of sight, off the pond or in reeds.
+spec fn is_laid_out_for(level: Level, pond: Pond) -> Bool {
+  pond.size == level.size
+    and pond.duck_count == level.ducks
+    and (every pad in pond.pads { pond.contains(pad.cell) and not pond.reeds.has(pad.cell) })
+}
+
 // The same level and number always give the same puzzle.
 pub fn generate(level: Level, number: Int) -> Puzzle {
+  claim is_laid_out_for(level, result.pond)
+  claim if level.too_little is some(skill) { Puzzle.of(result.pond, skill) is none }
+
   // A good pond has long wakes, and reeds that matter. So few puddles do that they'd soon repeat,
   // so of those only the first has to, since it teaches the rules.
   is_choosy = level != :puddle or number == 1
@@ -35,6 +45,8 @@ fn suits(level: Level, pond: Pond) -> Bool {
 
 // Hides a flock among reeds, and covers all the rest of the water with pads.
 fn crowded_puzzle(level: Level, is_choosy: Bool, edit rng: Rng) -> Puzzle? {
+  claim if result is some(puzzle) { is_laid_out_for(level, puzzle.pond) }
+
   var pond = Pond { size: level.size, reeds: [], pads: [], duck_count: level.ducks }
   pond.reeds = rng.sample(pond.cells(), level.reeds)
   flock = try scatter_flock(pond, is_choosy, edit rng)

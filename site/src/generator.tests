@@ -7,6 +7,7 @@ test "every pad shows the count that walking the hidden arms gives" {
   level = each(Level.puddle, Level.pond, Level.lake, Level.marsh)
   puzzle = generate(level, each(1..=6))
   expect puzzle.pond.size == level.size and puzzle.flock.size == level.ducks
+  expect Set.of(puzzle.pond.reeds).size == level.reeds
   expect model.counts(puzzle.pond, puzzle.flock) == puzzle.pond.pads.map(pad => Int(pad.number))
   expect puzzle.pond.pads.all(pad => not puzzle.pond.reeds.has(pad.cell))
 }

@@ -37,6 +37,12 @@ pub fn Cell.at(column: Int, row: Int) -> Cell? {
 
 // How many steps along the diagonal lead to `other`. It's 0 if that isn't the way there.
 pub fn Cell.steps_to(self, other: Cell, diagonal: Diagonal) -> Int {
+  claim 0 <= result < max_size
+  claim every steps in 1..max_size {
+    (result == steps)
+      == (other.column == @column + steps * diagonal.dx and other.row == @row + steps * diagonal.dy)
+  }
+
   across = if diagonal.dx > 0 { other.column - @column } else { @column - other.column }
   down = if diagonal.dy > 0 { other.row - @row } else { @row - other.row }
   if across == down and across > 0 { across } else { 0 }

@@ -1,3 +1,5 @@
+import random
+import ./model
 import ./sketches { cell_at, duck_at, sketch }
 
 fn wake(pond: Pond, duck: Duck) -> Text {
@@ -35,4 +37,20 @@ test "an answer has the right number of ducks on open water, and matches every p
   expect not pond.is_solved_by([duck_at("B3", :south)])
   expect not pond.is_solved_by([duck_at("B1", :north), duck_at("A1", :south)])
   expect pond.possible_ducks().size == 24
+}
+
+test "every wake on any pond crosses the cells that walking its arms does" (seed: u32) {
+  var rng = random.new(seed)
+  var pond = Pond { size: rng.between(1, max_size), reeds: [], pads: [], duck_count: 0 }
+  cells = pond.cells()
+  pond.reeds = rng.sample(cells, rng.below(cells.size / 3 + 1))
+  ducks = pond.possible_ducks()
+
+  // With a pad in every cell, even under the ducks and the reeds, no stray arm goes unfelt.
+  pond.pads = cells.map(cell => Pad { cell, number: 0 })
+  for duck in ducks {
+    expect cells.map(cell => Int(pond.arms_at([duck], cell))) == model.counts(pond, [duck])
+  }
+
+  expect cells.map(cell => Int(pond.arms_at(ducks, cell))) == model.counts(pond, ducks)
 }
