@@ -1,5 +1,5 @@
 // Helpers for page tests, which point at the canvas and read it as a person would.
-import test_tabs { BrowserTab, TestColor, css, open_tab, wait }
+import test_tabs { BrowserTab, TestColor, css, open_blank_tab, open_tab, wait }
 import ./grid { Heading }
 import ./sketches { cell_at }
 
@@ -11,6 +11,16 @@ pub fn Player.new(address: Str = "/", size: Int = 5) -> Player {
   tab = open_tab(address)
   tab.set_frame_rate(10)
   tab.resize(1000, 600)
+  Player { tab, size }
+}
+
+// Nothing sways, pulses or has to be waited for, and the pond is large enough to read finely.
+pub fn Player.without_motion(address: Str, size: Int) -> Player {
+  tab = open_blank_tab()
+  tab.set_reduced_motion(true)
+  tab.set_frame_rate(10)
+  tab.resize(1280, 900)
+  tab.visit(address)
   Player { tab, size }
 }
 
@@ -53,6 +63,9 @@ pub fn Player.tap(self, name: Str, heading: Heading) {
 // Leaves time for wakes to spread and flowers to open.
 pub fn settle() { wait(1s) }
 
+// Leaves time for the next frame.
+pub fn redraw() { wait(200ms) }
+
 // The cells that pass a test, in reading order.
 pub fn Player.cells_where(self, passes: fn(Str) -> Bool) -> Text {
   var found = List<Text>()
@@ -85,14 +98,12 @@ pub fn Player.solve_first_puddle(self) {
 // The first letters of the headings whose arrows are drawn in a cell.
 pub fn Player.arrows(self, name: Str) -> Text { @arrows_where(name, 0.26, color => color.a > 115) }
 
-// The same, for those that are lit in gold, and in coral.
-pub fn Player.gold(self, name: Str) -> Text {
-  @arrows_where(name, 0.38, color => color == (TestColor { r: 255, g: 217, b: 90, a: 255 }))
-}
+pub fn is_gold(color: TestColor) -> Bool { color == (TestColor { r: 255, g: 217, b: 90, a: 255 }) }
+pub fn is_coral(color: TestColor) -> Bool { color == (TestColor { r: 255, g: 155, b: 133, a: 255 }) }
 
-pub fn Player.coral(self, name: Str) -> Text {
-  @arrows_where(name, 0.38, color => color == (TestColor { r: 255, g: 155, b: 133, a: 255 }))
-}
+// The arrows that are lit in gold, and in coral.
+pub fn Player.gold(self, name: Str) -> Text { @arrows_where(name, 0.38, is_gold) }
+pub fn Player.coral(self, name: Str) -> Text { @arrows_where(name, 0.38, is_coral) }
 
 fn Player.arrows_where(self, name: Str, distance: F64, passes: fn(TestColor) -> Bool) -> Text {
   Heading.all

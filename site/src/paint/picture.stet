@@ -35,6 +35,11 @@ pub fn draw_backdrop(pen: Pen, width: F64) {
 }
 
 pub fn draw(pen: Pen, width: F64, scene: Scene) {
+  // Every wake is measured against this pond's reeds, whether it's a duck's, a preview's or a
+  // hint's.
+  claim before wakes.draw(_, pond, _, _, _) { pond == scene.pond }
+  claim before wakes.outline(_, pond, _, _) { pond == scene.pond }
+
   brush.start(pen, layout.cell_width(scene.pond, width), width * layout.margin)
   draw_glints(pen, F64(scene.pond.size), scene.seconds)
   if scene.motion.swim is some(swim) {

@@ -1,7 +1,7 @@
 // The V of ripples behind a duck. Each arm's length comes from the rules, so it stops where they
 // do.
 import browser
-import ../grid { Cell, Diagonal, Duck }
+import ../grid { Cell, Diagonal, Duck, max_size }
 import ../layout { Point, along, center }
 import ../pond { Pond }
 import ../swim { Ripple, Swim, ripple_life }
@@ -13,11 +13,46 @@ const cells_per_second = 9.0
 
 // An arm ends at the far corner of the last cell that it crosses.
 fn arm_span(pond: Pond, from: Cell, diagonal: Diagonal) -> Point {
-  along(diagonal) * (F64(pond.arm(from, diagonal).size) + 0.5)
+  claim result.x * F64(diagonal.dx) > 0.0
+    and result.x * F64(diagonal.dx) == result.y * F64(diagonal.dy)
+
+  // It passes the middle of just the cells where a pad would count it.
+  claim every cell: Cell {
+    (0.0 < F64(from.steps_to(cell, diagonal)) < result.x.abs())
+      == pond.arm_reaches(from, diagonal, cell)
+  }
+
+  // It gets no further than the near corner of any reeds in its way.
+  claim every reed in pond.reeds {
+    from.steps_to(reed, diagonal) == 0 or result.x.abs() <= F64(from.steps_to(reed, diagonal)) - 0.5
+  }
+
+  crossed = pond.arm(from, diagonal).size
+  span = along(diagonal) * (F64(crossed) + 0.5)
+  prove crossed < max_size
+  prove span.x.abs() == F64(crossed) + 0.5
+  prove every steps in 0..max_size {
+    (0.0 < F64(steps) < span.x.abs()) == (0 < steps <= crossed) and (span.x.abs() <= F64(steps) - 0.5) == (steps > crossed)
+  }
+
+  span
+}
+
+// The span of a duck's left arm, which is arm 0, or of its right.
+spec fn span_of(pond: Pond, duck: Duck, arm: Int) -> Point {
+  arm_span(pond, duck.cell, if arm == 0 { duck.heading.left } else { duck.heading.right })
 }
 
 // A wake that has been spreading for `age` seconds.
 pub fn draw(pen: Pen, pond: Pond, duck: Duck, age: F64, seconds: F64) {
+  claim draw_arm.calls.size == 2
+  claim before draw_arm(_, length, _) {
+    identical(
+      length,
+      min(span_of(pond, duck, draw_arm.calls.size).length(), age * cells_per_second),
+    )
+  }
+
   for diagonal in [duck.heading.left, duck.heading.right] {
     span = arm_span(pond, duck.cell, diagonal)
     length = min(span.length(), age * cells_per_second)
@@ -27,6 +62,13 @@ pub fn draw(pen: Pen, pond: Pond, duck: Duck, age: F64, seconds: F64) {
 
 // A dotted line along the wake that a duck would have.
 pub fn outline(pen: Pen, pond: Pond, duck: Duck, color: Str) {
+  claim line.calls.size == 2
+  claim before line(_, points, _, _) {
+    points.size == 2
+      and identical(points[0], center(duck.cell))
+      and identical(points[1], center(duck.cell) + span_of(pond, duck, line.calls.size))
+  }
+
   from = center(duck.cell)
   pen.set_line_dash([0.001, 0.12])
   for diagonal in [duck.heading.left, duck.heading.right] {
