@@ -1,7 +1,10 @@
 // Reads the whole canvas back, and compares it with the pond.
-import test_tabs
+import test_tabs { css }
+import ./generator { Level }
+import ./model
 import ./playing { Player, is_gold, redraw, settle }
 import ./reading { Reader }
+import ./sketches { duck_at, rows_of }
 
 with test_tabs
 
@@ -48,4 +51,45 @@ test "a hint's dotted arms stop at reeds" {
   player.tab.click("Why?")
   redraw()
   expect Reader(player).dotted_wakes(is_gold) == [`.....`, `.....`, `../..`, `.w...`, `..\..`]
+}
+
+// Between them, these have every number from 0 to 5.
+test "each level's clues are drawn as the generator made them" {
+  set_time_limit(120s)
+  (level, number) = each((Level.puddle, 5), (Level.pond, 21), (Level.lake, 178), (Level.marsh, 22))
+  pond = generator.generate(level, number).pond
+  player = Player.without_motion("/#{level.name}-{number}", pond.size)
+  redraw()
+  expect Reader(player).clues().join(" ") == rows_of(pond)
+  expect Reader(player).beads().join(" ") == rows_of(pond)
+}
+
+test "a pad fills a bead for each arm, and keeps its number even when it has too many" {
+  set_time_limit(120s)
+  player = Player.without_motion("/#lake-178", 7)
+  pond = generator.generate(:lake, 178).pond
+  flock = [
+    duck_at("A2", :west),
+    duck_at("D3", :east),
+    duck_at("E2", :north),
+    duck_at("F1", :north),
+    duck_at("C2", :south),
+  ]
+  for duck in flock { player.tap(duck.cell.name(), duck.heading) }
+  redraw()
+
+  var arrived = copy pond
+  for at, arms in model.counts(pond, flock) { arrived.pads[at].number = arms }
+  expect Reader(player).filled_beads().join(" ") == rows_of(arrived)
+  expect Reader(player).clues().join(" ") == rows_of(pond)
+  expect ["B1", "G2", "C4"].map(cell => player.plant(cell)) == ["flooded", "full", "waiting"]
+}
+
+test "the example's arms and numbers keep the rules" {
+  tab = Player.without_motion("/", 5).tab
+  canvas = css(".example canvas")
+  cell_width = tab.bounding_box(canvas).width / 7.4
+  example = Reader { tab, canvas, columns: 7, rows: 4, bank: 0.2 * cell_width, cell_width }
+  expect example.clues() == [`.......`, `.......`, `.1...#.`, `1.....0`]
+  expect example.wakes() == [`...n...`, `../.\..`, `./.....`, `/......`]
 }

@@ -19,7 +19,7 @@ pub fn Player.without_motion(address: Str, size: Int) -> Player {
   tab = open_blank_tab()
   tab.set_reduced_motion(true)
   tab.set_frame_rate(10)
-  tab.resize(1280, 900)
+  tab.resize(1280, 900, pixel_ratio: 2.0)
   tab.visit(address)
   Player { tab, size }
 }
@@ -38,14 +38,19 @@ pub fn Player.color(self, name: Str, right: F64, down: F64) -> TestColor {
   @tab.color_at(css("#pond"), x, y)
 }
 
-// What grows in a cell, going by the color of its leaf or its mud.
-pub fn Player.plant(self, name: Str) -> Str {
-  leaf = @color(name, 0.27, 0.05)
+pub const mud = TestColor { r: 39, g: 76, b: 54, a: 255 }
+
+pub fn leaf_state(leaf: TestColor) -> Text? {
   if leaf == (TestColor { r: 185, g: 221, b: 124, a: 255 }) { return "waiting" }
   if leaf == (TestColor { r: 60, g: 143, b: 85, a: 255 }) { return "full" }
   if leaf == (TestColor { r: 200, g: 80, b: 46, a: 255 }) { return "flooded" }
-  if @color(name, 0.0, 0.37) == (TestColor { r: 39, g: 76, b: 54, a: 255 }) { return "reeds" }
-  "nothing"
+  none
+}
+
+// What grows in a cell, going by the color of its leaf or its mud.
+pub fn Player.plant(self, name: Str) -> Text {
+  if leaf_state(@color(name, 0.27, 0.05)) is some(state) { return state }
+  if @color(name, 0.0, 0.37) == mud { "reeds" } else { "nothing" }
 }
 
 // Points at one of a cell's four arrows.

@@ -1,7 +1,8 @@
 // Reads a whole canvas back from its pixels, as rows of symbols.
+import math { pi }
 import test_tabs { BrowserTab, TestColor, css }
 import ./grid { Cell }
-import ./playing { Player }
+import ./playing { Player, leaf_state, mud }
 
 // A grid of cells on a canvas. `bank` and `cell_width` are in pixels.
 pub data Reader { tab: BrowserTab, canvas: Text, columns: Int, rows: Int, bank: F64, cell_width: F64 }
@@ -67,3 +68,71 @@ table wake_symbol(top_left: Bool, top_right: Bool, low_left: Bool, low_right: Bo
   _     | _     | _     | _     => "?"
 }
 
+
+// The pond as `sketch` would take it: a digit for a pad, "#" for reeds and "." for open water.
+pub fn Reader.clues(self) -> List<Text> { @by_pads(cell => @digit(cell)) }
+
+// The same, but with how many beads each pad has, or how many of those are filled.
+pub fn Reader.beads(self) -> List<Text> { @ink_on_arc(0.279) }
+pub fn Reader.filled_beads(self) -> List<Text> { @ink_on_arc(0.245) }
+
+// Beads are 0.43 radians apart, and an even number of them lie halfway between an odd number's.
+fn Reader.ink_on_arc(self, radius: F64) -> List<Text> {
+  angles = List.filled_by(11, i => pi / 2.0 + F64(i - 5) * 0.215)
+  @by_pads(cell => {
+    leaf = @leaf(cell)
+    angles.count(angle => is_ink(@color(cell, radius * angle.cos(), radius * angle.sin()), leaf))
+  })
+}
+
+fn Reader.by_pads(self, number: fn(Cell) -> Int) -> List<Text> {
+  @symbols(cell => {
+    if @color(cell, 0.0, 0.37) == mud { return "#" }
+    if leaf_state(@leaf(cell)) is none { "." } else { "{number(cell)}" }
+  })
+}
+
+fn Reader.leaf(self, cell: Cell) -> TestColor { @color(cell, 0.27, 0.0) }
+fn is_ink(color: TestColor, leaf: TestColor) -> Bool { (color.g - leaf.g).abs() > 60 }
+
+// The digits from 0 to 5, side by side.
+const digit_shapes = [
+  ".###. ###.. ####. ####. ..##. ####.",
+  "##.## ..#.. ...## ...## .###. ##...",
+  "##.## ..#.. ...#. .###. .#.#. ####.",
+  "##.## ..#.. ..#.. ...## ##.#. ...##",
+  "##.## ..#.. ##... ...## ##### ...##",
+  ".###. ##### ##### ####. ...#. ####.",
+]
+
+// Fonts differ, so this stretches each shape over the ink, and picks the one that fits best.
+fn Reader.digit(self, cell: Cell) -> Int {
+  leaf = @leaf(cell)
+  var ink = List<(Int, Int)>()
+  for down in -7..=5 {
+    for right in -5..=5 {
+      if is_ink(@color(cell, 0.025 * F64(right), 0.025 * F64(down)), leaf) { ink.push((right, down)) }
+    }
+  }
+
+  (left, width) = extent(ink.map(dot => dot.0))
+  (top, height) = extent(ink.map(dot => dot.1))
+  var misses = [0; 6]
+  for digit, edit missed in misses {
+    for y in 0..height {
+      for x in 0..width {
+        (column, row) = ((5 * x + 2) / width, (6 * y + 3) / height)
+        is_inked = digit_shapes[row][6 * digit + column] == '#'
+        if ink.has((left + x, top + y)) != is_inked { missed += 1 }
+      }
+    }
+  }
+
+  [0, 1, 2, 3, 4, 5].min_by(digit => misses[digit]) else panic("there are six shapes")
+}
+
+// Where the places begin, and how far they stretch.
+fn extent(places: [Int]) -> (Int, Int) {
+  (some(least), some(most)) = (places.min(), places.max()) else panic("the pad has no digit")
+  (least, most - least + 1)
+}

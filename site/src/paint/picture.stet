@@ -114,6 +114,14 @@ fn draw_grid(pen: Pen, pond: Pond) {
 }
 
 fn draw_pads(pen: Pen, scene: Scene, pad_places: [Point]) {
+  // Each pad is drawn once, in order, with its own number and the arms that have reached it.
+  claim plants.draw_pad.calls.size == scene.pond.pads.size
+  claim before plants.draw_pad(_, number, arrived, _, _) {
+    scene.pond.pads.get(plants.draw_pad.calls.size) is some(next)
+      and number == next.number
+      and arrived == scene.pond.arms_at(scene.notes.ducks, next.cell)
+  }
+
   for i, pad in scene.pond.pads {
     arms = scene.pond.arms_at(scene.notes.ducks, pad.cell)
     seed = seed_of(pad.cell)

@@ -13,6 +13,9 @@ table PadLook | leaf: Str | rim: Str  | ink: Str {
 }
 
 pub fn draw_pad(pen: Pen, number: Int, arms: Int, seed: F64, seconds: F64) {
+  claim label.calls.size == 1
+  claim before label(_, text, _, _, _) { text == "{number}" }
+
   look: PadLook = if arms < number { :waiting } else if arms == number { :full } else { :flooded }
 
   // The notch stays in the upper left, clear of the beads and the flower.
