@@ -1,6 +1,6 @@
 // A slow and plain version of the rules, which shares no logic with the real ones.
 import ./grid { Cell, Duck, Heading }
-import ./pond { Pond }
+import ./pond { Pad, Pond }
 
 fn steps_behind(heading: Heading) -> [(Int, Int); 2] {
   match heading {
@@ -28,6 +28,11 @@ pub fn counts(pond: Pond, flock: [Duck]) -> List<Int> {
   }
 
   crossings
+}
+
+// Whether a duck's wake crosses a cell.
+pub fn reaches(pond: Pond, duck: Duck, cell: Cell) -> Bool {
+  counts(Pond { ..pond, pads: [Pad { cell, number: 0 }] }, [duck]) == [1]
 }
 
 // Tries every flock, and gives up on one only when a pad has too many arms or can't get enough.
@@ -69,7 +74,7 @@ fn search(choices: [(Duck, List<Int>)], missing: [Int], ducks_left: Int) -> List
   found
 }
 
-fn fits(crossings: [Int], missing: [Int]) -> Bool {
+pub fn fits(crossings: [Int], missing: [Int]) -> Bool {
   for pad, arms in crossings {
     if arms > missing[pad] { return false }
   }

@@ -104,7 +104,10 @@ pub fn Player.solve_first_puddle(self) {
 pub fn Player.arrows(self, name: Str) -> Text { @arrows_where(name, 0.26, color => color.a > 115) }
 
 pub fn is_gold(color: TestColor) -> Bool { color == (TestColor { r: 255, g: 217, b: 90, a: 255 }) }
-pub fn is_coral(color: TestColor) -> Bool { color == (TestColor { r: 255, g: 155, b: 133, a: 255 }) }
+
+pub fn is_coral(color: TestColor) -> Bool {
+  color == (TestColor { r: 255, g: 155, b: 133, a: 255 })
+}
 
 // The arrows that are lit in gold, and in coral.
 pub fn Player.gold(self, name: Str) -> Text { @arrows_where(name, 0.38, is_gold) }

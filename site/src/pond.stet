@@ -63,7 +63,9 @@ pub fn Pond.arm(self, from: Cell, diagonal: Diagonal) -> List<Cell> {
   }
 
   claim every cell: Cell { result.has(cell) == @arm_reaches(from, diagonal, cell) }
-  claim every cell: Cell { result.has(cell) == (0 < from.steps_to(cell, diagonal) <= result.size) }
+  claim every cell: Cell {
+    result.has(cell) == (0 < from.steps_to(cell, diagonal) <= result.size)
+  }
 
   var cells = List<Cell>(), tip = from
   loop {

@@ -5,7 +5,14 @@ import ./grid { Cell }
 import ./playing { Player, leaf_state, mud }
 
 // A grid of cells on a canvas. `bank` and `cell_width` are in pixels.
-pub data Reader { tab: BrowserTab, canvas: Text, columns: Int, rows: Int, bank: F64, cell_width: F64 }
+pub data Reader {
+  tab: BrowserTab,
+  canvas: Text,
+  columns: Int,
+  rows: Int,
+  bank: F64,
+  cell_width: F64,
+}
 
 pub fn Reader.new(player: Player) -> Reader {
   width = player.tab.bounding_box(css("#pond")).width
@@ -27,7 +34,10 @@ fn Reader.color(self, cell: Cell, right: F64, down: F64) -> TestColor {
 }
 
 fn Reader.symbols(self, symbol: fn(Cell) -> Text) -> List<Text> {
-  List.filled_by(@rows, row => List.filled_by(@columns, column => symbol(Cell { column, row })).join(""))
+  List.filled_by(
+    @rows,
+    row => List.filled_by(@columns, column => symbol(Cell { column, row })).join(""),
+  )
 }
 
 // The wakes of the placed ducks. A passing arm's ripples can stray into a corner, but they're too
@@ -47,12 +57,14 @@ pub fn Reader.dotted_wakes(self, is_dot: fn(TestColor) -> Bool) -> List<Text> {
 
 // Only wakes are drawn in the corners of a cell, so nothing hides one there.
 fn Reader.by_corners(self, has_arm: fn(Cell, F64, F64) -> Bool) -> List<Text> {
-  @symbols(cell => wake_symbol(
-    has_arm(cell, -1.0, -1.0),
-    has_arm(cell, 1.0, -1.0),
-    has_arm(cell, -1.0, 1.0),
-    has_arm(cell, 1.0, 1.0),
-  ))
+  @symbols(
+    cell => wake_symbol(
+      has_arm(cell, -1.0, -1.0),
+      has_arm(cell, 1.0, -1.0),
+      has_arm(cell, -1.0, 1.0),
+      has_arm(cell, 1.0, 1.0),
+    )
+  )
 }
 
 // A letter is the start of a wake, and gives its duck's heading. "?" is an arm that ends midway.
@@ -67,7 +79,6 @@ table wake_symbol(top_left: Bool, top_right: Bool, low_left: Bool, low_right: Bo
   false | true  | false | true  => "w"
   _     | _     | _     | _     => "?"
 }
-
 
 // The pond as `sketch` would take it: a digit for a pad, "#" for reeds and "." for open water.
 pub fn Reader.clues(self) -> List<Text> { @by_pads(cell => @digit(cell)) }
@@ -111,7 +122,9 @@ fn Reader.digit(self, cell: Cell) -> Int {
   var ink = List<(Int, Int)>()
   for down in -7..=5 {
     for right in -5..=5 {
-      if is_ink(@color(cell, 0.025 * F64(right), 0.025 * F64(down)), leaf) { ink.push((right, down)) }
+      if is_ink(@color(cell, 0.025 * F64(right), 0.025 * F64(down)), leaf) {
+        ink.push((right, down))
+      }
     }
   }
 

@@ -32,7 +32,8 @@ fn arm_span(pond: Pond, from: Cell, diagonal: Diagonal) -> Point {
   prove crossed < max_size
   prove span.x.abs() == F64(crossed) + 0.5
   prove every steps in 0..max_size {
-    (0.0 < F64(steps) < span.x.abs()) == (0 < steps <= crossed) and (span.x.abs() <= F64(steps) - 0.5) == (steps > crossed)
+    (0.0 < F64(steps) < span.x.abs()) == (0 < steps <= crossed)
+      and (span.x.abs() <= F64(steps) - 0.5) == (steps > crossed)
   }
 
   span
