@@ -1,7 +1,7 @@
 // The steps of reasoning that solve a pond. Each is proved to keep every answer within reach, so a
 // pond that they solve has no other answer.
 import ./grid { Duck }
-import ./needs { Need, is_met }
+import ./needs { Need, is_accurate, is_met }
 import ./notes { Notes, lead_to }
 import ./pond { Pond }
 
@@ -24,8 +24,31 @@ pub spec fn is_right(step: Step, answer: [Duck]) -> Bool {
   }
 }
 
+// What a hint says to justify the step is true of the pond as it stands.
+pub spec fn is_justified(step: Step, pond: Pond, notes: Notes) -> Bool {
+  match step {
+    :only_source(need, duck) => is_accurate(need, pond, notes)
+      and need.sources.size == need.missing
+      and need.sources.has(duck)
+    :same_source(first, second, others) => is_accurate(first, pond, notes)
+      and is_accurate(second, pond, notes)
+      and first.missing >= second.missing
+      and (every arrow in first.sources { second.sources.has(arrow) })
+      and others == second.sources.filter(arrow => not first.sources.has(arrow))
+    :dead_end(need, arrow, starved) => is_accurate(need, pond, notes)
+      and need.sources.has(arrow)
+      and starves(arrow, starved, pond, notes)
+  }
+}
+
+// With a duck on the arrow, the need would have too few sources.
+spec fn starves(arrow: Duck, need: Need, pond: Pond, notes: Notes) -> Bool {
+  is_accurate(need, pond, supposing(notes, arrow)) and need.sources.size < need.missing
+}
+
 // The easiest step that the skill allows, if there's one.
 pub fn next_step(pond: Pond, notes: Notes, skill: Skill) -> Step? {
+  claim if result is some(step) { is_justified(step, pond, notes) }
   claim if result is some(step) {
     every answer: List<Duck> {
       if lead_to(notes, pond, answer) { is_right(step, answer) }
@@ -109,6 +132,10 @@ fn same_source(first: Need, second: Need) -> Step? {
 
 // As a person would, this only supposes where one dead end would settle the need.
 fn dead_end(pond: Pond, notes: Notes, need: Need) -> Step? {
+  claim if result is some(step) and is_accurate(need, pond, notes) {
+    is_justified(step, pond, notes)
+  }
+
   claim if result is some(step) {
     every answer: List<Duck> {
       if lead_to(notes, pond, answer) { is_right(step, answer) }
@@ -124,18 +151,24 @@ fn dead_end(pond: Pond, notes: Notes, need: Need) -> Step? {
 }
 
 fn starved_by(pond: Pond, notes: Notes, arrow: Duck) -> Need? {
+  claim if result is some(need) { starves(arrow, need, pond, notes) }
   claim if result is not none {
     every answer: List<Duck> {
       if lead_to(notes, pond, answer) { not answer.has(arrow) }
     }
   }
 
-  var supposed = copy notes
-  supposed.place(arrow)
+  supposed = supposing(notes, arrow)
   starved = try needs.all(pond, supposed).first_where(need => need.sources.size < need.missing)
   prove every answer: List<Duck> { not is_met(starved, answer) } by {
     pigeonhole(answer.filter(duck => starved.sources.has(duck)), duck => duck, starved.sources)
   }
 
   starved
+}
+
+fn supposing(notes: Notes, arrow: Duck) -> Notes {
+  var supposed = copy notes
+  supposed.place(arrow)
+  supposed
 }

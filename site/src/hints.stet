@@ -1,17 +1,19 @@
 // Chooses a hint: a mistake to mend if there's one, and otherwise the solver's next step.
-import ./deduction { Step, is_right }
+import ./deduction { Step, is_justified, is_right }
 import ./grid { Duck }
-import ./moves { is_lawful }
-import ./notes { Notes }
+import ./notes { Notes, lead_to }
 import ./puzzle { Puzzle }
 
 pub type Hint = wrong_duck(Duck) | lost_arrow(Duck) | deduce(Step)
 
-spec fn is_true(hint: Hint, puzzle: Puzzle, notes: Notes) -> Bool {
+pub spec fn is_true(hint: Hint, puzzle: Puzzle, notes: Notes) -> Bool {
   match hint {
     :wrong_duck(duck) => notes.ducks.has(duck) and not puzzle.flock.has(duck)
-    :lost_arrow(arrow) => puzzle.flock.has(arrow) and not notes.arrows.has(arrow)
-    :deduce(step) => is_right(step, puzzle.flock)
+    :lost_arrow(arrow) =>
+      puzzle.flock.has(arrow) and not notes.arrows.has(arrow) and not notes.ducks.has(arrow)
+    :deduce(step) => lead_to(notes, puzzle.pond, puzzle.flock)
+      and is_justified(step, puzzle.pond, notes)
+      and is_right(step, puzzle.flock)
   }
 }
 
@@ -30,7 +32,18 @@ pub fn choose(puzzle: Puzzle, notes: Notes) -> Hint? {
   :deduce(try deduction.next_step(puzzle.pond, notes, :supposing))
 }
 
+spec fn is_no_worse(notes: Notes, before: Notes, flock: [Duck]) -> Bool {
+  (every duck in notes.ducks { before.ducks.has(duck) or flock.has(duck) })
+    and (every duck in flock { notes.ducks.has(duck) or not before.ducks.has(duck) })
+    and (every duck in flock { notes.arrows.has(duck) or not before.arrows.has(duck) })
+}
+
 pub fn Hint.follow(self, edit notes: Notes) {
+  // A true hint never costs the player a right duck or a right arrow, or gives them a wrong duck.
+  claim every puzzle: Puzzle {
+    if is_true(self, puzzle, old notes) { is_no_worse(notes, old notes, puzzle.flock) }
+  }
+
   match self {
     :wrong_duck(duck) => notes.lift(duck.cell)
     :lost_arrow(lost) => {

@@ -1,9 +1,10 @@
 // Puts a hint into words, and says what to mark on the pond.
 import ./grid { Cell, Duck }
-import ./hints { Hint }
+import ./hints { Hint, is_true }
 import ./needs { Need }
 import ./notes { Notes }
 import ./pond { Pond }
+import ./puzzle { Puzzle }
 import ./wording { arms }
 
 // The nudge comes first, with only the `pads` marked. The reason comes with the other marks: gold
@@ -127,4 +128,14 @@ fn subject(need: Need) -> Text { need.pad?.name() else "the flock" }
 fn wants(need: Need) -> Text {
   pad = need.pad else return "The flock is {need.missing} short"
   "{pad.name()} still needs {arms(need.missing)}"
+}
+
+// A player who rubs out all that a lesson marks in coral or crosses out never loses a real duck.
+pub proof fn marks_never_mislead(hint: Hint, puzzle: Puzzle, notes: Notes) {
+  require is_true(hint, puzzle, notes)
+  claim if Lesson.of(hint, puzzle.pond, notes) returns lesson {
+    every duck in puzzle.flock {
+      not lesson.rejects.has(duck) and not lesson.blocked.has(duck)
+    }
+  }
 }

@@ -11,6 +11,29 @@ pub spec fn is_met(need: Need, answer: [Duck]) -> Bool {
   are_apart(answer) and answer.count(duck => need.sources.has(duck)) == need.missing
 }
 
+// The arrow's wake crosses no pad that's full.
+spec fn fits(arrow: Duck, pond: Pond, notes: Notes) -> Bool {
+  every pad in pond.pads {
+    notes.missing(pond, pad) > 0 or not pond.wake_reaches(arrow, pad.cell)
+  }
+}
+
+// The arrows that could still supply the pad in a cell, or with no cell, the flock.
+pub spec fn sources_for(clue: Cell?, pond: Pond, notes: Notes) -> [Duck] {
+  fitting = notes.showing_arrows().filter(arrow => fits(arrow, pond, notes))
+  if clue is some(cell) { fitting.filter(arrow => pond.wake_reaches(arrow, cell)) } else { fitting }
+}
+
+// The need says just what a player would find by looking at the pond.
+pub spec fn is_accurate(need: Need, pond: Pond, notes: Notes) -> Bool {
+  need.sources == sources_for(need.pad, pond, notes) and match need.pad {
+    some(cell) => any pad in pond.pads {
+      pad.cell == cell and 0 < need.missing and need.missing == notes.missing(pond, pad)
+    }
+    none => need.missing == pond.duck_count - notes.ducks.size
+  }
+}
+
 // Of any answer's ducks, `arrows` has just those that are still hidden.
 spec fn has_the_hidden(arrows: [Duck], pond: Pond, notes: Notes) -> Bool {
   every answer: List<Duck> {
@@ -22,11 +45,16 @@ spec fn has_the_hidden(arrows: [Duck], pond: Pond, notes: Notes) -> Bool {
 
 // The arrows that could still be ducks, since their wakes cross no pad that's full.
 pub fn candidates(pond: Pond, notes: Notes) -> List<Duck> {
+  claim result == sources_for(none, pond, notes)
   claim has_the_hidden(result, pond, notes)
 
   full_pads = pond.pads.filter(pad => notes.missing(pond, pad) <= 0)
   prove every pad in full_pads { has_no_hidden_source(pad, pond, notes) } by {
     full_pad_takes_no_more(pad, pond, notes)
+  }
+
+  prove every arrow: Duck {
+    fits(arrow, pond, notes) == not full_pads.any(pad => pond.wake_reaches(arrow, pad.cell))
   }
 
   notes.showing_arrows()
@@ -35,6 +63,7 @@ pub fn candidates(pond: Pond, notes: Notes) -> List<Duck> {
 
 // The need of each pad that's waiting for an arm, and then that of the whole flock.
 pub fn all(pond: Pond, notes: Notes) -> List<Need> {
+  claim every need in result { is_accurate(need, pond, notes) }
   claim every answer: List<Duck> {
     if lead_to(notes, pond, answer) {
       every need in result { is_met(need, answer) }

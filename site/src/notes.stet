@@ -38,6 +38,10 @@ pub fn Notes.missing(self, pond: Pond, pad: Pad) -> Int {
 
 // The arrows that no duck is sitting on.
 pub fn Notes.showing_arrows(self) -> List<Duck> {
+  claim every arrow: Duck {
+    result.has(arrow) == (@arrows.has(arrow) and @duck_at(arrow.cell) is none)
+  }
+
   @arrows.filter(arrow => not @ducks.any(duck => duck.cell == arrow.cell))
 }
 
@@ -64,6 +68,9 @@ pub fn Notes.rub_out(edit self, arrows: [Duck]) {
 
 pub fn Notes.toggle_arrow(edit self, arrow: Duck) {
   claim @ducks == old @ducks
+  claim every other: Duck {
+    (@arrows.has(other) != old @arrows.has(other)) == (other == arrow)
+  }
 
   if @arrows.has(arrow) { @rub_out([arrow]) } else { @arrows.push(arrow) }
 }
