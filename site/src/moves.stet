@@ -1,6 +1,7 @@
 // What a player can do to their notes.
 import ./grid { Cell, Duck }
-import ./notes { Notes }
+import ./needs
+import ./notes { Notes, lead_to }
 import ./pond { Pad, Pond }
 
 pub type Move =
@@ -22,9 +23,50 @@ pub fn arrows_toward(pond: Pond, notes: Notes, cell: Cell) -> List<Duck> {
   notes.showing_arrows().filter(arrow => pond.wake_reaches(arrow, cell))
 }
 
+spec fn is_allowed(move: Move, pond: Pond, notes: Notes) -> Bool {
+  match move {
+    :place(duck) => pond.is_open(duck.cell)
+      and (notes.ducks.size < pond.duck_count or notes.duck_at(duck.cell) is not none)
+    :lift(_) => true
+    :toggle_arrow(arrow) => pond.is_open(arrow.cell) and notes.duck_at(arrow.cell) is none
+    :tidy(pad) => pond.arms_at(notes.ducks, pad.cell) >= pad.number
+  }
+}
+
+// Whether this duck is on the pond after the move.
+spec fn leaves_duck(move: Move, notes: Notes, duck: Duck) -> Bool {
+  match move {
+    :place(placed) if placed.cell == duck.cell => duck == placed
+    :lift(cell) if cell == duck.cell => false
+    else => notes.ducks.has(duck)
+  }
+}
+
+spec fn leaves_arrow(move: Move, pond: Pond, notes: Notes, arrow: Duck) -> Bool {
+  match move {
+    :toggle_arrow(toggled) if toggled == arrow => not notes.arrows.has(arrow)
+    :tidy(pad) if pond.wake_reaches(arrow, pad.cell) and notes.duck_at(arrow.cell) is none => false
+    else => notes.arrows.has(arrow)
+  }
+}
+
 pub fn play(pond: Pond, edit notes: Notes, move: Move) {
   claim if is_lawful(old notes, pond) { is_lawful(notes, pond) }
   claim if fails { identical(notes, old notes) }
+  claim if is_lawful(old notes, pond) { succeeds == is_allowed(move, pond, old notes) }
+  claim if succeeds {
+    every duck: Duck {
+      notes.ducks.has(duck) == leaves_duck(move, old notes, duck)
+        and notes.arrows.has(duck) == leaves_arrow(move, pond, old notes, duck)
+    }
+  }
+
+  // While the notes are right, tapping a pad never rubs out an arrow that a duck needs.
+  claim every answer: List<Duck> {
+    if move is :tidy(pad) and pond.pads.has(pad) and lead_to(old notes, pond, answer) {
+      lead_to(notes, pond, answer)
+    }
+  }
 
   match move {
     :place(duck) => {
@@ -41,6 +83,10 @@ pub fn play(pond: Pond, edit notes: Notes, move: Move) {
     }
     :tidy(pad) => {
       if notes.missing(pond, pad) > 0 { fail Refusal.still_waiting(pad) }
+      proof {
+        if pond.pads.has(pad) { needs.full_pad_takes_no_more(pad, pond, notes) }
+      }
+
       notes.rub_out(arrows_toward(pond, notes, pad.cell))
     }
   }

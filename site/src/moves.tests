@@ -24,3 +24,9 @@ test "only a full pad rubs out the arrows that reach it" {
   gone = small.possible_ducks().filter(arrow => not notes.arrows.has(arrow))
   expect names(gone) == ["B1 north", "B1 west"]
 }
+
+test "the arrows under a duck can't be rubbed out" {
+  var notes = Notes(small)
+  play(small, edit notes, :place(duck_at("B1", :north)))
+  expect play(small, edit notes, :toggle_arrow(duck_at("B1", :east))) fails Refusal.under_a_duck
+}

@@ -103,7 +103,7 @@ fn of_flock(pond: Pond, notes: Notes, arrows: [Duck]) -> Need {
   Need { pad: none, missing: pond.duck_count - notes.ducks.size, sources: arrows }
 }
 
-spec fn has_no_hidden_source(pad: Pad, pond: Pond, notes: Notes) -> Bool {
+pub spec fn has_no_hidden_source(pad: Pad, pond: Pond, notes: Notes) -> Bool {
   every answer: List<Duck> {
     if lead_to(notes, pond, answer) {
       every duck in answer {
@@ -113,7 +113,7 @@ spec fn has_no_hidden_source(pad: Pad, pond: Pond, notes: Notes) -> Bool {
   }
 }
 
-proof fn full_pad_takes_no_more(pad: Pad, pond: Pond, notes: Notes) {
+pub proof fn full_pad_takes_no_more(pad: Pad, pond: Pond, notes: Notes) {
   require pond.pads.has(pad), notes.missing(pond, pad) <= 0
   claim has_no_hidden_source(pad, pond, notes)
 
