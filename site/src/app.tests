@@ -149,6 +149,16 @@ test "moves and starting over can be undone and redone" {
   expect player.tab.is_disabled("Undo") and player.tab.is_disabled("Redo")
 }
 
+test "placing a duck just as it already sits is no move to undo" {
+  player = Player()
+  player.tap("D3", :east)
+  player.tap("B4", :west)
+  press_all(player, "right right d")
+  expect spoken(player) == "D3 has a duck facing east."
+  player.tab.click("Undo")
+  expect player.tally() == "1 of 3 ducks"
+}
+
 test "each pond keeps its notes, and the page opens where it was left" {
   player = Player()
   player.tap("B2", :north)

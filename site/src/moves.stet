@@ -61,6 +61,9 @@ pub fn play(pond: Pond, edit notes: Notes, move: Move) {
     }
   }
 
+  // Placing a duck again doesn't even reorder the ducks, which would count as a move to undo.
+  claim if move is :place(duck) and old notes.ducks.has(duck) { identical(notes, old notes) }
+
   // While the notes are right, tapping a pad never rubs out an arrow that a duck needs.
   claim every answer: List<Duck> {
     if move is :tidy(pad) and pond.pads.has(pad) and lead_to(old notes, pond, answer) {
@@ -73,7 +76,7 @@ pub fn play(pond: Pond, edit notes: Notes, move: Move) {
       if not pond.is_open(duck.cell) { fail Refusal.not_open_water }
       others = notes.ducks.count(other => other.cell != duck.cell)
       if others >= pond.duck_count { fail Refusal.no_ducks_left }
-      notes.place(duck)
+      if not notes.ducks.has(duck) { notes.place(duck) }
     }
     :lift(cell) => notes.lift(cell)
     :toggle_arrow(arrow) => {
