@@ -209,6 +209,19 @@ test "a pond can be played when nothing can be saved" {
   expect player.tab.is_visible("You found the flock!")
 }
 
+test "a pond can be played, and is saved again, after its save has become unreadable" {
+  player = Player()
+  player.tap("B2", :north)
+  [key] = player.tab.stored_keys(:local).filter(stored => stored.contains("journal"))
+    else panic("there's one journal")
+  player.tab.store(:local, key, `{"sheets": [`)
+  player.tab.reload()
+  expect player.tally() == "0 of 3 ducks"
+  player.tap("D3", :east)
+  player.tab.reload()
+  expect player.tally() == "1 of 3 ducks"
+}
+
 test "a press that began on one pond does nothing to the next" {
   player = Player()
   player.tab.click("Next pond")

@@ -63,6 +63,10 @@ pub fn Cell.ducks(self) -> [Duck; 4] {
 pub fn column_name(column: Coordinate) -> Str { "ABCDEFGHI"[column..column + 1] }
 
 // A name such as "C4", as on a map.
-pub fn Cell.name(self) -> Text { "{column_name(@column)}{@row + 1}" }
+pub fn Cell.name(self) -> Text {
+  claim result.size == 2 and result[0] - 'A' == @column and result[1] - '1' == @row
+
+  "{column_name(@column)}{@row + 1}"
+}
 
 expect Cell { column: 2, row: 3 }.name() == "C4"

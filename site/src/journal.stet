@@ -37,7 +37,32 @@ pub fn Journal.new() -> Journal { Journal {} }
 
 fn code(duck: Duck) -> Text { "{duck.cell.name()}{duck.heading.name[..1]}" }
 
+proof fn codes_differ(first: Duck, second: Duck) {
+  claim if code(first) == code(second) { first == second }
+}
+
+// The pond's sheet lists just these notes' ducks, and the arrows that they lack.
+spec fn Journal.has_saved(self, name: PondName, pond: Pond, notes: Notes) -> Bool {
+  sheet = @sheets.get(name.slug()) else return false
+  every duck: Duck {
+    sheet.ducks.has(code(duck)) == notes.ducks.has(duck)
+      and sheet.rubbed_out.has(code(duck))
+        == (pond.is_open(duck.cell) and not notes.arrows.has(duck))
+  }
+}
+
 pub fn Journal.write(edit self, name: PondName, pond: Pond, notes: Notes) {
+  claim @has_saved(name, pond, notes)
+  claim every slug, kept in old @sheets { slug == name.slug() or @sheets.get(slug) == kept }
+
+  prove every first: Duck {
+    every second: Duck {
+      if code(first) == code(second) { first == second }
+    }
+  } by {
+    codes_differ(first, second)
+  }
+
   edit sheet = @sheets.get_or_insert(name.slug(), Sheet {})
   sheet.ducks = notes.ducks.map(code)
   sheet.rubbed_out = pond.possible_ducks().filter(arrow => not notes.arrows.has(arrow)).map(code)
@@ -48,9 +73,43 @@ pub fn Journal.notes_on(self, name: PondName, pond: Pond) -> Notes {
   // This holds even if what was saved has been tampered with.
   claim is_lawful(result, pond)
 
+  // Notes that `write` saved come back with the same ducks and arrows.
+  claim every saved: Notes {
+    if @has_saved(name, pond, saved) and is_lawful(saved, pond) {
+      every duck: Duck {
+        result.ducks.has(duck) == saved.ducks.has(duck)
+          and result.arrows.has(duck) == (saved.arrows.has(duck) and pond.is_open(duck.cell))
+      }
+    }
+  }
+
   var notes = Notes(pond)
   sheet = @sheets.get(name.slug()) else return notes
-  for duck in pond.possible_ducks() {
+  possible = pond.possible_ducks()
+  for done, duck in possible {
+    invariant every other: Duck {
+      notes.arrows.has(other)
+        == (pond.is_open(other.cell)
+          and not (possible[..done].has(other) and sheet.rubbed_out.has(code(other))))
+    }
+
+    invariant every saved: Notes {
+      if @has_saved(name, pond, saved) and is_lawful(saved, pond) {
+        every other: Duck {
+          notes.ducks.has(other) == (possible[..done].has(other) and saved.ducks.has(other))
+        }
+      }
+    }
+
+    // There's room for each saved duck, since those placed so far are all among the saved.
+    prove every saved: Notes {
+      if (every other in notes.ducks { saved.ducks.has(other) }) and saved.ducks.has(duck) {
+        notes.ducks.has(duck) or notes.ducks.size < saved.ducks.size
+      }
+    } by {
+      pigeonhole(notes.ducks, other => other, saved.ducks)
+    }
+
     written = code(duck)
     if sheet.rubbed_out.has(written) { notes.rub_out([duck]) }
     if sheet.ducks.has(written) and notes.ducks.size < pond.duck_count { notes.place(duck) }
