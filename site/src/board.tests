@@ -2,7 +2,7 @@
 import test_tabs { css }
 import ./generator { Level }
 import ./model
-import ./playing { Player, is_gold, redraw, settle }
+import ./playing { Player, is_coral, is_gold, redraw, settle }
 import ./reading { Reader }
 import ./sketches { duck_at, rows_of }
 
@@ -92,4 +92,41 @@ test "the example's arms and numbers keep the rules" {
   example = Reader { tab, canvas, columns: 7, rows: 4, bank: 0.2 * cell_width, cell_width }
   expect example.clues() == [`.......`, `.......`, `.1...#.`, `1.....0`]
   expect example.wakes() == [`...n...`, `../.\..`, `./.....`, `/......`]
+}
+
+test "a what-if hint rings its two pads, and marks just the arrows that it speaks of" {
+  set_time_limit(120s)
+  player = Player.without_motion("/#marsh-1", 9)
+  for _ in 0..10 { player.tab.press("h") }
+  expect player.message()
+    == "There are just 3 arrows that could still supply D1. Try each, and see what it leaves for I4."
+  player.tab.press("h")
+  redraw()
+  expect player.message().starts_with("Suppose a duck at H5 faced east. It would fill F7.")
+  expect player.cells_where(cell => is_gold(player.color(cell, 0.45, 0.0))) == "D1 I4"
+
+  marsh = Reader(player)
+  expect marsh.lit(is_gold) == ["D9 south", "D9 west", "E8 south", "E8 west", "H3 west", "H5 south"]
+  expect marsh.lit(is_coral) == ["H5 east"] and marsh.crossed() == ["H3 north", "H5 west"]
+  expect marsh.dotted_wakes(is_coral) == [
+    `...\.....`,
+    `....\....`,
+    `.....\...`,
+    `......\..`,
+    `.......e.`,
+    `....../..`,
+    `...../...`,
+    `..../....`,
+    `.../.....`,
+  ]
+}
+
+test "a hint only rings a wrong duck once it's asked why" {
+  player = Player.without_motion("/", 5)
+  player.tap("D1", :south)
+  for (button, ringed) in [("Hint", ""), ("Why?", "D1"), ("Lift it", "")] {
+    player.tab.click(button)
+    redraw()
+    expect player.cells_where(cell => is_coral(player.color(cell, 0.45, 0.0))) == ringed
+  }
 }

@@ -1,8 +1,9 @@
 // Reads a whole canvas back from its pixels, as rows of symbols.
 import math { pi }
 import test_tabs { BrowserTab, TestColor, css }
-import ./grid { Cell }
-import ./playing { Player, leaf_state, mud }
+import ./grid { Cell, Duck }
+import ./playing { Player, is_coral, leaf_state, mud }
+import ./sketches { names }
 
 // A grid of cells on a canvas. `bank` and `cell_width` are in pixels.
 pub data Reader {
@@ -78,6 +79,24 @@ table wake_symbol(top_left: Bool, top_right: Bool, low_left: Bool, low_right: Bo
   true  | true  | false | false => "s"
   false | true  | false | true  => "w"
   _     | _     | _     | _     => "?"
+}
+
+// The arrows that are lit in some color, and those that are crossed out.
+pub fn Reader.lit(self, is_lit: fn(TestColor) -> Bool) -> List<Text> { @arrows_where(0.38, is_lit) }
+pub fn Reader.crossed(self) -> List<Text> { @arrows_where(0.26, is_coral) }
+
+fn Reader.arrows_where(self, distance: F64, passes: fn(TestColor) -> Bool) -> List<Text> {
+  var found = List<Duck>()
+  for row in 0..@rows {
+    for column in 0..@columns {
+      cell = Cell { column, row }
+      found += cell.ducks().filter(arrow => {
+        passes(@color(cell, distance * F64(arrow.heading.dx), distance * F64(arrow.heading.dy)))
+      })
+    }
+  }
+
+  names(found)
 }
 
 // The pond as `sketch` would take it: a digit for a pad, "#" for reeds and "." for open water.

@@ -99,6 +99,15 @@ fn trace_cell(pen: Pen, cell: Cell) {
 
 // The cells are checkered because a wake stays on its duck's color, which makes it easy to follow.
 fn draw_grid(pen: Pen, pond: Pond) {
+  // Each letter is above its column and each number beside its row, as hints name them.
+  claim label.calls.size == 2 * pond.size
+  claim before label(_, text, at, _, _) {
+    any place in 0..pond.size {
+      (text == column_name(place) and at.x == F64(place) + 0.5)
+        or (text == "{place + 1}" and at.y == F64(place) + 0.5)
+    }
+  }
+
   for cell in pond.cells() {
     trace_cell(pen, cell)
     is_light = (cell.column + cell.row) % 2 == 0
