@@ -57,6 +57,16 @@ test "a pad with too many arms turns red until the duck is lifted" {
   expect player.tally() == "0 of 3 ducks"
 }
 
+test "a pad loses its flower when it gets an arm too many" {
+  player = Player()
+  player.tap("B2", :north)
+  settle()
+  expect player.color("D4", 0.25, -0.25).r == 255
+  player.tap("E3", :north)
+  settle()
+  expect player.plant("D4") == "flooded" and player.color("D4", 0.25, -0.25).r < 255
+}
+
 test "a drag turns a duck" {
   player = Player()
   player.tap("B2", :east)
@@ -70,6 +80,7 @@ test "a drag turns a duck" {
 test "there are no more ducks than the pond hides" {
   player = Player()
   for cell in ["D1", "E1"] { player.tap(cell, :south) }
+  expect player.tab.count(css(".tally .placed")) == 2 and player.tab.count(css(".tally span")) == 3
   player.tap("B2", :north)
   expect player.message()
     == "That's every duck, but not every ripple. The pad at B1 wants 1 arm and has 0."
@@ -115,6 +126,15 @@ test "the pencil, or the right button, rubs an arrow out and puts it back" {
 
   settle()
   expect player.arrows("B2") == "new" and player.tally() == "0 of 3 ducks"
+}
+
+test "holding Shift borrows the pencil" {
+  player = Player()
+  player.tab.key_down("shift")
+  player.tap("B2", :east)
+  player.tab.key_up("shift")
+  settle()
+  expect player.arrows("B2") == "nsw" and player.tally() == "0 of 3 ducks"
 }
 
 test "a waiting pad lights the arrows that reach it, and a full pad rubs them out" {
@@ -181,6 +201,8 @@ test "a link opens its pond, and a broken one opens the latest" {
   expect player.tab.is_visible("Pond 40")
   player.tab.visit("/#ocean-0")
   expect player.tab.address() == "/#pond-40"
+  player.tab.click("Previous pond")
+  expect player.tab.address() == "/#pond-39"
 }
 
 test "a solved pond is counted once, and leads on to the next" {
@@ -279,6 +301,7 @@ test "success sets the flock swimming, and Undo brings it home" {
   player.solve_first_puddle()
   settle()
   expect player.bill("B2") == :north and player.arrows("D1") == "nesw"
+  expect ["B1", "C3", "D2"].map(cell => player.plant(cell)) == ["full", "full", "reeds"]
   wait(2s)
   expect player.bill("B2") is none and player.arrows("D1") == ""
   player.tab.click("Undo")
@@ -324,6 +347,16 @@ test "the keys work the pencil, and the cursor stops at the bank" {
   expect player.message().starts_with("Somewhere in row 3")
   press_all(player, "h h")
   expect spoken(player) == "D3 has arrows: north, east, south, west."
+}
+
+test "a move that's refused says why" {
+  player = Player()
+  press_all(player, "w w")
+  expect player.message() == "Ducks only swim on open water."
+  press_all(player, "x")
+  expect player.message().starts_with("The pad at C3 is still waiting.")
+  press_all(player, "right d p w")
+  expect player.message() == "There's a duck on those arrows. Lift it off first."
 }
 
 test "after a click on a level, the arrow keys go on moving the cursor" {
