@@ -37,10 +37,6 @@ pub fn Journal.new() -> Journal { Journal {} }
 
 fn code(duck: Duck) -> Text { "{duck.cell.name()}{duck.heading.name[..1]}" }
 
-proof fn codes_differ(first: Duck, second: Duck) {
-  claim if code(first) == code(second) { first == second }
-}
-
 // The pond's sheet lists just these notes' ducks, and the arrows that they lack.
 spec fn Journal.has_saved(self, name: PondName, pond: Pond, notes: Notes) -> Bool {
   sheet = @sheets.get(name.slug()) else return false
@@ -55,12 +51,11 @@ pub fn Journal.write(edit self, name: PondName, pond: Pond, notes: Notes) {
   claim @has_saved(name, pond, notes)
   claim every slug, kept in old @sheets { slug == name.slug() or @sheets.get(slug) == kept }
 
+  // No two ducks are written alike.
   prove every first: Duck {
     every second: Duck {
       if code(first) == code(second) { first == second }
     }
-  } by {
-    codes_differ(first, second)
   }
 
   edit sheet = @sheets.get_or_insert(name.slug(), Sheet {})

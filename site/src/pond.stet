@@ -76,6 +76,8 @@ pub fn Pond.arm(self, from: Cell, diagonal: Diagonal) -> List<Cell> {
     }
 
     invariant every i, cell in cells { from.steps_to(cell, diagonal) == i + 1 and @contains(cell) }
+
+    // No reeds lie in the stretch that the arm has covered.
     invariant every reed in @reeds { not (0 < from.steps_to(reed, diagonal) <= cells.size) }
     invariant every cell: Cell {
       cells.has(cell) == (0 < from.steps_to(cell, diagonal) <= cells.size)
