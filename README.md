@@ -28,21 +28,29 @@ The brief left these open. Ducks face north, east, south or west, and sit on ope
 
 ## What's proved
 
-The claims rest on `arm_reaches`, `is_open` and `is_answer` in site/src/pond.stet, and `steps_to` in grid.stet. Those define the rules, and are tested against a separate plain model.
+The claims rest on `arm_reaches`, `is_open` and `is_answer` in site/src/pond.stet, and on the table of headings in grid.stet. Those define the rules, and are tested against a separate plain model.
 
-- Every puzzle has a flock that gives each pad exactly its number, and no other flock of that size does, however many ducks are moved or turned. These are claims on the type `Puzzle`, which is all that the generator can return. It gets one by solving a pond from its clues, with steps that are proved to lose no answer. The counts are then checked, for every pond, and a pond that fails is thrown away.
-- The list of cells in an arm has no gap and no reeds, and has just the cells that the pads count it in. Drawing the arm at that length is only tested.
-- The test for a win passes exactly when the placed ducks are an answer.
-- A hint's conclusion is true: a duck that it places is in the answer, and a duck or an arrow that it removes isn't. Its words and its marks are only tested.
-- Two ducks never share a cell. A player's move, or loading a damaged save, never puts one on a pad or in reeds, or adds one too many. A move that's refused changes nothing.
+| | Proved | Where the proof stops, and tests take over |
+|-|-|-|
+| Puzzles | Every puzzle has a flock that gives each pad exactly its number, and no other flock of that size does, however many ducks are moved or turned. | That the generator finds a puzzle at all. For the three smaller levels, some ponds are also solved by trying every flock. |
+| Levels | A pond has its level's size and ducks, and no pad on the bank or in reeds. The solver can't finish a lake or a marsh with only the easier steps. | How many reeds it has, and that its number always gives the same pond. |
+| Arms | An arm skips no cell, has no reeds, and has just the cells where a pad would count it. The length that it's drawn at, solid or dotted, ends no later than the near corner of any reeds. | Which ducks get a wake, which way a solid arm points, and that its ripples keep to that length. |
+| Pads | Whenever the pads are drawn, each has its own number written on it. | That they're drawn, and in their cells, and their beads, colors and flowers. |
+| Winning | The test for a win passes exactly when the placed ducks are an answer. | That the page then says so, and the flock swims. |
+| Hints | A hint's conclusion is true, and so are the counts and arrows that it reasons from. It never marks a real duck's arrow in coral or with a cross. Its move never places a wrong duck, lifts a right one or rubs out a right arrow. | Its words, and its other marks. That there's always a hint, and that hints alone finish a pond, even from muddled notes. |
+| Moves | A move changes just the ducks and arrows that it should, and is refused just when it's against the rules, in which case it changes nothing. None puts a duck on a pad or in reeds, puts two in a cell, or adds one too many. While the notes are right, tapping a pad keeps them right. | Turning a tap or a key into a move, the reason given for a refusal, and undo. |
+| Saves | Notes that are written to the journal read back with the same ducks and arrows, and leave its other sheets alone. Even a damaged journal never puts a duck where a move couldn't. | The journal's trip through JSON and the browser's storage, the names of its sheets, and the count of solved ponds. |
 
-## What's only tested
+The first row is claimed on the type `Puzzle`, which is all that the generator can return. That there's no second answer follows from solving the pond by steps that are proved to lose none. **That the counts are exact is checked at run time,** for every pond, and a pond that fails is thrown away.
 
-- That the generator finds a pond at all, and that it suits its level. For the three smaller levels, some ponds are also solved by trying every flock.
-- That there's always a hint, and that hints alone finish a pond, even from muddled notes.
-- That each move does what it should, and that notes are saved and read back.
-- That the swimming flock keeps off the bank and out of the reeds. The trails that it leaves then are only decoration, and reeds don't stop them.
-- The page: mouse, touch, keys, undo, links, two tabs, full storage and a phone's screen. The tests read pads, digits, beads, ducks, wakes, arrows and hints back from the canvas's pixels.
+The proofs about drawing assume that Stet's experimental model of a page is right.
+
+## How the rest is tested
+
+- **The canvas** is read back from its pixels, in board.tests: all the digits, beads and reeds of a pond at each level, whole wakes of ducks, previews and hints, and a hint's marks. Digits are known by their shapes, which has only been tried with DejaVu Sans.
+- **A hint's words and marks** are worked out again from the plain model, in tutor.tests, for each hint on the way through random ponds and notes.
+- **The swimming flock** keeps off the bank and out of the reeds. The trails that it leaves then are only decoration, and reeds don't stop them.
+- **The page** is played by mouse, touch and keys, with undo, links, two tabs, full or damaged storage, and a phone's screen.
 
 ## The code, in site/src
 
@@ -54,6 +62,6 @@ The claims rest on `arm_reaches`, `is_open` and `is_answer` in site/src/pond.ste
 | The page's state | game, pointer, keyboard, hinting |
 | Views and drawing | app, board, panel, help, and paint/ |
 
-Saves and links name a pond by its number. So a change to the generator, or to what the solver can solve, changes the ponds that they refer to. A test pins one pond, to give warning of that.
+Saves and links name a pond by its number. So a change to the generator, or to what the solver can solve, changes the ponds that they refer to. To give warning of that, tests pin the first 200 puddles and ponds, 100 lakes and 40 marshes, and the last of each.
 
 The page uses Stet's look, tabs, dialog, tooltips, shortcuts, icons and extra/undo. It leaves out toasts, since messages have a place of their own beside the pond, and menus, since the four levels fit as tabs.
