@@ -12,11 +12,14 @@ const reed_clearance = 0.58
 const bank_clearance = 0.3
 const ripple_interval = 0.12
 pub const ripple_life = 1.9
+pub const ripple_half_arc = 0.4
 
 pub data Swimmer { home: Cell, at: Point, angle: F64 }
 
-// The place where a duck was, from which its wake spreads to both sides.
+// A short arc that spreads toward `angle`, from the place where a duck was.
 pub data Ripple { at: Point, angle: F64, age: F64 = 0.0 }
+
+pub fn Ripple.radius(self) -> F64 { 0.17 + @age * 0.42 }
 
 // `pads` has the place that each of the pond's pads has drifted to.
 pub data Swim {
@@ -50,9 +53,12 @@ pub fn Swim.advance(edit self, seconds: F64) {
   @pads = List.filled_by(@pads.size, i => @drifted(i, seconds))
   for edit ripple in @ripples { ripple.age += seconds }
   @ripples.retain(ripple => ripple.age < ripple_life)
-  if is_ripple_due {
-    @ripples += @swimmers.map(duck => Ripple { at: duck.at, angle: duck.angle })
-  }
+  if is_ripple_due { @ripples += @swimmers.flat_map(duck => duck.ripples()) }
+}
+
+// A duck sends a ripple to each side, and as it goes on they make its V.
+fn Swimmer.ripples(self) -> List<Ripple> {
+  [-1.15, 1.15].map(side => Ripple { at: @at, angle: @angle + side })
 }
 
 fn Swim.paddled(self, place: Int, seconds: F64) -> Swimmer {

@@ -28,7 +28,7 @@ test "the flock keeps swimming, off the bank and out of the reeds" {
   }
 
   expect traveled.all(cells => cells > 15.0)
-  expect swim.ripples.size <= 17 * puzzle.flock.size
+  expect swim.ripples.size <= 2 * 17 * puzzle.flock.size
 }
 
 test "the first duck comes to a lure" {

@@ -4,7 +4,7 @@ import browser
 import ../grid { Cell, Diagonal, Duck, max_size }
 import ../layout { Point, along, center }
 import ../pond { Pond }
-import ../swim { Ripple, Swim, ripple_life }
+import ../swim { Ripple, Swim, ripple_half_arc, ripple_life }
 import ./brush { Pen, faded, line, placed, stroke }
 
 const foam = "#e2fbff"
@@ -90,14 +90,11 @@ pub fn draw_trails(pen: Pen, swim: Swim) {
   pen.restore()
 }
 
-// Behind a swimming duck, each ripple spreads to both sides, and together they make its V.
 fn draw_trailing(pen: Pen, ripple: Ripple) {
-  radius = 0.17 + ripple.age * 0.42
-  for side in [-1.15, 1.15] {
-    pen.begin_path()
-    pen.arc(ripple.at.x, ripple.at.y, radius, ripple.angle + side - 0.4, ripple.angle + side + 0.4)
-    faded(pen, 0.5 * (1.0 - ripple.age / ripple_life), () => stroke(pen, 0.026, foam))
-  }
+  (from, to) = (ripple.angle - ripple_half_arc, ripple.angle + ripple_half_arc)
+  pen.begin_path()
+  pen.arc(ripple.at.x, ripple.at.y, ripple.radius(), from, to)
+  faded(pen, 0.5 * (1.0 - ripple.age / ripple_life), () => stroke(pen, 0.026, foam))
 }
 
 fn half_width(distance: F64) -> F64 { 0.02 + 0.085 * distance.sqrt() }
