@@ -38,3 +38,33 @@ test "the first duck comes to a lure" {
   for _ in 0..200 { swim.advance(0.1) }
   expect (swim.swimmers[0].at - lure).length() < 1.0
 }
+
+// A clump of reeds is drawn on mud that reaches this far from its middle.
+const clump_radius = 0.38
+
+// Walks out from where a ripple began to points along its arc, and finds how near to reeds that
+// comes.
+fn nearest_reeds(pond: Pond, ripple: Ripple) -> F64 {
+  var nearest = 9.0
+  for reed in pond.reeds.map(center).filter(reed => (reed - ripple.at).length() < 1.6) {
+    for turn in -2..=2 {
+      way = Point.toward(ripple.angle + ripple_half_arc * F64(turn) / 2.0) * ripple.radius()
+      for step in 1..=8 {
+        nearest = min(nearest, (ripple.at + way * (F64(step) / 8.0) - reed).length())
+      }
+    }
+  }
+
+  nearest
+}
+
+test "the first puddle's trails don't go through its reeds" {
+  puzzle = generator.generate(:puddle, 1)
+  var swim = Swim(puzzle.pond, puzzle.flock), nearest = 9.0
+  for _ in 0..100 {
+    swim.advance(0.1)
+    for ripple in swim.ripples { nearest = min(nearest, nearest_reeds(puzzle.pond, ripple)) }
+  }
+
+  expect clump_radius < nearest < 0.5
+}
