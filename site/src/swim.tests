@@ -1,4 +1,6 @@
+import random
 import ./generator { Level }
+import ./journal { PondNumber }
 
 test "each duck waits, and then sets off the way that it faces" {
   puzzle = generator.generate(:puddle, 1)
@@ -67,4 +69,27 @@ test "the first puddle's trails don't go through its reeds" {
   }
 
   expect clump_radius < nearest < 0.5
+}
+
+test "reeds stop any trail, and open water stops none" (
+  level: Level,
+  number: PondNumber,
+  seed: u32,
+) {
+  set_time_limit(120s)
+  puzzle = generator.generate(level, number)
+  pond = puzzle.pond
+  var swim = Swim(pond, puzzle.flock), rng = random.new(seed)
+  if rng.below(2) == 0 { swim.lure = rng.choice(pond.reeds).map(center) }
+  while swim.age < 6.0 {
+    seconds = 0.02 + 0.08 * rng.float()
+    spreading = swim.ripples.map(ripple => Ripple { ..ripple, age: ripple.age + seconds })
+    swim.advance(seconds)
+    for ripple in swim.ripples { expect nearest_reeds(pond, ripple) > clump_radius }
+    for gone in spreading.filter(ripple => not swim.ripples.has(ripple)) {
+      expect gone.age >= ripple_life or nearest_reeds(pond, gone) < 0.5
+    }
+  }
+
+  expect not swim.ripples.is_empty()
 }
