@@ -49,7 +49,7 @@ The proofs about drawing assume that Stet's experimental model of a page is righ
 
 - **The canvas** is read back from its pixels, in board.tests: all the digits, beads and reeds of a pond at each level, whole wakes of ducks, previews and hints, and a hint's marks. Digits are known by their shapes, which has only been tried with DejaVu Sans.
 - **A hint's words and marks** are worked out again from the plain model, in tutor.tests, for each hint on the way through random ponds and notes.
-- **The swimming flock** keeps off the bank and out of the reeds. The trails that it leaves then are only decoration, and reeds don't stop them.
+- **The swimming flock** keeps off the bank and out of the reeds. On random ponds, each ripple of its trails ends where it meets a clump of reeds. The trails aren't read back from the canvas.
 - **The page** is played by mouse, touch and keys, with undo, links, two tabs, full or damaged storage, and a phone's screen.
 
 ## The code, in site/src

@@ -8,6 +8,7 @@ import ./pond { Pond }
 const pause = 1.2
 const cruising_speed = 0.95
 const turning_speed = 2.4
+const reed_radius = 0.42
 const reed_clearance = 0.58
 const bank_clearance = 0.3
 const ripple_interval = 0.12
@@ -20,6 +21,11 @@ pub data Swimmer { home: Cell, at: Point, angle: F64 }
 pub data Ripple { at: Point, angle: F64, age: F64 = 0.0 }
 
 pub fn Ripple.radius(self) -> F64 { 0.17 + @age * 0.42 }
+
+fn Ripple.distance_to(self, point: Point) -> F64 {
+  nearest = turned(@angle, (point - @at).angle(), ripple_half_arc)
+  (@at + Point.toward(nearest) * @radius() - point).length()
+}
 
 // `pads` has the place that each of the pond's pads has drifted to.
 pub data Swim {
@@ -54,6 +60,9 @@ pub fn Swim.advance(edit self, seconds: F64) {
   for edit ripple in @ripples { ripple.age += seconds }
   @ripples.retain(ripple => ripple.age < ripple_life)
   if is_ripple_due { @ripples += @swimmers.flat_map(duck => duck.ripples()) }
+  for reed in @pond.reeds {
+    @ripples.retain(ripple => ripple.distance_to(center(reed)) > reed_radius)
+  }
 }
 
 // A duck sends a ripple to each side, and as it goes on they make its V.
@@ -70,7 +79,7 @@ fn Swim.paddled(self, place: Int, seconds: F64) -> Swimmer {
 
   // Each duck holds its own heading for a moment before it looks for the others.
   most_turn = turning_speed * seconds * (@age - pause - 1.0).clamp(0.0, 1.0)
-  angle = duck.angle + Point.toward(wish.angle() - duck.angle).angle().clamp(-most_turn, most_turn)
+  angle = turned(duck.angle, wish.angle(), most_turn)
   hurry = (to_goal.length() * 1.5 - 0.9).clamp(0.3, if place == 0 { 1.0 } else { 1.35 })
   var velocity = Point.toward(angle) * (cruising_speed * hurry)
   for other in @swimmers { velocity += push(other.at, duck.at, 0.8) * 4.0 }
@@ -104,6 +113,11 @@ fn Swim.slid(self, from: Point, step: Point) -> Point {
   to = Point(to.x.clamp(bank_clearance, far_bank), to.y.clamp(bank_clearance, far_bank))
   is_wedged = @pond.reeds.any(reed => (to - center(reed)).length() < reed_clearance - 0.03)
   if is_wedged { from } else { to }
+}
+
+// Turns an angle the short way toward `goal`, by no more than `most`.
+fn turned(angle: F64, goal: F64, most: F64) -> F64 {
+  angle + Point.toward(goal - angle).angle().clamp(-most, most)
 }
 
 // The step that would take `at` out of reach of `source`. Nothing pushes itself.
