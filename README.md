@@ -16,7 +16,7 @@ It's written in Stet, whose pages are experimental. It has only been tried in Ch
 - **Hint** names two pads whose arms need the same source, or a count or a mistake to look at. Press it again for the reason, and once more to make the move.
 - **By keyboard,** the arrows move, W, A, S and D choose a heading, X taps, P swaps tools and H hints.
 
-Puddles and ponds only need ripples traced back. Lakes also need two clues compared, and marshes need a "what if". Each pond has an address to share, such as `#lake-12`, and the browser keeps your notes on it.
+Puddles and ponds only need ripples traced back. Lakes also need two clues compared, and marshes need a "what if". Each pond has an address to share, such as `#lake-12`, and the browser keeps your notes on it. Each has its own Undo, which lasts until the page is reloaded or another tab changes that pond.
 
 ## The rules
 

@@ -9,13 +9,15 @@ import ./journal { Journal, PondName }
 import ./moves { Move, Refusal }
 import ./notes { Notes }
 
-pub var history = undo.History<Notes>.new()
+// This tab's moves on a pond, and the notes that they led to.
+data Past { history: undo.History<Notes>, led_to: Notes }
+
+var pasts = Map<PondName, Past>()
 
 // Why the latest move did nothing.
 pub var refusal: Refusal? = none
 
-// Undo must never erase what was done in another tab.
-live saved = storage.slot("journal", Journal(), on.outside_change: forget_moves())
+live saved = storage.slot("journal", Journal(), on.outside_change: forget_refusal())
 
 pub live name = PondName.parse(router.fragment()) else @saved.value.latest()
 pub live puzzle = generator.generate(@name.level, @name.number)
@@ -26,11 +28,16 @@ pub live is_solved = @notes.solve(@pond)
 pub live is_untouched = @notes == Notes(@pond)
 pub live solved_count = @saved.value.solved_count(@name.level)
 
+// Undo must never erase what was done in another tab, so it's off once the notes have moved on.
+live is_own_work = @pasts.get(@name)?.led_to == @notes
+pub live can_undo = @is_own_work and @pasts[@name].history.can_undo()
+pub live can_redo = @is_own_work and @pasts[@name].history.can_redo()
+
 task arrive {
   restart on router.fragment()
 
   opened = @name
-  forget_moves()
+  forget_refusal()
   @saved.change(it => it.visit(opened))
   if router.fragment() != opened.slug() { router.replace("#{opened.slug()}") }
 }
@@ -64,26 +71,29 @@ pub fn start_over() { step_to(Notes(@pond)) }
 
 pub fn undo_move() {
   var earlier = copy @notes
-  if @history.undo(edit earlier) { keep(earlier) }
+  if @is_own_work and @pasts[@name].history.undo(edit earlier) { keep(earlier) }
 }
 
 pub fn redo_move() {
   var later = copy @notes
-  if @history.redo(edit later) { keep(later) }
+  if @is_own_work and @pasts[@name].history.redo(edit later) { keep(later) }
 }
 
 fn step_to(changed: Notes) {
-  if changed != @notes { @history.record(@notes) }
+  if changed == @notes { return forget_refusal() }
+  if not @is_own_work {
+    @pasts[@name] = Past { history: undo.History<Notes>.new(), led_to: @notes }
+  }
+
+  @pasts[@name].history.record(@notes)
   keep(changed)
 }
 
 fn keep(changed: Notes) {
   (open_name, open_pond) = (@name, @pond)
   @saved.change(it => it.write(open_name, open_pond, changed))
-  @refusal = none
-}
+  forget_refusal()
 
-fn forget_moves() {
-  @history.clear()
-  @refusal = none
+  // The journal gives notes back in an order of its own, so these may not equal `changed`.
+  @pasts[@name].led_to = @notes
 }

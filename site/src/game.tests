@@ -4,7 +4,7 @@ import random
 import test_tabs
 import ./grid { Heading }
 import ./playing { Player }
-import ./sketches { cell_at, names }
+import ./sketches { cell_at, names, sketch }
 
 with test_tabs
 
@@ -26,6 +26,11 @@ test "starting over can still be undone after another tab opens" {
   player.tab.press("ctrl+z")
   expect player.tally() == "1 of 3 ducks"
 }
+
+const puddles = [
+  sketch(3, ["010..", "...##", "102..", "..110", "011.1"]),
+  sketch(3, [".1.0.", "#0.0.", "1..#1", "1....", "1.0.1"]),
+]
 
 // Marks are rubbed-out arrows. This tab makes its own at C2, which is open in both puddles.
 type Marks = List<Text>
@@ -55,14 +60,14 @@ fn saved_journal(player: Player) -> Journal {
 }
 
 fn saved_marks(player: Player, which: PondName) -> Marks {
-  clues = generator.generate(which.level, which.number).pond
+  clues = puddles[which.number - 1]
   arrows = saved_journal(player).notes_on(which, clues).arrows
   names(clues.possible_ducks().filter(arrow => not arrows.has(arrow)))
 }
 
 // Saves a move as another tab would.
 fn play_elsewhere(player: Player, which: PondName, move: Move) {
-  clues = generator.generate(which.level, which.number).pond
+  clues = puddles[which.number - 1]
   var stored = saved_journal(player), changed = stored.notes_on(which, clues)
   moves.play(clues, edit changed, move)
   stored.write(which, clues, changed)
@@ -71,12 +76,13 @@ fn play_elsewhere(player: Player, which: PondName, move: Move) {
 
 type Deed = mark | start_over | undo | redo | change_pond | mark_elsewhere
 
-test "each pond's moves can be undone until another tab changes that pond" (seed: u32) {
+test "each pond's moves can be undone until another tab changes that pond" {
   set_time_limit(120s)
   player = Player()
+  player.tab.set_frame_rate(1)
   player.tab.click("Pencil")
   var ponds = [1, 2].map(number => ModelPond { name: PondName { number } }), showing = 0
-  var rng = random.new(seed)
+  var rng = random.new(each(0..8))
   var spare_arrows = ["E1", "B4", "D5"].flat_map(cell => cell_at(cell).ducks())
   var deeds = (Deed.all[..] + [Deed.mark]).flat_map(deed => [deed; 6])
   rng.shuffle(edit deeds)

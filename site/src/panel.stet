@@ -122,10 +122,10 @@ view HintButton() {
 
 view History() {
   <div class="history">
-    <button class="ghost" disabled={not game.history.can_undo()} on.click={game.undo_move()}>
+    <button class="ghost" disabled={not game.can_undo} on.click={game.undo_move()}>
       <Icon name={icons.undo_2}/>"Undo"
     </button>
-    <button class="ghost" disabled={not game.history.can_redo()} on.click={game.redo_move()}>
+    <button class="ghost" disabled={not game.can_redo} on.click={game.redo_move()}>
       <Icon name={icons.redo_2}/>"Redo"
     </button>
     <button class="ghost" disabled={game.is_untouched} on.click={game.start_over()}>
