@@ -4,7 +4,7 @@ import random
 import test_tabs
 import ./grid { Heading }
 import ./playing { Player }
-import ./sketches { cell_at, names, sketch }
+import ./sketches { cell_at, duck_at, names, sketch }
 
 with test_tabs
 
@@ -65,13 +65,13 @@ fn saved_marks(player: Player, which: PondName) -> Marks {
   names(clues.possible_ducks().filter(arrow => not arrows.has(arrow)))
 }
 
-// Saves a move as another tab would.
-fn play_elsewhere(player: Player, which: PondName, move: Move) {
+// Saves a move as another tab would. A tab that the browser has frozen doesn't hear of it.
+fn play_elsewhere(player: Player, which: PondName, move: Move, is_heard: Bool = true) {
   clues = puddles[which.number - 1]
   var stored = saved_journal(player), changed = stored.notes_on(which, clues)
   moves.play(clues, edit changed, move)
   stored.write(which, clues, changed)
-  player.tab.store(:local, "journal", json.encode(stored))
+  player.tab.store(:local, "journal", json.encode(stored), is_heard: is_heard)
 }
 
 type Deed = mark | start_over | undo | redo | change_pond | mark_elsewhere
@@ -121,4 +121,12 @@ test "each pond's moves can be undone until another tab changes that pond" {
     expect player.tab.is_disabled("Undo") == ponds[showing].earlier.is_empty()
     expect player.tab.is_disabled("Redo") == ponds[showing].later.is_empty()
   }
+}
+
+test "a tab that missed a save keeps the other tab's duck, and adds its own" {
+  player = Player()
+  play_elsewhere(player, PondName {}, :place(duck_at("D3", :east)), is_heard: false)
+  player.tap("B2", :north)
+  expect names(saved_journal(player).notes_on(PondName {}, puddles[0]).ducks)
+    == ["B2 north", "D3 east"]
 }
