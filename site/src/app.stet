@@ -8,6 +8,9 @@ import ./help { Help }
 import ./keyboard
 import ./panel { Panel }
 
+// No control saves a pond's notes without first reading what other tabs have saved.
+claim before game.keep(_) { game.catch_up called }
+
 view Page() {
   <main class="light" on.keydown={keyboard.press(event)}>
     <header>

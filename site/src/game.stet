@@ -89,6 +89,9 @@ fn step_to(changed: Notes) {
   keep(changed)
 }
 
+// A tab that was frozen hasn't heard what the others saved meanwhile.
+fn catch_up() { @saved.read_again() }
+
 fn keep(changed: Notes) {
   (open_name, open_pond) = (@name, @pond)
   @saved.change(it => it.write(open_name, open_pond, changed))

@@ -130,3 +130,17 @@ test "a tab that missed a save keeps the other tab's duck, and adds its own" {
   expect names(saved_journal(player).notes_on(PondName {}, puddles[0]).ducks)
     == ["B2 north", "D3 east"]
 }
+
+test "no key in a tab that missed a save costs the other tab its duck" {
+  // This tab has moves to undo and to redo, and a hint that's about to lift the duck at B2.
+  player = Player()
+  player.tap("B2", :east)
+  player.tap("E4", :north)
+  for key in "ctrl+z up right h h".words() { player.tab.press(key) }
+  expect player.tab.is_visible("Lift it")
+
+  right_duck = duck_at("B2", :north)
+  play_elsewhere(player, PondName {}, :place(right_duck), is_heard: false)
+  player.tab.press(each("d", "h", "ctrl+z", "ctrl+shift+z"))
+  expect saved_journal(player).notes_on(PondName {}, puddles[0]).ducks.has(right_duck)
+}

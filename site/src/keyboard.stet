@@ -8,7 +8,7 @@ import ./pointer
 
 pub type Action = go(Heading) | choose(Heading) | touch | swap_tool | hint | undo | redo
 
-pub const commands: List<Command<Action>> = [
+pub live commands: List<Command<Action>> = [
   Command { id: :go(:north), label: "Move up", keys: "up" },
   Command { id: :go(:west), label: "Move left", keys: "left" },
   Command { id: :go(:south), label: "Move down", keys: "down" },
@@ -45,7 +45,7 @@ task hide_cursor_between_ponds {
 pub fn hide_cursor() { @cursor = none }
 
 pub fn press(event: KeyEvent) {
-  chosen = @listener.press(event, commands) else return
+  chosen = @listener.press(event, @commands) else return
   if event.repeat and chosen is not :go(_) | :undo | :redo { return }
   match chosen {
     :hint => hinting.ask()
