@@ -39,18 +39,19 @@ The claims rest on `arm_reaches`, `is_open` and `is_answer` in site/src/pond.ste
 | Winning | The test for a win passes exactly when the placed ducks are an answer. | That the page then says so, and the flock swims. |
 | Hints | A hint's conclusion is true, and so are the counts and arrows that it reasons from. It never marks a real duck's arrow in coral or with a cross. Its move never places a wrong duck, lifts a right one or rubs out a right arrow. | Its words, and its other marks. That there's always a hint, and that hints alone finish a pond, even from muddled notes. |
 | Moves | A move changes just the ducks and arrows that it should, and is refused just when it's against the rules, in which case it changes nothing. None puts a duck on a pad or in reeds, puts two in a cell, or adds one too many. While the notes are right, tapping a pad keeps them right. | Turning a tap or a key into a move, the reason given for a refusal, and undo. |
-| Saves | Notes that are written to the journal read back with the same ducks and arrows, and leave its other sheets alone. Even a damaged journal never puts a duck where a move couldn't. | The journal's trip through JSON and the browser's storage, the names of its sheets, and the count of solved ponds. |
+| Saves | Notes that are written to the journal read back with the same ducks and arrows, and leave its other sheets alone. Even a damaged journal never puts a duck where a move couldn't. Every control reads the journal afresh before it saves notes. | The journal's trip through JSON and the browser's storage, that a move starts from what was just read, the names of its sheets, and the count of solved ponds. |
 
 The first row is claimed on the type `Puzzle`, which is all that the generator can return. That there's no second answer follows from solving the pond by steps that are proved to lose none. **That the counts are exact is checked at run time,** for every pond, and a pond that fails is thrown away.
 
-The proofs about drawing assume that Stet's experimental model of a page is right.
+The proofs about drawing and about the controls assume that Stet's experimental model of a page is right.
 
 ## How the rest is tested
 
 - **The canvas** is read back from its pixels, in board.tests: all the digits, beads and reeds of a pond at each level, whole wakes of ducks, previews and hints, and a hint's marks. Digits are known by their shapes, which has only been tried with DejaVu Sans.
 - **A hint's words and marks** are worked out again from the plain model, in tutor.tests, for each hint on the way through random ponds and notes.
 - **The swimming flock** keeps off the bank and out of the reeds. On random ponds, each ripple of its trails ends where it meets a clump of reeds. The trails aren't read back from the canvas.
-- **The page** is played by mouse, touch and keys, with undo, links, two tabs, full or damaged storage, and a phone's screen.
+- **Undo** is compared with a plain model, over shuffled sessions on two ponds that another tab is changing.
+- **The page** is played by mouse, touch and keys, with undo, links, two tabs, a tab that missed a save, full or damaged storage, and a phone's screen.
 
 ## The code, in site/src
 

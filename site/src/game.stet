@@ -25,6 +25,7 @@ pub live pond = @puzzle.pond
 pub live notes = @saved.value.notes_on(@name, @pond)
 
 pub live is_solved = @notes.solve(@pond)
+pub live next_hint = hints.choose(@puzzle, @notes)
 pub live is_untouched = @notes == Notes(@pond)
 pub live solved_count = @saved.value.solved_count(@name.level)
 
@@ -49,6 +50,7 @@ pub fn open(chosen: PondName?) {
 pub fn choose_level(level: Level) { open(@saved.value.latest_at(level)) }
 
 pub fn play(move: Move) {
+  catch_up()
   if @is_solved { return }
   var changed = copy @notes
   moves.play(@pond, edit changed, move) catch reason {
@@ -59,7 +61,10 @@ pub fn play(move: Move) {
   step_to(changed)
 }
 
+// A hint is only safe for the notes that it was chosen for.
 pub fn follow(hint: Hint) {
+  catch_up()
+  if hint != @next_hint { return }
   var changed = copy @notes
   hint.follow(edit changed)
   step_to(changed)
@@ -67,14 +72,19 @@ pub fn follow(hint: Hint) {
 
 pub fn forget_refusal() { @refusal = none }
 
-pub fn start_over() { step_to(Notes(@pond)) }
+pub fn start_over() {
+  catch_up()
+  step_to(Notes(@pond))
+}
 
 pub fn undo_move() {
+  catch_up()
   var earlier = copy @notes
   if @is_own_work and @pasts[@name].history.undo(edit earlier) { keep(earlier) }
 }
 
 pub fn redo_move() {
+  catch_up()
   var later = copy @notes
   if @is_own_work and @pasts[@name].history.redo(edit later) { keep(later) }
 }

@@ -6,12 +6,10 @@ import ./lesson { Lesson }
 var asked: Hint? = none
 var has_asked_why = false
 
-live available = hints.choose(game.puzzle, game.notes)
-
 // A hint stays while the player works on it, as by tapping its pads. It goes when it's out of date,
 // or to make way for the reason that a move was refused.
 live is_current =
-  @asked is not none and @asked == @available and game.refusal is none | some(:still_waiting(_))
+  @asked is not none and @asked == game.next_hint and game.refusal is none | some(:still_waiting(_))
 
 pub live shown = if @is_current and @asked is some(hint) {
   Lesson.of(hint, game.pond, game.notes)
@@ -29,7 +27,7 @@ task drop_stale_hint {
 
 pub fn ask() {
   if not @is_current {
-    @asked = @available
+    @asked = game.next_hint
     @has_asked_why = false
   } else if not @has_asked_why {
     @has_asked_why = true
