@@ -441,18 +441,29 @@ test "pointing at an arrow previews its wake, and places nothing" {
   expect player.color("C2", 0.513, -0.513).a < 100 and player.tally() == "0 of 3 ducks"
 }
 
+// Only a duck is both opaque and no greener than it's red.
+fn expect_flock_to_gather(player: Player, cell: Str, east: F64) {
+  wait(8s)
+  for _ in 0..4 {
+    wait(2s)
+    nearby = [(0.0, 0.0), (-0.27, 0.0), (0.28, 0.0), (0.0, -0.3), (0.0, 0.3)]
+    colors = nearby.map(((right, down)) => player.color(cell, east + right, down))
+    expect colors.any(color => color.a == 255 and color.r >= color.g)
+  }
+}
+
 test "the swimming flock comes to the pointer" {
   set_time_limit(120s)
   player = Player()
   player.solve_first_puddle()
   player.point("A4", :east)
-  wait(8s)
+  expect_flock_to_gather(player, "A4", 0.27)
+}
 
-  // Only a duck is both opaque and no greener than it's red.
-  for _ in 0..4 {
-    wait(2s)
-    nearby = [(0.27, 0.0), (0.0, 0.0), (0.55, 0.0), (0.27, -0.3), (0.27, 0.3)]
-    colors = nearby.map(((right, down)) => player.color("A4", right, down))
-    expect colors.any(color => color.a == 255 and color.r >= color.g)
-  }
+test "the swimming flock comes to the keys' cursor" {
+  set_time_limit(120s)
+  player = Player()
+  player.solve_first_puddle()
+  press_all(player, "left left left down")
+  expect_flock_to_gather(player, "A4", 0.0)
 }
