@@ -6,10 +6,11 @@
 //     3 1 0 2 . .
 //     4 . . 1 1 0
 //     5 0 1 1 . 1
-import test_tabs { open_tab, wait }
-import test_tabs { css, wait }
+import random
+import test_tabs { TestColor, css, wait }
 import ./grid { Heading }
-import ./playing { Player, settle }
+import ./playing { Player, redraw, settle }
+import ./sketches { cell_at }
 
 with test_tabs
 
@@ -466,4 +467,30 @@ test "the swimming flock comes to the keys' cursor" {
   player.solve_first_puddle()
   press_all(player, "left left left down")
   expect_flock_to_gather(player, "A4", 0.0)
+}
+
+test "the cursor can be walked anywhere, and shows, whatever state the pond is in" {
+  set_time_limit(120s)
+  player = Player()
+
+  // These many hints leave it untouched, with a hint explained, partly done, and won.
+  hint_count = each(0, 2, 6, 9)
+  for _ in 0..hint_count { player.tab.press("h") }
+  expect player.tab.is_visible("You found the flock!") == (hint_count == 9)
+  wait(3s)
+  var cell = cell_at("C3"), rng = random.new(hint_count)
+  player.tab.press("up")
+  for _ in 0..12 {
+    way = Heading.all[rng.below(4)]
+    player.tab.press(["up", "right", "down", "left"][Int(way)])
+    cell.column = (cell.column + way.dx).clamp(0, 4)
+    cell.row = (cell.row + way.dy).clamp(0, 4)
+    redraw()
+
+    // A swimming duck may cover a side of the cursor's frame.
+    sides =
+      Heading.all.map(side => player.color(cell.name(), 0.48 * F64(side.dx), 0.48 * F64(side.dy)))
+    expect sides.has(TestColor { r: 255, g: 255, b: 255, a: 255 })
+    expect spoken(player).contains(cell.name())
+  }
 }
