@@ -14,7 +14,7 @@ It's written in Stet, whose pages are experimental. It has only been tried in Ch
 - **Tap one of a cell's four arrows** to place a duck facing that way, or drag the way that it should face. Tap a duck to lift it.
 - **Rub out arrows** with the pencil or a right click. Tapping a full pad, such as a 0, rubs out all that would reach it. Pointing at any pad lights them.
 - **Hint** names two pads whose arms need the same source, or a count or a mistake to look at. Press it again for the reason, and once more to make the move.
-- **By keyboard,** the arrows move, W, A, S and D choose a heading, X taps, P swaps tools and H hints.
+- **By keyboard,** the arrows move, W, A, S and D choose a heading, X taps, P swaps tools and H hints. The swimming flock follows the cursor, as it does the pointer.
 
 Puddles and ponds only need ripples traced back. Lakes also need two clues compared, and marshes need a "what if". Each pond has an address to share, such as `#lake-12`, and the browser keeps your notes on it. Each has its own Undo, which lasts until the page is reloaded or another tab changes that pond.
 

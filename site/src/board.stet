@@ -3,6 +3,7 @@ import browser
 import ./game
 import ./hinting
 import ./keyboard
+import ./layout { Point, center }
 import ./paint/motion { Motion }
 import ./paint/picture { Scene }
 import ./pointer
@@ -59,12 +60,16 @@ fn animate(canvas: HTMLCanvasElement) {
       motion.settle(game.pond, game.notes)
     } else {
       seconds += elapsed
-      if edit motion.swim is some(swim) { swim.lure = pointer.position }
+      if edit motion.swim is some(swim) { swim.lure = lure() }
       motion.advance(game.pond, game.notes, elapsed)
     }
 
     picture.draw(pen, fit(canvas), scene(motion, seconds))
   }
+}
+
+fn lure() -> Point? {
+  if pointer.position is none { keyboard.cursor.map(center) } else { pointer.position }
 }
 
 fn scene(motion: Motion, seconds: F64) -> Scene {

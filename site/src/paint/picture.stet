@@ -47,6 +47,7 @@ pub fn draw(pen: Pen, width: F64, scene: Scene) {
       faded(pen, 1.0 - swim.pace(), () => draw_workings(pen, scene))
     }
 
+    draw_cursor(pen, scene)
     wakes.draw_trails(pen, swim)
     draw_pads(pen, scene, swim.pads)
     draw_swimmers(pen, swim, scene.seconds)
@@ -62,11 +63,7 @@ pub fn draw(pen: Pen, width: F64, scene: Scene) {
 // The marks on the water that are only there for the puzzle.
 fn draw_workings(pen: Pen, scene: Scene) {
   draw_grid(pen, scene.pond)
-  if scene.cursor is some(cell) {
-    trace_cell(pen, cell)
-    stroke(pen, 0.045, "white")
-  }
-
+  draw_cursor(pen, scene)
   for duck, age in scene.motion.ducks { wakes.draw(pen, scene.pond, duck, age, scene.seconds) }
   if scene.aim is some(:place(duck)) { wakes.outline(pen, scene.pond, duck, "#d5f6f8") }
   arrows.draw_all(pen, scene.pond, scene.notes, scene.aim)
@@ -95,6 +92,12 @@ fn draw_glints(pen: Pen, size: F64, seconds: F64) {
 fn trace_cell(pen: Pen, cell: Cell) {
   pen.begin_path()
   pen.round_rect(F64(cell.column) + 0.02, F64(cell.row) + 0.02, 0.96, 0.96, [0.14])
+}
+
+fn draw_cursor(pen: Pen, scene: Scene) {
+  cell = scene.cursor else return
+  trace_cell(pen, cell)
+  stroke(pen, 0.045, "white")
 }
 
 // The cells are checkered because a wake stays on its duck's color, which makes it easy to follow.
