@@ -315,7 +315,8 @@ test "the flock stays put for someone who wants less motion" {
   player.tab.set_reduced_motion(true)
   player.solve_first_puddle()
   wait(3s)
-  expect player.bill("B2") == :north and player.tab.is_visible("You found the flock!")
+  expect player.bill("B2") == :north
+  expect player.message() == "You found the flock! Every ripple is accounted for."
 }
 
 fn press_all(player: Player, keys: Str) {
