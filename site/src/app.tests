@@ -319,6 +319,20 @@ test "the flock stays put for someone who wants less motion" {
   expect player.message() == "You found the flock! Every ripple is accounted for."
 }
 
+test "a win offers to lead the flock just while it's swimming" {
+  set_time_limit(120s)
+  player = Player()
+  begins_still = each(false, true)
+  player.tab.set_reduced_motion(begins_still)
+  player.solve_first_puddle()
+  for is_still in [begins_still, not begins_still] {
+    player.tab.set_reduced_motion(is_still)
+    wait(3s)
+    has_left_home = player.bill("B2") is none
+    expect player.message().contains("the ducks will follow you") == has_left_home
+  }
+}
+
 fn press_all(player: Player, keys: Str) {
   for key in keys.words() { player.tab.press(key) }
 }
