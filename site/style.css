@@ -168,6 +168,10 @@ main > header p { color: var(--soft-ink) }
 .message.hinting { background: #fff0bd }
 .message.won { background: #fde4ec; text-align: center }
 
+@media (prefers-reduced-motion: reduce) {
+  .needs-motion { display: none }
+}
+
 .hint {
   width: 7.25rem;
   padding: 0;

@@ -73,7 +73,10 @@ view Message() {
   >
     if game.is_solved {
       <h2>"You found the flock!"</h2>
-      <p>"Every ripple is accounted for. Point at the water, and the ducks will follow you."</p>
+      <p>
+        "Every ripple is accounted for."
+        <span class="needs-motion">" Point at the water, and the ducks will follow you."</span>
+      </p>
     } else if hinting.shown is some(lesson) {
       <p>
         if hinting.is_explained { {lesson.reason} } else { {lesson.nudge} }
