@@ -405,6 +405,12 @@ test "on a phone, the pond, the tools and a hint fit on one screen" {
   expect message.y + message.height <= 740.0 and not player.tab.overflows_horizontally(css("html"))
 }
 
+test "a marsh's eight ducks fit in the panel of a narrow phone" {
+  player = Player(address: "/#marsh-1", size: 9)
+  player.tab.resize(320, 568)
+  expect not player.tab.overflows_horizontally(css(".panel"))
+}
+
 test "random clicks and keys never break the page" {
   set_time_limit(120s)
   Player().tab.run_random_steps(60)
