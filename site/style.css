@@ -119,6 +119,7 @@ main > header p { color: var(--soft-ink) }
   grid-area: panel;
   align-self: start;
   display: grid;
+  grid-template-columns: minmax(0, 1fr);
   gap: 0.75rem;
   padding: 1rem;
   border-radius: 1.25rem;
@@ -132,7 +133,7 @@ main > header p { color: var(--soft-ink) }
   border-bottom: 1px solid #e6e1c8;
 }
 
-.pager hgroup { display: flex; align-items: baseline; gap: 0.6rem }
+.pager hgroup { display: flex; flex-wrap: wrap; align-items: baseline; justify-content: center; gap: 0 0.6rem }
 .panel h2 { font-size: 1.35rem }
 .onward { min-height: 2.75rem }
 
@@ -153,6 +154,7 @@ main > header p { color: var(--soft-ink) }
   stroke-linejoin: round;
 }
 
+.tally .duck-icon { width: min(1.5rem, 6vw) }
 .tally span:not(.placed) .duck-icon { fill: #f0ecd9; stroke: #a9a68f }
 
 .message {
@@ -173,7 +175,7 @@ main > header p { color: var(--soft-ink) }
 }
 
 .hint {
-  width: 7.25rem;
+  width: min(7.25rem, 30vw);
   padding: 0;
   border-color: #e5b72e;
   background: #ffd95a;
