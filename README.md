@@ -39,7 +39,7 @@ The claims rest on `arm_reaches`, `is_open` and `is_answer` in site/src/pond.ste
 | Winning | The test for a win passes exactly when the placed ducks are an answer. | That the page then says so, and the flock swims. |
 | Hints | A hint's conclusion is true, and so are the counts and arrows that it reasons from. It never marks a real duck's arrow in coral or with a cross. Its move never places a wrong duck, lifts a right one or rubs out a right arrow. | Its words, and its other marks. That there's always a hint, and that hints alone finish a pond, even from muddled notes. |
 | Moves | A move changes just the ducks and arrows that it should, and is refused just when it's against the rules, in which case it changes nothing. None puts a duck on a pad or in reeds, puts two in a cell, or adds one too many. While the notes are right, tapping a pad keeps them right. | Turning a tap or a key into a move, the reason given for a refusal, and undo. |
-| Saves | Notes that are written to the journal read back with the same ducks and arrows, and leave its other sheets alone. Even a damaged journal never puts a duck where a move couldn't. Every control reads the journal afresh before it saves notes. | The journal's trip through JSON and the browser's storage, that a move starts from what was just read, the names of its sheets, and the count of solved ponds. |
+| Saves | Notes that are written to the journal read back with the same ducks and arrows, and leave its other sheets alone. Noting which pond is open changes no sheet. A pond is marked as solved just when an answer has been written for it. Even a damaged journal never puts a duck where a move couldn't. Every control reads the journal afresh before it saves notes. | The journal's trip through JSON and the browser's storage, that a move starts from what was just read, the names of its sheets, and adding up the solved ponds. |
 
 The first row is claimed on the type `Puzzle`, which is all that the generator can return. That there's no second answer follows from solving the pond by steps that are proved to lose none. **That the counts are exact is checked at run time,** for every pond, and a pond that fails is thrown away.
 

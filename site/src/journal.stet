@@ -4,7 +4,7 @@ import ./generator { Level }
 import ./grid { Duck }
 import ./moves { is_lawful }
 import ./notes { Notes }
-import ./pond { Pond }
+import ./pond { Pond, is_answer }
 
 pub type PondNumber = Int where 1 <= it <= 999_999
 
@@ -47,9 +47,17 @@ spec fn Journal.has_saved(self, name: PondName, pond: Pond, notes: Notes) -> Boo
   }
 }
 
+spec fn Journal.was_solved(self, name: PondName) -> Bool {
+  @sheets.get(name.slug()) is some(sheet) and sheet.was_solved
+}
+
 pub fn Journal.write(edit self, name: PondName, pond: Pond, notes: Notes) {
   claim @has_saved(name, pond, notes)
   claim every slug, kept in old @sheets { slug == name.slug() or @sheets.get(slug) == kept }
+  claim @recent == old @recent
+
+  // A pond is marked as solved by an answer, and by nothing else, and then it stays marked.
+  claim @was_solved(name) == ((old self).was_solved(name) or is_answer(pond, notes.ducks))
 
   // No two ducks are written alike.
   prove every first: Duck {
@@ -114,6 +122,9 @@ pub fn Journal.notes_on(self, name: PondName, pond: Pond) -> Notes {
 }
 
 pub fn Journal.visit(edit self, name: PondName) {
+  // Opening a pond costs no pond its notes.
+  claim identical(@sheets, old @sheets)
+
   @recent.retain(slug => PondName.parse(slug)?.level != name.level)
   @recent.push(name.slug())
 }
