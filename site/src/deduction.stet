@@ -168,6 +168,10 @@ fn starved_by(pond: Pond, notes: Notes, arrow: Duck) -> Need? {
 }
 
 fn supposing(notes: Notes, arrow: Duck) -> Notes {
+  // `starves` rests on this, so it mustn't suppose anything else.
+  claim result.ducks == notes.ducks.filter(duck => duck.cell != arrow.cell) + [arrow]
+  claim result.arrows == notes.arrows
+
   var supposed = copy notes
   supposed.place(arrow)
   supposed

@@ -38,10 +38,34 @@ spec fn is_no_worse(notes: Notes, before: Notes, flock: [Duck]) -> Bool {
     and (every duck in flock { notes.arrows.has(duck) or not before.arrows.has(duck) })
 }
 
+// Whether this duck is on the pond once the hint has been followed.
+spec fn leaves_duck(hint: Hint, notes: Notes, duck: Duck) -> Bool {
+  match hint {
+    :wrong_duck(wrong) if wrong.cell == duck.cell => false
+    :deduce(:only_source(_, found)) if found.cell == duck.cell => duck == found
+    else => notes.ducks.has(duck)
+  }
+}
+
+spec fn leaves_arrow(hint: Hint, notes: Notes, arrow: Duck) -> Bool {
+  match hint {
+    :lost_arrow(lost) if lost.cell == arrow.cell => true
+    :deduce(:same_source(_, _, others)) if others.has(arrow) => false
+    :deduce(:dead_end(_, tried, _)) if tried == arrow => false
+    else => notes.arrows.has(arrow)
+  }
+}
+
 pub fn Hint.follow(self, edit notes: Notes) {
   // A true hint never costs the player a right duck or a right arrow, or gives them a wrong duck.
   claim every puzzle: Puzzle {
     if is_true(self, puzzle, old notes) { is_no_worse(notes, old notes, puzzle.flock) }
+  }
+
+  // It makes its move, and leaves the rest of the player's work alone.
+  claim every duck: Duck {
+    notes.ducks.has(duck) == leaves_duck(self, old notes, duck)
+      and notes.arrows.has(duck) == leaves_arrow(self, old notes, duck)
   }
 
   match self {

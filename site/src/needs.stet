@@ -63,6 +63,11 @@ pub fn candidates(pond: Pond, notes: Notes) -> List<Duck> {
 
 // The need of each pad that's waiting for an arm, and then that of the whole flock.
 pub fn all(pond: Pond, notes: Notes) -> List<Need> {
+  claim every pad in pond.pads {
+    notes.missing(pond, pad) <= 0 or any need in result { need.pad == pad.cell }
+  }
+
+  claim result.last() is some(need) and need.pad is none
   claim every need in result { is_accurate(need, pond, notes) }
   claim every answer: List<Duck> {
     if lead_to(notes, pond, answer) {
