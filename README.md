@@ -9,6 +9,16 @@ It's written in Stet, whose pages are experimental. It has only been tried in Ch
     stet test           # runs the tests, which need Node 22.15 and Chromium
     stet release        # writes the site to site/dist
 
+## Questions for the owner
+
+The spec doesn't settle these. Each says what the game does today, and the alternative.
+
+1. **Should Start over ask first?** It can be undone, but not after a reload, so the notes are then gone. Asking would cost a press each time.
+2. **Should a red pad rub out arrows?** Tapping any pad that has enough arms does, even if a wrong duck sent them, and that can take an arrow that the answer needs. Undo or a hint restores it. A pad with too many could refuse.
+3. **Should "Put back" restore only the needed arrow?** That hint restores all four in the cell, including those that were rightly rubbed out. Restoring one would give the heading away.
+4. **May ponds repeat?** Puddle 47 is Puddle 44 again, the only repeat in the first 200, and they get commoner after that. Skipping repeats would change what saves and links refer to.
+5. **How hard should saves be kept?** A killed browser can lose the last minute of moves, and of two tabs that save within milliseconds, one may lose its move. A journal that can't be read is set aside as `journal.unread`, and the player starts afresh without being told. A record for each pond would lose less, but today's saves would have to be moved over.
+
 ## Playing
 
 - **Tap one of a cell's four arrows** to place a duck facing that way, or drag the way that it should face. Tap a duck to lift it.
@@ -39,7 +49,7 @@ The claims rest on `contains`, `is_open`, `arm_reaches`, `wake_reaches` and `is_
 | Winning | The test for a win passes exactly when the placed ducks are an answer. | That the page then says so, and the flock swims. |
 | Hints | A hint's conclusion is true, and so are the counts and arrows that it reasons from. It never marks a real duck's arrow in coral or with a cross. Its move changes just the ducks and arrows that it's about, and never places a wrong duck, lifts a right one or rubs out a right arrow. | Its words, and its other marks. That there's always a hint, and that hints alone finish a pond, even from muddled notes. |
 | Moves | A move changes just the ducks and arrows that it should, and is refused just when it's against the rules, in which case it changes nothing. None puts a duck on a pad or in reeds, puts two in a cell, or adds one too many. While the notes are right, tapping a pad keeps them right. | Turning a tap or a key into a move, the reason given for a refusal, and undo. |
-| Saves | Notes that are written to the journal read back with the same ducks and arrows, and leave its other sheets alone. Noting which pond is open changes no sheet. A pond is marked as solved just when an answer has been written for it. Even a damaged journal never puts a duck where a move couldn't. Every control reads the journal afresh before it saves notes. | The journal's trip through JSON and the browser's storage, that a move starts from what was just read, the names of its sheets, and adding up the solved ponds. |
+| Saves | Notes that are written to the journal read back with the same ducks and arrows, and leave its other sheets alone. Noting which pond is open changes no sheet. A pond is marked as solved just when an answer has been written for it. Even a damaged journal never puts a duck where a move couldn't. No control saves notes without first asking to catch up with other tabs. | The journal's trip through JSON and the browser's storage, that catching up gives a move the newest notes to start from, the names of its sheets, and adding up the solved ponds. |
 
 The first row is claimed on the type `Puzzle`, which is all that the generator can return. That there's no second answer follows from solving the pond by steps that are proved to lose none. **That the counts are exact is checked at run time,** for every pond, and a pond that fails is thrown away.
 
