@@ -30,7 +30,9 @@ var listener = shortcuts.Listener()
 pub var cursor: Cell? = none
 
 // A pad under the cursor lights its arrows, as it does under the pointer.
-pub live aim: Move? = if not game.is_solved and @cursor is some(cell) and game.pond.pad_at(cell) is some(pad) {
+pub live aim: Move? = if not game.is_solved
+    and @cursor is some(cell)
+    and game.pond.pad_at(cell) is some(pad) {
   :tidy(pad)
 } else {
   none
