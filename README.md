@@ -18,6 +18,7 @@ The spec doesn't settle these. Each says what the game does today, and the alter
 3. **Should "Put back" restore only the needed arrow?** That hint restores all four in the cell, including those that were rightly rubbed out. Restoring one would give the heading away.
 4. **May ponds repeat?** Puddle 47 is Puddle 44 again, the only repeat in the first 200, and they get commoner after that. Skipping repeats would change what saves and links refer to.
 5. **How hard should saves be kept?** A killed browser can lose the last minute of moves, and of two tabs that save within milliseconds, one may lose its move. A journal that can't be read is set aside as `journal.unread`, and the player starts afresh without being told. A record for each pond would lose less, but today's saves would have to be moved over.
+6. **Should the letter keys go by position?** They go by the letter that's typed, so on a layout without Latin letters, such as Russian, they do nothing. By position they'd work there, but wouldn't match their labels on a layout such as French.
 
 ## Playing
 
