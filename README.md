@@ -9,17 +9,6 @@ It's written in Stet, whose pages are experimental. It has only been tried in Ch
     stet test           # runs the tests, which need Node 22.15 and Chromium
     stet release        # writes the site to site/dist
 
-## Questions for the owner
-
-The spec doesn't settle these. Each says what the game does today, and the alternative.
-
-1. **Should Start over ask first?** It can be undone, but not after a reload, so the notes are then gone. Asking would cost a press each time.
-2. **Should a red pad rub out arrows?** Tapping any pad that has enough arms does, even if a wrong duck sent them, and that can take an arrow that the answer needs. Undo or a hint restores it. A pad with too many could refuse.
-3. **Should "Put back" restore only the needed arrow?** That hint restores all four in the cell, including those that were rightly rubbed out. Restoring one would give the heading away.
-4. **May ponds repeat?** Puddle 47 is Puddle 44 again, the only repeat in the first 200, and they get commoner after that. Skipping repeats would change what saves and links refer to.
-5. **How hard should saves be kept?** A killed browser can lose the last minute of moves, and of two tabs that save within milliseconds, one may lose its move. A journal that can't be read is set aside as `journal.unread`, and the player starts afresh without being told. A record for each pond would lose less, but today's saves would have to be moved over.
-6. **Should the letter keys go by position?** They go by the letter that's typed, so on a layout without Latin letters, such as Russian, they do nothing. By position they'd work there, but wouldn't match their labels on a layout such as French.
-
 ## Playing
 
 - **Tap one of a cell's four arrows** to place a duck facing that way, or drag the way that it should face. Tap a duck to lift it.
@@ -36,6 +25,13 @@ Puddles and ponds only need ripples traced back. Lakes also need two clues compa
 3. No duck could be moved or turned without changing a clue.
 
 The brief left these open. Ducks face north, east, south or west, and sit on open water, one to a cell. An arm passes under pads and other ducks, and between reeds that only touch its corners. The number of ducks counts as a clue.
+
+## Rules and limits of play
+
+- **Start over** doesn't ask first. It can be undone, but not after a reload.
+- **"Put back"** restores all four arrows in its cell, since restoring one would give the heading away.
+- **Ponds may repeat,** as Puddle 47 does Puddle 44. Every address keeps its pond.
+- **Saving has two limits.** A killed browser may lose its last minute of moves, and two tabs that save at the same instant may lose one.
 
 ## What's proved
 
