@@ -452,6 +452,31 @@ test "a pairing hint marks the shared sources, and rubs out the others" {
   expect player.arrows("A4") == "ne" and player.arrows("H5") == "nesw"
 }
 
+// Three presses show, explain and follow one hint.
+fn hint_in_marsh(number: Int, presses: Int) -> Text {
+  player = Player(address: "/#marsh-{number}", size: 9)
+  for _ in 0..presses { player.tab.press("h") }
+  player.message()
+}
+
+test "a what-if blames the taken cell, and no pad, when that's all that leaves its clue short" {
+  set_time_limit(120s)
+  expect hint_in_marsh(2, 38)
+    == "Suppose a duck at A7 faced south. No second duck can sit at A7. Then too few gold arrows would still fit to supply B8. Crossed arrows would hit a full pad."
+}
+
+test "a what-if blames both a filled pad and the taken cell when each shuts out a gold arrow" {
+  set_time_limit(120s)
+  expect hint_in_marsh(1, 11)
+    == "Suppose a duck at H5 faced east. It would fill F7. No second duck can sit at H5. Then too few gold arrows would still fit to supply I4. Crossed arrows would hit a full pad."
+}
+
+test "a what-if leaves out the filled pads that shut out no gold arrow" {
+  set_time_limit(120s)
+  expect hint_in_marsh(9, 35)
+    == "Suppose a duck at E2 faced north. It would fill F3. Then too few gold arrows would still fit to supply C6. Crossed arrows would hit a full pad."
+}
+
 // A 0 is hollow, a 1 has a stem, and a 2 is open on its upper left.
 fn digit_on(player: Player, cell: Str) -> Int {
   leaf = player.color(cell, 0.27, 0.05)
