@@ -132,16 +132,40 @@ fn Tutor.check_supposing(self, lesson: Lesson) -> Text {
 
   supposed = Tutor { ..self, ducks: @ducks + [arrow] }
   expect supposed.fitting(starved).size < supposed.missing(starved)
-  filled = @pond.pads
-    .map(pad => pad.cell.name())
-    .filter(pad => @missing(pad) > 0 and supposed.missing(pad) == 0)
-  taken = if filled.is_empty() { "that cell" } else { filled.join(" and ") }
+  causes = @check_causes(lesson.reason, arrow, starved)
   @check_reason(
     lesson,
     starved,
-    "Suppose a duck at {arrow.cell.name()} faced {arrow.heading.name}. It would fill {taken}. Then too few gold arrows would still fit to supply {starved}.",
+    "Suppose a duck at {arrow.cell.name()} faced {arrow.heading.name}.{causes} Then too few gold arrows would still fit to supply {starved}.",
   )
   "supposing"
+}
+
+// Rules out gold arrows by nothing but the causes that a reason names, and expects that to leave
+// the clue short. Returns the sentences that it took those causes from.
+fn Tutor.check_causes(self, reason: Str, arrow: Duck, starved: Str) -> Text {
+  filling = reason.cut_text("It would fill ").1 else ""
+  pads = named_in(filling.cut('.').0)
+  taking = " No second duck can sit at {arrow.cell.name()}."
+  is_cell_blamed = reason.contains(taking)
+
+  supposed = Tutor { ..self, ducks: @ducks + [arrow] }
+  gold = @fitting(starved).filter(other => other != arrow)
+  elsewhere = gold.filter(other => other.cell != arrow.cell)
+  left = (if is_cell_blamed { elsewhere } else { gold })
+    .filter(other => not pads.any(pad => @supplies(other, pad)))
+  expect left.size < supposed.missing(starved)
+
+  // It names each cause that plays a part, and no other.
+  expect is_cell_blamed == (elsewhere != gold)
+  expect pads == @pond.pads.map(pad => pad.cell.name()).filter(pad => {
+    supposed.missing(pad) == 0 and elsewhere.any(other => @supplies(other, pad))
+  })
+
+  var causes = ""
+  if not pads.is_empty() { causes += " It would fill {pads.join(" and ")}." }
+  if is_cell_blamed { causes += taking }
+  causes
 }
 
 // Each arrow toward the clue is either gold or crossed, and the reason explains any crosses.
