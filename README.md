@@ -29,6 +29,7 @@ The brief left these open. Ducks face north, east, south or west, and sit on ope
 ## Rules and limits of play
 
 - **Start over** doesn't ask first. It can be undone, but not after a reload.
+- **A "what if" reason** names just what leaves its clue short. That's each pad that the supposed duck would fill and that shuts out a gold arrow in some other cell, and the duck's own cell if another gold arrow is in it.
 - **"Put back"** restores all four arrows in its cell, since restoring one would give the heading away.
 - **Ponds may repeat,** as Puddle 47 does Puddle 44. Every address keeps its pond.
 - **Saving has two limits.** A killed browser may lose its last minute of moves, and two tabs that save at the same instant may lose one.
@@ -55,7 +56,7 @@ The proofs about drawing and about the controls assume that Stet's experimental 
 ## How the rest is tested
 
 - **The canvas** is read back from its pixels, in board.tests: all the digits, beads and reeds of a pond at each level, whole wakes of ducks, previews and hints, and a hint's marks. Digits are known by their shapes, which has only been tried with DejaVu Sans.
-- **A hint's words and marks** are worked out again from the plain model, in tutor.tests, for each hint on the way through random ponds and notes.
+- **A hint's words and marks** are worked out again from the plain model, in tutor.tests, for each hint on the way through random ponds and notes. What a "what if" names has to be enough, by itself, to leave its clue short.
 - **The swimming flock** keeps off the bank and out of the reeds. On random ponds, each ripple of its trails ends where it meets a clump of reeds. The trails aren't read back from the canvas.
 - **Undo** is compared with a plain model, over shuffled sessions on two ponds that another tab is changing.
 - **The page** is played by mouse, touch and keys, with undo, links, two tabs, a tab that missed a save, full or damaged storage, and a phone's screen.

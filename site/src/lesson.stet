@@ -3,7 +3,7 @@ import ./grid { Cell, Duck }
 import ./hints { Hint, is_true }
 import ./needs { Need }
 import ./notes { Notes }
-import ./pond { Pond }
+import ./pond { Pad, Pond }
 import ./puzzle { Puzzle }
 import ./wording { arms }
 
@@ -89,23 +89,39 @@ fn same_source(first: Need, second: Need, others: [Duck]) -> Lesson {
 }
 
 fn dead_end(pond: Pond, notes: Notes, need: Need, arrow: Duck, starved: Need) -> Lesson {
-  filled =
-    pond.pads.filter(pad => notes.missing(pond, pad) == 1 and pond.wake_reaches(arrow, pad.cell))
-  taken = if filled.is_empty() {
-    "that cell"
-  } else {
-    filled.map(pad => pad.cell.name()).join(" and ")
+  gold = needs.candidates(pond, notes).filter(source => could_supply(pond, source, starved))
+  causes = Causes.of(pond, notes, arrow, gold)
+  var reason = "Suppose a duck at {arrow.cell.name()} faced {arrow.heading.name}."
+  if not causes.filled.is_empty() {
+    reason += " It would fill {causes.filled.map(pad => pad.cell.name()).join(" and ")}."
   }
 
+  if causes.taken is some(cell) { reason += " No second duck can sit at {cell.name()}." }
   Lesson {
     nudge: "There are just {need.sources.size} arrows that could still supply {subject(need)}. Try each, and see what it leaves for {subject(starved)}.",
-    reason: "Suppose a duck at {arrow.cell.name()} faced {arrow.heading.name}. It would fill {taken}. Then too few gold arrows would still fit to supply {subject(starved)}.",
+    reason: "{reason} Then too few gold arrows would still fit to supply {subject(starved)}.",
     remedy: "Rub out",
     pads: pads_of([need, starved]),
-    sources: needs.candidates(pond, notes).filter(source => could_supply(pond, source, starved)),
+    sources: gold,
     wakes: [arrow],
     rejects: [arrow],
   }
+}
+
+// How a supposed duck shuts out gold arrows: by filling pads that they'd reach, and by taking their
+// cell. What shuts out none is no cause.
+data Causes { filled: List<Pad>, taken: Cell? }
+
+fn Causes.of(pond: Pond, notes: Notes, arrow: Duck, gold: [Duck]) -> Causes {
+  elsewhere = gold.filter(source => source.cell != arrow.cell)
+  filled = pond.pads.filter(pad => {
+    notes.missing(pond, pad) == 1
+      and pond.wake_reaches(arrow, pad.cell)
+      and elsewhere.any(source => pond.wake_reaches(source, pad.cell))
+  })
+
+  shares_cell = gold.any(source => source.cell == arrow.cell and source != arrow)
+  Causes { filled, taken: if shares_cell { arrow.cell } else { none } }
 }
 
 // The solver passes over arrows that would cross a full pad, but the player may still have them.
