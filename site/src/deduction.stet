@@ -167,7 +167,7 @@ fn starved_by(pond: Pond, notes: Notes, arrow: Duck) -> Need? {
   starved
 }
 
-fn supposing(notes: Notes, arrow: Duck) -> Notes {
+pub fn supposing(notes: Notes, arrow: Duck) -> Notes {
   // `starves` rests on this, so it mustn't suppose anything else.
   claim result.ducks == notes.ducks.filter(duck => duck.cell != arrow.cell) + [arrow]
   claim result.arrows == notes.arrows

@@ -1,4 +1,5 @@
 // Puts a hint into words, and says what to mark on the pond.
+import ./deduction { is_justified, supposing }
 import ./grid { Cell, Duck }
 import ./hints { Hint, is_true }
 import ./needs { Need }
@@ -89,7 +90,7 @@ fn same_source(first: Need, second: Need, others: [Duck]) -> Lesson {
 }
 
 fn dead_end(pond: Pond, notes: Notes, need: Need, arrow: Duck, starved: Need) -> Lesson {
-  gold = needs.candidates(pond, notes).filter(source => could_supply(pond, source, starved))
+  gold = gold_for(starved, pond, notes)
   causes = Causes.of(pond, notes, arrow, gold)
   var reason = "Suppose a duck at {arrow.cell.name()} faced {arrow.heading.name}."
   if not causes.filled.is_empty() {
@@ -108,11 +109,24 @@ fn dead_end(pond: Pond, notes: Notes, need: Need, arrow: Duck, starved: Need) ->
   }
 }
 
+fn gold_for(need: Need, pond: Pond, notes: Notes) -> List<Duck> {
+  claim result == needs.sources_for(need.pad, pond, notes)
+
+  needs.candidates(pond, notes).filter(source => could_supply(pond, source, need))
+}
+
 // How a supposed duck shuts out gold arrows: by filling pads that they'd reach, and by taking their
 // cell. What shuts out none is no cause.
 data Causes { filled: List<Pad>, taken: Cell? }
 
 fn Causes.of(pond: Pond, notes: Notes, arrow: Duck, gold: [Duck]) -> Causes {
+  // No pad is blamed that plays no part.
+  claim every pad in result.filled {
+    any source in gold {
+      source.cell != arrow.cell and pond.wake_reaches(source, pad.cell)
+    }
+  }
+
   elsewhere = gold.filter(source => source.cell != arrow.cell)
   filled = pond.pads.filter(pad => {
     notes.missing(pond, pad) == 1
@@ -152,6 +166,39 @@ pub proof fn marks_never_mislead(hint: Hint, puzzle: Puzzle, notes: Notes) {
   claim if Lesson.of(hint, puzzle.pond, notes) returns lesson {
     every duck in puzzle.flock {
       not lesson.rejects.has(duck) and not lesson.blocked.has(duck)
+    }
+  }
+}
+
+spec fn Causes.shut_out(self, pond: Pond, source: Duck) -> Bool {
+  @taken == source.cell or @filled.any(pad => pond.wake_reaches(source, pad.cell))
+}
+
+// The causes that a "what if" gives leave no other gold arrows than the too few that its clue is
+// left with.
+pub proof fn causes_explain_the_shortage(
+  need: Need,
+  arrow: Duck,
+  starved: Need,
+  pond: Pond,
+  notes: Notes,
+) {
+  require is_justified(:dead_end(need, arrow, starved), pond, notes)
+  claim if supposing(notes, arrow) returns _ and gold_for(starved, pond, notes) returns gold {
+    causes = Causes.of(pond, notes, arrow, gold)
+    starved.sources.size < starved.missing and every source in gold {
+      source == arrow or causes.shut_out(pond, source) or starved.sources.has(source)
+    }
+  }
+
+  if supposing(notes, arrow) returns supposed {
+    needs.sources_are_those_that_fit(starved.pad, pond, notes)
+    needs.sources_are_those_that_fit(starved.pad, pond, supposed)
+    prove notes.duck_at(arrow.cell) is none
+    prove supposed.ducks == notes.ducks + [arrow]
+    prove every pad in pond.pads {
+      supposed.missing(pond, pad)
+        == notes.missing(pond, pad) - Int(pond.wake_reaches(arrow, pad.cell))
     }
   }
 }

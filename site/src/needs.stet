@@ -131,6 +131,16 @@ pub proof fn full_pad_takes_no_more(pad: Pad, pond: Pond, notes: Notes) {
   }
 }
 
+pub proof fn sources_are_those_that_fit(clue: Cell?, pond: Pond, notes: Notes) {
+  claim every arrow: Duck {
+    sources_for(clue, pond, notes).has(arrow)
+      == (notes.arrows.has(arrow)
+        and notes.duck_at(arrow.cell) is none
+        and fits(arrow, pond, notes)
+        and if clue is some(cell) { pond.wake_reaches(arrow, cell) } else { true })
+  }
+}
+
 // A flock can be counted in two parts: the ducks that have been found, and the rest.
 proof fn count_the_rest(flock: [Duck], found: [Duck], counts: fn(Duck) -> Bool) {
   require are_apart(flock), are_apart(found), every duck in found { flock.has(duck) }

@@ -152,8 +152,9 @@ fn Tutor.check_causes(self, reason: Str, arrow: Duck, starved: Str) -> Text {
   supposed = Tutor { ..self, ducks: @ducks + [arrow] }
   gold = @fitting(starved).filter(other => other != arrow)
   elsewhere = gold.filter(other => other.cell != arrow.cell)
-  left = (if is_cell_blamed { elsewhere } else { gold })
-    .filter(other => not pads.any(pad => @supplies(other, pad)))
+  left = (if is_cell_blamed { elsewhere } else { gold }).filter(
+    other => not pads.any(pad => @supplies(other, pad))
+  )
   expect left.size < supposed.missing(starved)
 
   // It names each cause that plays a part, and no other.
