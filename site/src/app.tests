@@ -152,6 +152,33 @@ test "a waiting pad lights the arrows that reach it, and a full pad rubs them ou
   expect player.arrows("B2") == "nw"
 }
 
+test "a red pad refuses a tap or a key, and still lights its arrows" {
+  player = Player()
+  player.tap("A2", :south)
+  player.tap("C2", :south)
+  by_key = each(false, true)
+  if by_key { press_all(player, "up up up left x") } else { player.tap("B1", :north) }
+  settle()
+  expect player.plant("B1") == "flooded"
+  expect player.arrows("D3") == "nesw" and player.coral("D3") == "es"
+  expect player.message() == "The pad at B1 has too many arms. Lift or turn a duck first."
+
+  player.tab.click("Undo")
+  settle()
+  expect player.tally() == "1 of 3 ducks" and player.bill("A2") == :south
+  if by_key { player.tab.press("x") } else { player.tap("B1", :north) }
+  settle()
+  expect player.plant("B1") == "full" and player.arrows("D3") == "nw"
+}
+
+test "a red pad's refusal isn't hidden behind a hint" {
+  player = Player()
+  player.tap("B2", :east)
+  player.tab.click("Hint")
+  player.tap("A1", :north)
+  expect player.message() == "The pad at A1 has too many arms. Lift or turn a duck first."
+}
+
 test "moves and starting over can be undone and redone" {
   player = Player()
   expect ["Undo", "Redo", "Start over"].all(button => player.tab.is_disabled(button))
