@@ -29,7 +29,7 @@ spec fn is_allowed(move: Move, pond: Pond, notes: Notes) -> Bool {
       and (notes.ducks.size < pond.duck_count or notes.duck_at(duck.cell) is not none)
     :lift(_) => true
     :toggle_arrow(arrow) => pond.is_open(arrow.cell) and notes.duck_at(arrow.cell) is none
-    :tidy(pad) => pond.arms_at(notes.ducks, pad.cell) >= pad.number
+    :tidy(pad) => pond.arms_at(notes.ducks, pad.cell) == pad.number
   }
 }
 
@@ -63,6 +63,11 @@ pub fn play(pond: Pond, edit notes: Notes, move: Move) {
 
   // Placing a duck again doesn't even reorder the ducks, which would count as a move to undo.
   claim if move is :place(duck) and old notes.ducks.has(duck) { identical(notes, old notes) }
+
+  // Whatever mess the notes are in, only a pad with exactly its number of arms changes them.
+  claim if move is :tidy(pad) and pond.arms_at(old notes.ducks, pad.cell) != pad.number {
+    identical(notes, old notes)
+  }
 
   // While the notes are right, tapping a pad never rubs out an arrow that a duck needs.
   claim every answer: List<Duck> {
