@@ -8,10 +8,10 @@ pub type Move =
   | place(Duck)
   | lift(Cell)
   | toggle_arrow(Duck)
-  // Rubs out every arrow whose wake would cross a pad that's already full.
+  // Rubs out every arrow whose wake would cross a pad that has exactly its number of arms.
   | tidy(Pad)
 
-pub type Refusal = not_open_water | no_ducks_left | under_a_duck | still_waiting(Pad)
+pub type Refusal = not_open_water | no_ducks_left | under_a_duck | still_waiting(Pad) | too_many_arms(Pad)
 
 // The ducks are all on open water, and there are no more of them than the pond has.
 pub spec fn is_lawful(notes: Notes, pond: Pond) -> Bool {
@@ -91,6 +91,7 @@ pub fn play(pond: Pond, edit notes: Notes, move: Move) {
     }
     :tidy(pad) => {
       if notes.missing(pond, pad) > 0 { fail Refusal.still_waiting(pad) }
+      if notes.missing(pond, pad) < 0 { fail Refusal.too_many_arms(pad) }
       proof {
         if pond.pads.has(pad) { needs.full_pad_takes_no_more(pad, pond, notes) }
       }
