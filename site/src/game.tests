@@ -144,3 +144,40 @@ test "no key in a tab that missed a save costs the other tab its duck" {
   player.tab.press(each("d", "h", "ctrl+z", "ctrl+shift+z"))
   expect saved_journal(player).notes_on(PondName {}, puddles[0]).ducks.has(right_duck)
 }
+
+fn is_warned(player: Player) -> Bool {
+  player.message().contains("Some saved work couldn't be read")
+}
+
+test "a damaged sheet costs only its own pond, and the page says so" {
+  player = Player.with_journal(
+    `{"sheets":{"puddle-1":{"ducks":["B2n","D3e","B4w"],"rubbed_out":[],"was_solved":true},"puddle-2":{"ducks":7}},"recent":["puddle-1"]}`
+  )
+  expect player.tab.is_visible("You found the flock!")
+  expect player.tab.is_visible("1 solved") and is_warned(player)
+  player.tab.click("Next pond")
+  expect player.tally() == "0 of 3 ducks" and player.tab.is_disabled("Start over")
+  expect not is_warned(player)
+
+  player.tap("C2", :north)
+  player.tab.reload()
+  expect player.tally() == "1 of 3 ducks" and not is_warned(player)
+  player.tab.click("Previous pond")
+  expect player.tally() == "3 of 3 ducks" and not is_warned(player)
+}
+
+test "a journal that can't be read is set aside, and the page says so until the first move" {
+  player = Player.with_journal(`{"sheets": [`)
+  expect player.tab.is_visible("Puddle 1") and player.tab.is_disabled("Start over")
+  expect is_warned(player)
+  expect player.tab.stored(:local, "journal.unread") == `{"sheets": [`
+
+  // Neither a hint nor a tap that's refused is a move.
+  player.tap("B1", :north)
+  player.tab.click("Hint")
+  expect is_warned(player)
+  player.tap("B2", :north)
+  expect not is_warned(player)
+}
+
+test "a first visit has no warning" { expect not is_warned(Player()) }

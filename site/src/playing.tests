@@ -14,6 +14,16 @@ pub fn Player.new(address: Str = "/", size: Int = 5) -> Player {
   Player { tab, size }
 }
 
+// Opens the page in a browser that already has this text for its journal.
+pub fn Player.with_journal(text: Str) -> Player {
+  tab = open_blank_tab()
+  tab.store(:local, "journal", text)
+  tab.set_frame_rate(10)
+  tab.resize(1000, 600)
+  tab.visit("/")
+  Player { tab }
+}
+
 // Nothing sways, pulses or has to be waited for, and the pond is large enough to read finely.
 pub fn Player.without_motion(address: Str, size: Int) -> Player {
   tab = open_blank_tab()
