@@ -17,7 +17,8 @@ var pasts = Map<PondName, Past>()
 // Why the latest move did nothing.
 pub var refusal: Refusal? = none
 
-live saved = storage.slot("journal", Journal(), on.outside_change: forget_refusal())
+live saved =
+  storage.slot("journal", Journal(), from_text: Journal.read, on.outside_change: forget_refusal())
 
 pub live name = PondName.parse(router.fragment()) else @saved.value.latest()
 pub live puzzle = generator.generate(@name.level, @name.number)

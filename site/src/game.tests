@@ -181,3 +181,43 @@ test "a journal that can't be read is set aside, and the page says so until the 
 }
 
 test "a first visit has no warning" { expect not is_warned(Player()) }
+
+// How a tab comes to meet a damaged journal. A tab that's frozen doesn't hear of one.
+type Meeting = on_opening | heard | missed_until_a_move | missed_until_another_pond
+
+test "the page warns just when it drops saved work, however it meets the damage" {
+  set_time_limit(120s)
+  (text, drops_work) = each(
+    (`{"sheets":{"puddle-1":{"ducks":["D3e"]},"lake-1":null}}`, true),
+    (`{"sheets":{"puddle-1":{"ducks":["D3e"]}},"recent":7}`, false),
+    (`{"sheets":7}`, true),
+  )
+
+  meeting = each(
+    Meeting.on_opening, Meeting.heard, Meeting.missed_until_a_move,
+    Meeting.missed_until_another_pond,
+  )
+  player = if meeting == :on_opening { Player.with_journal(text) } else { Player() }
+  if meeting != :on_opening {
+    player.tab.store(:local, "journal", text, is_heard: meeting == :heard)
+  }
+
+  if meeting == :missed_until_a_move { player.tap("C2", :north) }
+  if meeting == :missed_until_another_pond { player.tab.click("Next pond") }
+  expect is_warned(player) == drops_work
+
+  player.tap("B4", :west)
+  expect not is_warned(player)
+  ducks = saved_journal(player).notes_on(PondName {}, puddles[0]).ducks
+  expect ducks.has(duck_at("D3", :east)) == text.contains("D3e")
+}
+
+test "the warning goes with the first move or change of pond, even if nothing can be saved" {
+  player = Player()
+  player.tab.store(:local, "journal", each(`{"sheets":{"lake-1":7}}`, "?"))
+  player.tab.set_storage_full(true)
+  player.tab.reload()
+  expect is_warned(player)
+  if each(false, true) { player.tap("B2", :north) } else { player.tab.click("Next pond") }
+  expect not is_warned(player)
+}

@@ -35,6 +35,8 @@ pub Journal is Json
 
 pub fn Journal.new() -> Journal { Journal {} }
 
+pub fn Journal.read(text: Str) -> Journal? { json.try_decode<Journal>(text) }
+
 fn code(duck: Duck) -> Text { "{duck.cell.name()}{duck.heading.name[..1]}" }
 
 // The pond's sheet lists just these notes' ducks, and the arrows that they lack.
