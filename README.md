@@ -32,6 +32,7 @@ The brief left these open. Ducks face north, east, south or west, and sit on ope
 - **A "what if" reason** names just what leaves its clue short. That's each pad that the supposed duck would fill and that shuts out a gold arrow in some other cell, and the duck's own cell if another gold arrow is in it.
 - **"Put back"** restores all four arrows in its cell, since restoring one would give the heading away.
 - **Ponds may repeat,** as Puddle 47 does Puddle 44. Every address keeps its pond.
+- **A sheet that can't be read** costs only its own pond's notes and solved mark. If two sheets have one name, the first that can be read is kept. A journal that can't be read at all, such as one that isn't JSON, is set aside as `journal.unread`. Either way the page says so, until the next move or change of pond, though a reload may end that sooner. A damaged list of recent ponds is forgotten without a warning, since it costs no work.
 - **Saving has two limits.** A killed browser may lose its last minute of moves, and two tabs that save at the same instant may lose one.
 
 ## What's proved
@@ -47,7 +48,7 @@ The claims rest on `contains`, `is_open`, `arm_reaches`, `wake_reaches` and `is_
 | Winning | The test for a win passes exactly when the placed ducks are an answer. | That the page then says so, and the flock swims. |
 | Hints | A hint's conclusion is true, and so are the counts and arrows that it reasons from. It never marks a real duck's arrow in coral or with a cross. Its move changes just the ducks and arrows that it's about, and never places a wrong duck, lifts a right one or rubs out a right arrow. The causes that are found for a "what if" are enough to leave its clue short, and each of their pads is reached by a gold arrow in another cell. | Its words, including how those causes are worded, and its other marks. That there's always a hint, and that hints alone finish a pond, even from muddled notes. |
 | Moves | A move changes just the ducks and arrows that it should, and is refused just when it's against the rules, in which case it changes nothing. None puts a duck on a pad or in reeds, puts two in a cell, or adds one too many. Tapping a pad changes the notes only when it has exactly its number of arms, and while they're right, it keeps them right. | Turning a tap or a key into a move, the reason given for a refusal, and undo. |
-| Saves | Notes that are written to the journal read back with the same ducks and arrows, and leave its other sheets alone. Noting which pond is open changes no sheet. A pond is marked as solved just when an answer has been written for it. Even a damaged journal never puts a duck where a move couldn't. No control saves notes without first asking to catch up with other tabs. | The journal's trip through JSON and the browser's storage, that catching up gives a move the newest notes to start from, the names of its sheets, and adding up the solved ponds. |
+| Saves | Notes that are written to the journal read back with the same ducks and arrows, and leave its other sheets alone. Noting which pond is open changes no sheet. A pond is marked as solved just when an answer has been written for it. Even a damaged journal never puts a duck where a move couldn't. No control saves notes without first asking to catch up with other tabs. | The journal's trip through JSON and the browser's storage, that damage costs no other sheet, that catching up gives a move the newest notes to start from, the names of its sheets, and adding up the solved ponds. |
 
 The first row is claimed on the type `Puzzle`, which is all that the generator can return. That there's no second answer follows from solving the pond by steps that are proved to lose none. **That the counts are exact is checked at run time,** for every pond, and a pond that fails is thrown away.
 
@@ -59,6 +60,7 @@ The proofs about drawing and about the controls assume that Stet's experimental 
 - **A hint's words and marks** are worked out again from the plain model, in tutor.tests, for each hint on the way through random ponds and notes. What a "what if" names has to be enough, by itself, to leave its clue short.
 - **The swimming flock** keeps off the bank and out of the reeds. On random ponds, each ripple of its trails ends where it meets a clump of reeds. The trails aren't read back from the canvas.
 - **Undo** is compared with a plain model, over shuffled sessions on two ponds that another tab is changing.
+- **Damaged saves** are generated, and each sheet that's left whole has to read back. The warning is checked on opening, after another tab's save, and in a tab that missed one.
 - **The page** is played by mouse, touch and keys, with undo, links, two tabs, a tab that missed a save, full or damaged storage, and a phone's screen.
 
 ## The code, in site/src

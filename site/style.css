@@ -169,6 +169,7 @@ main > header p { color: var(--soft-ink) }
 
 .message.hinting { background: #fff0bd }
 .message.won { background: #fde4ec; text-align: center }
+.lost-work { font-weight: 700; color: #9c2f12 }
 
 @media (prefers-reduced-motion: reduce) {
   .needs-motion { display: none }

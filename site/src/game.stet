@@ -17,8 +17,13 @@ var pasts = Map<PondName, Past>()
 // Why the latest move did nothing.
 pub var refusal: Refusal? = none
 
+// Whether saved work has been dropped since the last move or change of pond.
+pub var has_lost_work = false
+
 live saved =
   storage.slot("journal", Journal(), from_text: Journal.read, on.outside_change: forget_refusal())
+
+live is_damaged = @saved.is_unreadable or @saved.value.has_lost_sheet
 
 pub live name = PondName.parse(router.fragment()) else @saved.value.latest()
 pub live puzzle = generator.generate(@name.level, @name.number)
@@ -35,9 +40,23 @@ live is_own_work = @pasts.get(@name)?.led_to == @notes
 pub live can_undo = @is_own_work and @pasts[@name].history.can_undo()
 pub live can_redo = @is_own_work and @pasts[@name].history.can_redo()
 
+// This has to come before `arrive`, whose save replaces a damaged journal.
+task watch_for_damage {
+  restart on @is_damaged
+
+  if @is_damaged { warn_of_lost_work() }
+}
+
+task drop_warning_between_ponds {
+  restart on @name
+
+  @has_lost_work = false
+}
+
 task arrive {
   restart on router.fragment()
 
+  catch_up()
   opened = @name
   forget_refusal()
   @saved.change(it => it.visit(opened))
@@ -101,12 +120,27 @@ fn step_to(changed: Notes) {
 }
 
 // A tab that was frozen hasn't heard what the others saved meanwhile.
-fn catch_up() { @saved.read_again() }
+fn catch_up() {
+  was_damaged = @is_damaged
+  @saved.read_again()
+
+  // The save that follows would replace the damage before `watch_for_damage` saw it.
+  if @is_damaged and not was_damaged { warn_of_lost_work() }
+}
+
+// It waits, so that a move or a change of pond that finds the damage doesn't end its own warning.
+action warn_of_lost_work() {
+  overlap if running
+
+  await next_draw()
+  @has_lost_work = true
+}
 
 fn keep(changed: Notes) {
   (open_name, open_pond) = (@name, @pond)
   @saved.change(it => it.write(open_name, open_pond, changed))
   forget_refusal()
+  @has_lost_work = false
 
   // The journal gives notes back in an order of its own, so these may not equal `changed`.
   @pasts[@name].led_to = @notes

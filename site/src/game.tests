@@ -189,6 +189,7 @@ test "the page warns just when it drops saved work, however it meets the damage"
   set_time_limit(120s)
   (text, drops_work) = each(
     (`{"sheets":{"puddle-1":{"ducks":["D3e"]},"lake-1":null}}`, true),
+    (`{"sheets":{"lake-1":[],"puddle-1":{"ducks":["D3e"]}},"recent":["puddle-1"]}`, true),
     (`{"sheets":{"puddle-1":{"ducks":["D3e"]}},"recent":7}`, false),
     (`{"sheets":7}`, true),
   )

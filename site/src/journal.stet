@@ -30,12 +30,44 @@ pub fn PondName.previous(self) -> PondName? {
 data Sheet is Json { ducks: List<Text> = [], rubbed_out: List<Text> = [], was_solved: Bool = false }
 
 // `recent` has the pond that was last open at each level, with the latest at the end.
-pub type Journal { sheets: Map<Text, Sheet> = Map(), recent: List<Text> = [] }
-pub Journal is Json
+// `has_lost_sheet` is true from the reading of a damaged sheet until the next change.
+pub type Journal {
+  sheets: Map<Text, Sheet> = Map(),
+  recent: List<Text> = [],
+  pub readonly has_lost_sheet: Bool = false,
+}
+
+pub Journal is Json {
+  is_saved = true
+  skip has_lost_sheet
+}
 
 pub fn Journal.new() -> Journal { Journal {} }
 
-pub fn Journal.read(text: Str) -> Journal? { json.try_decode<Journal>(text) }
+pub fn Journal.read(text: Str) -> Journal? {
+  if json.try_decode<Journal>(text) is some(whole) { whole } else { salvage(text) }
+}
+
+// Reads each part by itself, so that damage to one costs no other. It's none if the sheets can't
+// even be told apart.
+fn salvage(text: Str) -> Journal? {
+  lenient = json.Options { allow_duplicates: true, keep_deeper_raw: true }
+  saved = json.parse_with(text, lenient) catch _ { return none }
+  if saved.root().as_object() is none { return none }
+
+  var journal = Journal { recent: json.try_decode<List<Text>>(saved.at("recent").json()) else [] }
+  if not saved.at("sheets").has_value() { return journal }
+  for member in try saved.at("sheets").as_object() {
+    if json.try_decode<Sheet>(member.value.json()) is some(sheet)
+        and not journal.sheets.has(member.name) {
+      journal.sheets[member.name] = sheet
+    } else {
+      journal.has_lost_sheet = true
+    }
+  }
+
+  journal
+}
 
 fn code(duck: Duck) -> Text { "{duck.cell.name()}{duck.heading.name[..1]}" }
 
@@ -72,6 +104,7 @@ pub fn Journal.write(edit self, name: PondName, pond: Pond, notes: Notes) {
   sheet.ducks = notes.ducks.map(code)
   sheet.rubbed_out = pond.possible_ducks().filter(arrow => not notes.arrows.has(arrow)).map(code)
   if notes.solve(pond) { sheet.was_solved = true }
+  @has_lost_sheet = false
 }
 
 pub fn Journal.notes_on(self, name: PondName, pond: Pond) -> Notes {
@@ -129,6 +162,7 @@ pub fn Journal.visit(edit self, name: PondName) {
 
   @recent.retain(slug => PondName.parse(slug)?.level != name.level)
   @recent.push(name.slug())
+  @has_lost_sheet = false
 }
 
 pub fn Journal.latest(self) -> PondName { @recent_names().last() else PondName {} }

@@ -88,7 +88,13 @@ test "damage to sheets, or to the recent ponds, costs no other sheet" (
     if fate is :whole | :written_twice { expect journal.sheets.get("lake-{at + 1}") == sheet }
   }
 
+  expect journal.has_lost_sheet == (journal.sheets.size < members.size)
   if damaged_recent is none {
     expect journal.latest() == PondName { level: :lake, number: 7 }
   }
+}
+
+test "a journal is only given up when its sheets can't be told apart" {
+  expect Journal.read(each("", "7", "[]", `{"sheets": [`, `{"sheets":[]}`)) is none
+  expect Journal.read(each(`{"recent":7}`, `{"sheets":null,"recent":[7]}`)) == Journal()
 }

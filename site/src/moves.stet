@@ -11,7 +11,12 @@ pub type Move =
   // Rubs out every arrow whose wake would cross a pad that has exactly its number of arms.
   | tidy(Pad)
 
-pub type Refusal = not_open_water | no_ducks_left | under_a_duck | still_waiting(Pad) | too_many_arms(Pad)
+pub type Refusal =
+  | not_open_water
+  | no_ducks_left
+  | under_a_duck
+  | still_waiting(Pad)
+  | too_many_arms(Pad)
 
 // The ducks are all on open water, and there are no more of them than the pond has.
 pub spec fn is_lawful(notes: Notes, pond: Pond) -> Bool {

@@ -71,6 +71,10 @@ view Message() {
     class.won={game.is_solved}
     role="status"
   >
+    if game.has_lost_work {
+      <p class="lost-work">"Some saved work couldn't be read, and has been dropped."</p>
+    }
+
     if game.is_solved {
       <h2>"You found the flock!"</h2>
       <p>

@@ -10,7 +10,8 @@ pub fn refusal(reason: Refusal) -> Text {
     :no_ducks_left => "Every duck is already on the pond. Tap one to lift it off first."
     :under_a_duck => "There's a duck on those arrows. Lift it off first."
     :still_waiting(pad) => "The pad at {pad.cell.name()} is still waiting. It lights the arrows that would reach it, and one of them must be a duck if your notes are right."
-    :too_many_arms(pad) => "The pad at {pad.cell.name()} has too many arms. Lift or turn a duck first."
+    :too_many_arms(pad) =>
+      "The pad at {pad.cell.name()} has too many arms. Lift or turn a duck first."
   }
 }
 
