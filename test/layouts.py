@@ -1,0 +1,92 @@
+#!/usr/bin/env python3
+# Plays the built page in Chromium, on other keyboard layouts. A page test can't, since it has no
+# way to say where a key is as well as what it types.
+import functools, http.server, json, os, signal, subprocess, tempfile, threading, time
+
+CTRL, SHIFT = 2, 8
+
+
+class QuietFiles(http.server.SimpleHTTPRequestHandler):
+    def log_message(self, *_):
+        pass
+
+
+class Tab:
+    """Chromium's only tab, driven by its debugging protocol over a pipe."""
+
+    def __init__(self, profile):
+        chromium = os.environ.get("CHROME") or os.environ.get("CHROME_PATH") or "chromium"
+        flags = ["--headless", "--remote-debugging-pipe", f"--user-data-dir={profile}"]
+        if os.geteuid() == 0:
+            flags.append("--no-sandbox")  # Chromium's sandbox doesn't work for root.
+
+        # Chromium reads from file 3 and writes to file 4, and it quits when they're closed.
+        self.process = subprocess.Popen(
+            ["sh", "-c", 'exec "$@" 3<&0 4>&1 >/dev/null 2>&1', "sh", chromium, *flags],
+            stdin=subprocess.PIPE,
+            stdout=subprocess.PIPE,
+        )
+        self.session = {}
+        target = self.call("Target.createTarget", url="about:blank")
+        self.session = self.call("Target.attachToTarget", flatten=True, **target)
+
+    def call(self, method, **params):
+        request = {"id": 1, "method": method, "params": params, **self.session}
+        self.process.stdin.write(json.dumps(request).encode() + b"\0")
+        self.process.stdin.flush()
+        while True:
+            reply = b""
+            while (byte := self.process.stdout.read(1)) != b"\0":
+                assert byte, "Chromium has gone"
+                reply += byte
+            if "id" in json.loads(reply):
+                return json.loads(reply)["result"]
+
+    def press(self, position, typed, held=0):
+        for kind in ["keyDown", "keyUp"]:
+            self.call("Input.dispatchKeyEvent", type=kind, code=position, key=typed, modifiers=held)
+
+    def expect(self, text):
+        for _ in range(100):
+            found = self.call("Runtime.evaluate", expression="document.body?.innerText ?? ''")
+            if text in found["result"]["value"]:
+                return
+            time.sleep(0.1)
+        raise AssertionError(f"the page doesn't say {text!r}")
+
+    def close(self):
+        self.process.stdin.close()
+        self.process.wait()
+
+
+def play(tab):
+    tab.expect("0 of 3 ducks")
+    tab.press("KeyH", "р")
+    tab.expect("One duck sends an arm to B1")
+
+    # The first key only shows the cursor, at C3.
+    tab.press("ArrowRight", "ArrowRight")
+    tab.press("ArrowRight", "ArrowRight")
+    tab.press("KeyD", "в")
+    tab.expect("D3 has a duck facing east.")
+    tab.press("KeyZ", "я", CTRL)
+    tab.expect("0 of 3 ducks")
+    tab.press("KeyZ", "Я", CTRL | SHIFT)
+    tab.expect("1 of 3 ducks")
+
+    # On a French layout, the key in Q's position types "a".
+    tab.press("KeyQ", "a")
+    tab.expect("D3 has a duck facing west.")
+
+
+signal.alarm(120)
+files = functools.partial(QuietFiles, directory=os.environ["SITE"])
+server = http.server.ThreadingHTTPServer(("127.0.0.1", 0), files)
+threading.Thread(target=server.serve_forever, daemon=True).start()
+with tempfile.TemporaryDirectory(ignore_cleanup_errors=True) as profile:
+    tab = Tab(profile)
+    try:
+        tab.call("Page.navigate", url=f"http://127.0.0.1:{server.server_port}/")
+        play(tab)
+    finally:
+        tab.close()
