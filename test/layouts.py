@@ -4,6 +4,21 @@
 import functools, http.server, json, os, signal, subprocess, tempfile, threading, time
 
 CTRL, SHIFT = 2, 8
+LETTERS = "wasdxphz"
+US_POSITIONS = "KeyW KeyA KeyS KeyD KeyX KeyP KeyH KeyZ"
+
+# For each of LETTERS, where the key that should act as it is, and what that key types. Thai and
+# Hindi write some of their letters as combining marks.
+LAYOUTS = {
+    "French": ("KeyZ KeyQ KeyS KeyD KeyX KeyP KeyH KeyW", LETTERS),
+    "Dvorak": ("Comma KeyA Semicolon KeyH KeyB KeyR KeyJ Slash", LETTERS),
+    "Russian": (US_POSITIONS, "цфывчзря"),
+    "Russian with Caps Lock": (US_POSITIONS, "ЦФЫВЧЗРЯ"),
+    "Greek": (US_POSITIONS, "ςασδχπηζ"),
+    "Arabic": (US_POSITIONS, "\u0635\u0634\u0633\u064a\u0621\u062d\u0627\u0626"),
+    "Thai": (US_POSITIONS, "ไฟหกปย\u0e49ผ"),
+    "Hindi": (US_POSITIONS, "\u0948\u094b\u0947\u094d\u0902जप\u0946"),
+}
 
 
 class QuietFiles(http.server.SimpleHTTPRequestHandler):
@@ -59,24 +74,44 @@ class Tab:
         self.process.wait()
 
 
+# This begins and ends with the cursor at D3, and no duck on the pond.
+def press_every_letter(tab, positions, typed):
+    keys = dict(zip(LETTERS, zip(positions.split(), typed), strict=True))
+    for letter, held, shown in [
+        ("w", 0, "D3 has a duck facing north."),
+        ("a", 0, "D3 has a duck facing west."),
+        ("s", 0, "D3 has a duck facing south."),
+        ("d", 0, "D3 has a duck facing east."),
+        ("x", 0, "0 of 3 ducks"),
+        ("z", CTRL, "1 of 3 ducks"),
+        ("z", CTRL | SHIFT, "0 of 3 ducks"),
+        ("p", 0, "Tap an arrow to rub it out"),
+        ("p", 0, "Tap an arrow to place a duck"),
+        ("h", 0, "One duck sends an arm to B1"),
+    ]:
+        tab.press(*keys[letter], held)
+        tab.expect(shown)
+
+
+# Other Latin letters and signs do nothing in these positions, so the hint goes on to its reason.
+def press_idle_keys(tab):
+    for typed in "éàıßq,1":
+        tab.press("KeyW", typed)
+        tab.press("KeyZ", typed, CTRL)
+    tab.press("KeyH", "h")
+    tab.expect("So a duck at D3 faces east.")
+
+
 def play(tab):
     tab.expect("0 of 3 ducks")
-    tab.press("KeyH", "р")
-    tab.expect("One duck sends an arm to B1")
 
     # The first key only shows the cursor, at C3.
     tab.press("ArrowRight", "ArrowRight")
     tab.press("ArrowRight", "ArrowRight")
-    tab.press("KeyD", "в")
-    tab.expect("D3 has a duck facing east.")
-    tab.press("KeyZ", "я", CTRL)
-    tab.expect("0 of 3 ducks")
-    tab.press("KeyZ", "Я", CTRL | SHIFT)
-    tab.expect("1 of 3 ducks")
-
-    # On a French layout, the key in Q's position types "a".
-    tab.press("KeyQ", "a")
-    tab.expect("D3 has a duck facing west.")
+    for name, (positions, typed) in LAYOUTS.items():
+        print(name, flush=True)
+        press_every_letter(tab, positions, typed)
+    press_idle_keys(tab)
 
 
 signal.alarm(120)
