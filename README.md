@@ -7,6 +7,7 @@ It's written in Stet, whose pages are experimental. It has only been tried in Ch
     stet run --watch    # serves the page, and prints its address
     stet prove          # proves the claims
     stet test           # runs the tests, which need Node 22.15 and Chromium
+    stet test --scripts # also runs test/layouts.py, which needs Python 3.10
     stet release        # writes the site to site/dist
 
 ## Playing
@@ -30,6 +31,7 @@ The brief left these open. Ducks face north, east, south or west, and sit on ope
 
 - **Start over** doesn't ask first. It can be undone, but not after a reload.
 - **A "what if" reason** names just what leaves its clue short. That's each pad that the supposed duck would fill and that shuts out a gold arrow in some other cell, and the duck's own cell if another gold arrow is in it.
+- **A letter key** goes by the Latin letter that it types, with or without Ctrl. One that types any other letter, or a combining mark as in Thai, acts as the key in its position on a US keyboard. A key that types punctuation does nothing, and that includes W's on a Hebrew layout.
 - **"Put back"** restores all four arrows in its cell, since restoring one would give the heading away.
 - **Ponds may repeat,** as Puddle 47 does Puddle 44. Every address keeps its pond.
 - **A sheet that can't be read** costs only its own pond's notes and solved mark. If two sheets have one name, the first that can be read is kept. A journal that can't be read at all, such as one that isn't JSON, is set aside as `journal.unread`. Either way the page says so, until the next move or change of pond, though a reload may end that sooner. A damaged list of recent ponds is forgotten without a warning, since it costs no work.
@@ -61,6 +63,7 @@ The proofs about drawing and about the controls assume that Stet's experimental 
 - **The swimming flock** keeps off the bank and out of the reeds. On random ponds, each ripple of its trails ends where it meets a clump of reeds. The trails aren't read back from the canvas.
 - **Undo** is compared with a plain model, over shuffled sessions on two ponds that another tab is changing.
 - **Damaged saves** are generated, and each sheet that's left whole has to read back. The warning is checked on opening, after another tab's save, and in a tab that missed one.
+- **Other keyboard layouts** are played on the built page by test/layouts.py, since a page test can't give a key's position.
 - **The page** is played by mouse, touch and keys, with undo, links, two tabs, a tab that missed a save, full or damaged storage, and a phone's screen.
 
 ## The code, in site/src

@@ -1,4 +1,5 @@
 // Playing by keys. One list of commands feeds both the keys and the help.
+import browser
 import widgets/shortcuts { Command }
 import ./game
 import ./grid { Cell, Duck, Heading }
@@ -47,7 +48,7 @@ task hide_cursor_between_ponds {
 pub fn hide_cursor() { @cursor = none }
 
 pub fn press(event: KeyEvent) {
-  chosen = @listener.press(event, @commands) else return
+  chosen = @listener.press(in_latin(event), @commands) else return
   if event.repeat and chosen is not :go(_) | :undo | :redo { return }
   match chosen {
     :hint => hinting.ask()
@@ -56,6 +57,16 @@ pub fn press(event: KeyEvent) {
     :swap_tool => pointer.choose_tool(if pointer.tool == :duck { :pencil } else { :duck })
     else => act_at_cursor(chosen)
   }
+}
+
+// A Latin letter stands for itself, and any other for the letter in its position on a US keyboard.
+fn in_latin(event: KeyEvent) -> KeyEvent {
+  // Given a position, the listener would go by it for Ctrl with a letter such as é.
+  if RegExp(`^\p{Script=Latin}$`, "u").test(event.key) { return KeyEvent { ..event, code: "" } }
+
+  // Some alphabets, such as Thai, have combining marks among their letters.
+  if not RegExp(`^[\p{Letter}\p{Mark}]$`, "u").test(event.key) { return event }
+  KeyEvent { ..event, key: event.code.strip_prefix("Key") else event.key }
 }
 
 fn act_at_cursor(chosen: Action) {
