@@ -45,7 +45,7 @@ The claims rest on `contains`, `is_open`, `arm_reaches`, `wake_reaches` and `is_
 |-|-|-|
 | Puzzles | Every puzzle has a flock that gives each pad exactly its number, and no other flock of that size does, however many ducks are moved or turned. | That the generator finds a puzzle at all. For the three smaller levels, some ponds are also solved by trying every flock. |
 | Levels | A pond has its level's size and ducks, and no pad on the bank or in reeds. The solver can't finish a lake or a marsh with only the easier steps. | How many reeds it has, and that its number always gives the same pond. |
-| Arms | An arm skips no cell, has no reeds, and has just the cells where a pad would count it. The length that it's drawn at, solid or dotted, ends no later than the near corner of any reeds. | Which ducks get a wake, which way a solid arm points, and that its ripples keep to that length. |
+| Arms | An arm skips no cell, has no reeds, and has just the cells where a pad would count it. The length that it's drawn at, solid or dotted, ends no later than the near corner of any reeds. When the swimming flock's trails are drawn, none of their ripples is left out. | Which ducks get a wake, which way a solid arm points, and that its ripples keep to that length. The shape of a trail's ripple, and that it stops at reeds. |
 | Pads | Whenever the pads are drawn, each has its own number written on it. | That they're drawn, and in their cells, and their beads, colors and flowers. |
 | Winning | The test for a win passes exactly when the placed ducks are an answer. | That the page then says so, and the flock swims. |
 | Hints | A hint's conclusion is true, and so are the counts and arrows that it reasons from. It never marks a real duck's arrow in coral or with a cross. Its move changes just the ducks and arrows that it's about, and never places a wrong duck, lifts a right one or rubs out a right arrow. The causes that are found for a "what if" are enough to leave its clue short, and each of their pads is reached by a gold arrow in another cell. | Its words, including how those causes are worded, and its other marks. That there's always a hint, and that hints alone finish a pond, even from muddled notes. |
@@ -60,7 +60,7 @@ The proofs about drawing and about the controls assume that Stet's experimental 
 
 - **The canvas** is read back from its pixels, in board.tests: all the digits, beads and reeds of a pond at each level, whole wakes of ducks, previews and hints, and a hint's marks. Digits are known by their shapes, which has only been tried with DejaVu Sans.
 - **A hint's words and marks** are worked out again from the plain model, in tutor.tests, for each hint on the way through random ponds and notes. What a "what if" names has to be enough, by itself, to leave its clue short.
-- **The swimming flock** keeps off the bank and out of the reeds. On random ponds, each ripple of its trails ends where it meets a clump of reeds. The trails aren't read back from the canvas.
+- **The swimming flock** keeps off the bank and out of the reeds. On random ponds, each ripple of its trails ends where it meets a clump of reeds. Puddle 1's trails are read back from the canvas, where each fresh ripple in open water has to be in its place, and none in either clump.
 - **Undo** is compared with a plain model, over shuffled sessions on two ponds that another tab is changing.
 - **Damaged saves** are generated, and each sheet that's left whole has to read back. The warning is checked on opening, after another tab's save, and in a tab that missed one.
 - **Other keyboard layouts** are played on the built page by test/layouts.py, since a page test can't give a key's position.

@@ -2,6 +2,7 @@
 import math { pi }
 import test_tabs { BrowserTab, TestColor, css }
 import ./grid { Cell, Duck }
+import ./layout { Point }
 import ./playing { Player, is_coral, leaf_state, mud }
 import ./sketches { names }
 
@@ -32,6 +33,13 @@ fn Reader.color(self, cell: Cell, right: F64, down: F64) -> TestColor {
   x = @bank + @cell_width * (F64(cell.column) + 0.5 + right)
   y = @bank + @cell_width * (F64(cell.row) + 0.5 + down)
   @tab.color_at(@canvas, x, y)
+}
+
+// Whether there's a ripple of the swimming flock's trails at a point. A glint is fainter and
+// whiter, and the water around a duck is greener.
+pub fn Reader.has_foam(self, at: Point) -> Bool {
+  color = @color(Cell { column: 0, row: 0 }, at.x - 0.5, at.y - 0.5)
+  color.a > 35 and 220 < color.r < 236 and color.b > 252
 }
 
 fn Reader.symbols(self, symbol: fn(Cell) -> Text) -> List<Text> {

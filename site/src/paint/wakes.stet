@@ -81,6 +81,12 @@ pub fn outline(pen: Pen, pond: Pond, duck: Duck, color: Str) {
 
 // The wakes of the swimming flock, clipped so that they stay off the bank.
 pub fn draw_trails(pen: Pen, swim: Swim) {
+  // The swim keeps its ripples out of the reeds, so each has to be passed on once, unchanged.
+  claim draw_trailing.calls.size == swim.ripples.size
+  claim before draw_trailing(_, ripple) {
+    swim.ripples.get(draw_trailing.calls.size) is some(next) and identical(ripple, next)
+  }
+
   size = F64(swim.pond.size)
   pen.save()
   pen.begin_path()
