@@ -48,7 +48,7 @@ The claims rest on `contains`, `is_open`, `arm_reaches`, `wake_reaches` and `is_
 | Arms | An arm skips no cell, has no reeds, and has just the cells where a pad would count it. The length that it's drawn at, solid or dotted, ends no later than the near corner of any reeds. When the swimming flock's trails are drawn, none of their ripples is left out. | Which ducks get a wake, which way a solid arm points, and that its ripples keep to that length. The shape of a trail's ripple, and that it stops at reeds. |
 | Pads | Whenever the pads are drawn, each has its own number written on it. | That they're drawn, and in their cells, and their beads, colors and flowers. |
 | Winning | The test for a win passes exactly when the placed ducks are an answer. | That the page then says so, and the flock swims. |
-| Hints | A hint's conclusion is true, and so are the counts and arrows that it reasons from. It never marks a real duck's arrow in coral or with a cross. Its move changes just the ducks and arrows that it's about, and never places a wrong duck, lifts a right one or rubs out a right arrow. The causes that are found for a "what if" are enough to leave its clue short, and each of their pads is reached by a gold arrow in another cell. | Its words, including how those causes are worded, and its other marks. That there's always a hint, and that hints alone finish a pond, even from muddled notes. |
+| Hints | A hint's conclusion is true, and so are the counts and arrows that it reasons from. It never marks a real duck's arrow in coral or with a cross. Its move changes just the ducks and arrows that it's about, and never places a wrong duck, lifts a right one or rubs out a right arrow. The causes that are found for a "what if" are enough to leave its clue short, and each of their pads is one that the supposed duck would fill and that a gold arrow in another cell reaches. | Its words, including how those causes are worded, and its other marks. That there's always a hint, and that hints alone finish a pond, even from muddled notes. |
 | Moves | A move changes just the ducks and arrows that it should, and is refused just when it's against the rules, in which case it changes nothing. None puts a duck on a pad or in reeds, puts two in a cell, or adds one too many. Tapping a pad changes the notes only when it has exactly its number of arms, and while they're right, it keeps them right. | Turning a tap or a key into a move, the reason given for a refusal, and undo. |
 | Saves | Notes that are written to the journal read back with the same ducks and arrows, and leave its other sheets alone. Noting which pond is open changes no sheet. A pond is marked as solved just when an answer has been written for it. Even a damaged journal never puts a duck where a move couldn't. No control saves notes without first asking to catch up with other tabs. | The journal's trip through JSON and the browser's storage, that damage costs no other sheet, that catching up gives a move the newest notes to start from, the names of its sheets, and adding up the solved ponds. |
 

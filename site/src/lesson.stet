@@ -120,6 +120,12 @@ fn gold_for(need: Need, pond: Pond, notes: Notes) -> List<Duck> {
 data Causes { filled: List<Pad>, taken: Cell? }
 
 fn Causes.of(pond: Pond, notes: Notes, arrow: Duck, gold: [Duck]) -> Causes {
+  // Each cause is the supposed duck's doing.
+  claim result.taken is none or result.taken == arrow.cell
+  claim every pad in result.filled {
+    0 < notes.missing(pond, pad) == pond.arms_at([arrow], pad.cell)
+  }
+
   // No pad is blamed that plays no part.
   claim every pad in result.filled {
     any source in gold {
