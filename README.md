@@ -13,7 +13,7 @@ It's written in Stet, whose pages are experimental. It has only been tried in Ch
 ## Playing
 
 - **Tap one of a cell's four arrows** to place a duck facing that way, or drag the way that it should face. Tap a duck to lift it.
-- **Rub out arrows** with the pencil or a right click. Tapping a full pad, such as a 0, rubs out all that would reach it. A red pad, which has too many arms, refuses until a duck is lifted or turned. Pointing at any pad lights them.
+- **Rub out arrows** with the pencil or a right click. Tapping a full pad, such as a 0, rubs out all that would reach it. Pointing at any pad lights them. A red pad, which has too many arms, refuses a tap until a duck is lifted or turned.
 - **Hint** names two pads whose arms need the same source, or a count or a mistake to look at. Press it again for the reason, and once more to make the move.
 - **By keyboard,** the arrows move, W, A, S and D choose a heading, X taps, P swaps tools and H hints. The swimming flock follows the cursor, as it does the pointer.
 
