@@ -81,3 +81,40 @@ pub fn fits(crossings: [Int], missing: [Int]) -> Bool {
 
   true
 }
+
+// A clue, with how much it still needs and the arrows that fit it. It's named by its pad's cell, or
+// as "flock".
+pub data Clue { name: Text, needs: Int, fitting: List<Duck> }
+
+pub fn clues(pond: Pond, ducks: [Duck], arrows: [Duck]) -> List<Clue> {
+  arrived = counts(pond, ducks)
+  room = List.filled_by(arrived.size, at => max(pond.pads[at].number - arrived[at], 0))
+  fitting = arrows.filter(arrow => {
+    ducks.all(duck => duck.cell != arrow.cell) and fits(counts(pond, [arrow]), room)
+  })
+
+  var found: List<Clue> = [Clue { name: "flock", needs: pond.duck_count - ducks.size, fitting }]
+  for at, pad in pond.pads {
+    found.push(Clue {
+      name: pad.cell.name(),
+      needs: pad.number - arrived[at],
+      fitting: fitting.filter(arrow => reaches(pond, arrow, pad.cell)),
+    })
+  }
+
+  found
+}
+
+// The names of the clues that put these notes at a dead end.
+pub fn failing(pond: Pond, ducks: [Duck], arrows: [Duck]) -> List<Text> {
+  ducks_left = pond.duck_count - ducks.size
+  clues(pond, ducks, arrows)
+    .filter(clue => clue.needs < 0 or clue.needs > ducks_left or clue.fitting.size < clue.needs)
+    .map(clue => clue.name)
+}
+
+pub fn forced(pond: Pond, ducks: [Duck], arrows: [Duck]) -> List<Duck> {
+  clues(pond, ducks, arrows)
+    .filter(clue => clue.fitting.size == clue.needs)
+    .flat_map(clue => clue.fitting)
+}

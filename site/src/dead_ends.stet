@@ -1,0 +1,71 @@
+// What a player can tell by counting: that a clue can no longer be met, or that it forces a duck.
+import ./grid { Cell, Duck }
+import ./needs { Need, is_accurate, is_met, sources_for }
+import ./notes { Notes, lead_to }
+import ./pond { Pad, Pond }
+
+pub type DeadEnd =
+  | too_many_arms(Pad)
+  | too_few_ducks(pad: Pad, missing: Int, ducks_left: Int)
+  | too_few_arrows(Need)
+
+// The pad that fails. It's none if the clue is the number of ducks.
+pub fn DeadEnd.pad(self) -> Cell? {
+  match self {
+    :too_many_arms(pad) | :too_few_ducks(pad, _, _) => pad.cell
+    :too_few_arrows(need) => need.pad
+  }
+}
+
+pub spec fn is_at_dead_end(notes: Notes, pond: Pond) -> Bool {
+  ducks_left = pond.duck_count - notes.ducks.size
+  sources_for(none, pond, notes).size < ducks_left or any pad in pond.pads {
+    missing = notes.missing(pond, pad)
+    missing < 0 or missing > ducks_left or sources_for(pad.cell, pond, notes).size < missing
+  }
+}
+
+// The clue does fail in that way, and with those counts.
+spec fn is_true(dead_end: DeadEnd, pond: Pond, notes: Notes) -> Bool {
+  match dead_end {
+    :too_many_arms(pad) => pond.pads.has(pad) and notes.missing(pond, pad) < 0
+    :too_few_ducks(pad, missing, ducks_left) => pond.pads.has(pad)
+      and missing == notes.missing(pond, pad)
+      and ducks_left == pond.duck_count - notes.ducks.size
+      and missing > ducks_left
+    :too_few_arrows(need) => is_accurate(need, pond, notes) and need.sources.size < need.missing
+  }
+}
+
+// One of the clues that fail, if any does.
+pub fn find(pond: Pond, notes: Notes) -> DeadEnd? {
+  claim (result is not none) == is_at_dead_end(notes, pond)
+  claim if result is some(dead_end) { is_true(dead_end, pond, notes) }
+
+  // Notes that are right are never said to be at a dead end.
+  claim every answer: List<Duck> {
+    if lead_to(notes, pond, answer) { result is none }
+  }
+
+  if pond.pads.first_where(pad => notes.missing(pond, pad) < 0) is some(pad) {
+    return :too_many_arms(pad)
+  }
+
+  ducks_left = pond.duck_count - notes.ducks.size
+  if pond.pads.first_where(pad => notes.missing(pond, pad) > ducks_left) is some(pad) {
+    return :too_few_ducks(pad, notes.missing(pond, pad), ducks_left)
+  }
+
+  :too_few_arrows(try needs.all(pond, notes).first_where(need => need.sources.size < need.missing))
+}
+
+// The first of these ducks that's among the fitting arrows of a clue that has none to spare.
+pub fn first_forced(ducks: [Duck], pond: Pond, notes: Notes) -> Duck? {
+  claim if result is some(duck) { ducks.has(duck) }
+  claim every answer: List<Duck> {
+    if result is some(duck) and lead_to(notes, pond, answer) { answer.has(duck) }
+  }
+
+  tight = needs.all(pond, notes).filter(need => need.sources.size == need.missing)
+  ducks.first_where(duck => tight.any(need => need.sources.has(duck)))
+}
