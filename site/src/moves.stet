@@ -1,4 +1,5 @@
 // What a player can do to their notes.
+import ./dead_ends { is_at_dead_end }
 import ./grid { Cell, Duck }
 import ./needs
 import ./notes { Notes, lead_to }
@@ -6,6 +7,8 @@ import ./pond { Pad, Pond }
 
 pub type Move =
   | place(Duck)
+  // Places the duck that a trial begins with.
+  | suppose(Duck)
   | lift(Cell)
   | toggle_arrow(Duck)
   // Rubs out every arrow whose wake would cross a pad that has exactly its number of arms.
@@ -17,6 +20,12 @@ pub type Refusal =
   | under_a_duck
   | still_waiting(Pad)
   | too_many_arms(Pad)
+  | cell_taken
+  | already_at_dead_end
+  | already_in_trial
+  | supposed_duck_stays
+  | earlier_duck_stays
+  | arrow_stays_out
 
 // The ducks are all on open water, and there are no more of them than the pond has.
 pub spec fn is_lawful(notes: Notes, pond: Pond) -> Bool {
@@ -28,10 +37,14 @@ pub fn arrows_toward(pond: Pond, notes: Notes, cell: Cell) -> List<Duck> {
   notes.showing_arrows().filter(arrow => pond.wake_reaches(arrow, cell))
 }
 
-spec fn is_allowed(move: Move, pond: Pond, notes: Notes) -> Bool {
+pub spec fn is_allowed(move: Move, pond: Pond, notes: Notes) -> Bool {
   match move {
     :place(duck) => pond.is_open(duck.cell)
       and (notes.ducks.size < pond.duck_count or notes.duck_at(duck.cell) is not none)
+    :suppose(duck) => pond.is_open(duck.cell)
+      and notes.duck_at(duck.cell) is none
+      and notes.ducks.size < pond.duck_count
+      and not is_at_dead_end(notes, pond)
     :lift(_) => true
     :toggle_arrow(arrow) => pond.is_open(arrow.cell) and notes.duck_at(arrow.cell) is none
     :tidy(pad) => pond.arms_at(notes.ducks, pad.cell) == pad.number
@@ -39,15 +52,15 @@ spec fn is_allowed(move: Move, pond: Pond, notes: Notes) -> Bool {
 }
 
 // Whether this duck is on the pond after the move.
-spec fn leaves_duck(move: Move, notes: Notes, duck: Duck) -> Bool {
+pub spec fn leaves_duck(move: Move, notes: Notes, duck: Duck) -> Bool {
   match move {
-    :place(placed) if placed.cell == duck.cell => duck == placed
+    :place(placed) | :suppose(placed) if placed.cell == duck.cell => duck == placed
     :lift(cell) if cell == duck.cell => false
     else => notes.ducks.has(duck)
   }
 }
 
-spec fn leaves_arrow(move: Move, pond: Pond, notes: Notes, arrow: Duck) -> Bool {
+pub spec fn leaves_arrow(move: Move, pond: Pond, notes: Notes, arrow: Duck) -> Bool {
   match move {
     :toggle_arrow(toggled) if toggled == arrow => not notes.arrows.has(arrow)
     :tidy(pad) if pond.wake_reaches(arrow, pad.cell) and notes.duck_at(arrow.cell) is none => false
@@ -87,6 +100,13 @@ pub fn play(pond: Pond, edit notes: Notes, move: Move) {
       others = notes.ducks.count(other => other.cell != duck.cell)
       if others >= pond.duck_count { fail Refusal.no_ducks_left }
       if not notes.ducks.has(duck) { notes.place(duck) }
+    }
+    :suppose(duck) => {
+      if not pond.is_open(duck.cell) { fail Refusal.not_open_water }
+      if notes.duck_at(duck.cell) is not none { fail Refusal.cell_taken }
+      if dead_ends.find(pond, notes) is not none { fail Refusal.already_at_dead_end }
+      if notes.ducks.size >= pond.duck_count { fail Refusal.no_ducks_left }
+      notes.place(duck)
     }
     :lift(cell) => notes.lift(cell)
     :toggle_arrow(arrow) => {

@@ -12,6 +12,15 @@ pub fn refusal(reason: Refusal) -> Text {
     :still_waiting(pad) => "The pad at {pad.cell.name()} is still waiting. It lights the arrows that would reach it, and one of them must be a duck if your notes are right."
     :too_many_arms(pad) =>
       "The pad at {pad.cell.name()} has too many arms. Lift or turn a duck first."
+    :cell_taken => "There's already a duck there. Suppose one in an empty cell."
+    :already_at_dead_end =>
+      "Your notes are already at a dead end, so a trial would show nothing. Mend them first."
+    :already_in_trial => "A pond has one trial at a time. End this one first, or choose another tool."
+    :supposed_duck_stays => "The supposed duck can't be lifted or turned until the trial ends."
+    :earlier_duck_stays =>
+      "That duck is from before the trial, so it can't be lifted or turned until the trial ends."
+    :arrow_stays_out =>
+      "That arrow was rubbed out before the trial, so it can't be put back until the trial ends."
   }
 }
 

@@ -1,0 +1,110 @@
+// Trying a duck out, in a way that can all be taken back.
+import ./grid { Cell, Duck }
+import ./moves { Move, Refusal, is_allowed, is_lawful, leaves_arrow, leaves_duck }
+import ./notes { Notes }
+import ./pond { Pond, is_answer }
+
+// `earlier` has the notes as they were before the duck was supposed.
+pub data Trial { earlier: Notes, supposed: Duck }
+
+pub type Ending = keep | take_back
+
+// The notes still have the supposed duck and every earlier one, and no arrow that had gone before.
+fn Trial.underlies(self, notes: Notes) -> Bool {
+  @earlier.duck_at(@supposed.cell) is none
+    and notes.ducks.has(@supposed)
+    and @earlier.ducks.all(duck => notes.ducks.has(duck))
+    and notes.arrows.all(arrow => @earlier.arrows.has(arrow))
+}
+
+// All of a player's work on a pond. `notes` has what's showing, including what a trial has done.
+pub type Work { pub readonly notes: Notes, pub readonly trial: Trial? = none }
+  claim if @trial is some(trial) { trial.underlies(@notes) }
+
+pub fn Work.new(take notes: Notes) -> Work { Work { notes } }
+
+// The notes that no trial has a part in.
+pub fn Work.settled(self) -> read Notes {
+  if @trial is some(trial) { trial.earlier } else { @notes }
+}
+
+// Whether a trial stands in the way of a move that could otherwise be made.
+spec fn Trial.forbids(self, move: Move, notes: Notes) -> Bool {
+  move is :suppose(_)
+    or not leaves_duck(move, notes, @supposed)
+    or (any duck in @earlier.ducks { not leaves_duck(move, notes, duck) })
+    or (move is :toggle_arrow(arrow) and not @earlier.arrows.has(arrow))
+}
+
+pub fn Work.play(edit self, pond: Pond, move: Move) {
+  claim if fails { identical(self, old self) }
+  claim if is_lawful(old @notes, pond) {
+    succeeds
+      == (is_allowed(move, pond, old @notes)
+        and not (old @trial is some(trial) and trial.forbids(move, old @notes)))
+  }
+
+  claim if succeeds {
+    every duck: Duck {
+      @notes.ducks.has(duck) == leaves_duck(move, old @notes, duck)
+        and @notes.arrows.has(duck) == leaves_arrow(move, pond, old @notes, duck)
+    }
+  }
+
+  // A trial remembers the notes that it began from, and no move but a win changes or ends it.
+  claim if succeeds {
+    if is_answer(pond, @notes.ducks) {
+      @trial is none
+    } else if move is :suppose(duck) {
+      @trial is some(trial) and identical(trial.earlier, old @notes) and trial.supposed == duck
+    } else {
+      identical(@trial, old @trial)
+    }
+  }
+
+  if @trial is some(trial) and trial.objection(pond, move) is some(reason) { fail reason }
+  var notes = copy @notes
+  moves.play(pond, edit notes, move)
+  trial = if notes.solve(pond) {
+    none
+  } else if move is :suppose(supposed) {
+    some(Trial { earlier: @notes, supposed })
+  } else {
+    @trial
+  }
+
+  self = Work { notes, trial }
+}
+
+fn Trial.objection(self, pond: Pond, move: Move) -> Refusal? {
+  match move {
+    :suppose(_) => :already_in_trial
+    :place(duck) if duck == @supposed or @earlier.ducks.has(duck) => none
+    :place(duck) => @holds(duck.cell)
+    :lift(cell) => @holds(cell)
+    :toggle_arrow(arrow) if not pond.is_open(arrow.cell) => none
+    :toggle_arrow(arrow) if @earlier.arrows.has(arrow) => @holds(arrow.cell)
+    :toggle_arrow(arrow) => @holds(arrow.cell) else :arrow_stays_out
+    :tidy(_) => none
+  }
+}
+
+// Why the duck in a cell has to stay, if it does.
+fn Trial.holds(self, cell: Cell) -> Refusal? {
+  if cell == @supposed.cell { return :supposed_duck_stays }
+  if @earlier.duck_at(cell) is not none { :earlier_duck_stays } else { none }
+}
+
+pub fn Work.end_trial(edit self, ending: Ending) {
+  claim @trial is none
+  claim if ending == :keep { identical(@notes, old @notes) }
+  claim if ending == :take_back { identical(@notes, (old self).settled()) }
+
+  trial = @trial else return
+  notes = match ending {
+    :keep => @notes
+    :take_back => trial.earlier
+  }
+
+  self = Work { notes }
+}
