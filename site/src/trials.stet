@@ -1,13 +1,15 @@
 // Trying a duck out, in a way that can all be taken back.
+import ./dead_ends { DeadEnd }
+import ./deduction { supposing }
 import ./grid { Cell, Duck }
 import ./moves { Move, Refusal, is_allowed, is_lawful, leaves_arrow, leaves_duck }
-import ./notes { Notes }
+import ./notes { Notes, lead_to }
 import ./pond { Pond, is_answer }
 
 // `earlier` has the notes as they were before the duck was supposed.
 pub data Trial { earlier: Notes, supposed: Duck }
 
-pub type Ending = keep | take_back
+pub type Ending = keep | take_back | rule_out
 
 // The notes still have the supposed duck and every earlier one, and no arrow that had gone before.
 fn Trial.underlies(self, notes: Notes) -> Bool {
@@ -95,15 +97,58 @@ fn Trial.holds(self, cell: Cell) -> Refusal? {
   if @earlier.duck_at(cell) is not none { :earlier_duck_stays } else { none }
 }
 
-pub fn Work.end_trial(edit self, ending: Ending) {
-  claim @trial is none
+// How a supposed duck fails: once these forced ducks have joined it, the notes are at a dead end.
+pub data Refutation { forced: List<Duck>, dead_end: DeadEnd }
+
+// Follows the supposed duck through those of `placed` that it forces. A forced duck stays forced
+// until there's a dead end, so whether one is reached doesn't depend on their order.
+pub fn Trial.refutation(self, pond: Pond, placed: [Duck]) -> Refutation? {
+  // The page adds no ducks of its own.
+  claim if result is some(found) {
+    every duck in found.forced { placed.has(duck) }
+  }
+
+  claim every answer: List<Duck> {
+    if result is not none and lead_to(@earlier, pond, answer) { not answer.has(@supposed) }
+  }
+
+  var reached = supposing(@earlier, @supposed), forced = List<Duck>()
+  loop {
+    if dead_ends.find(pond, reached) is some(dead_end) { return Refutation { forced, dead_end } }
+    duck = try dead_ends.first_forced(placed, pond, reached)
+    reached.place(duck)
+    forced.push(duck)
+  }
+}
+
+pub fn Work.refutation(self, pond: Pond) -> Refutation? {
+  trial = try @trial
+  trial.refutation(pond, @notes.ducks)
+}
+
+pub fn Work.end_trial(edit self, pond: Pond, ending: Ending) {
+  claim if fails { identical(self, old self) and ending == :rule_out } else { @trial is none }
   claim if ending == :keep { identical(@notes, old @notes) }
   claim if ending == :take_back { identical(@notes, (old self).settled()) }
+  claim if succeeds and ending == :rule_out and old @trial is some(trial) {
+    @notes.ducks == trial.earlier.ducks
+      and @notes.arrows == trial.earlier.arrows.filter(arrow => arrow != trial.supposed)
+  }
+
+  // If the notes were right before the trial, Rule out never rubs out a real duck's arrow.
+  claim every answer: List<Duck> {
+    if succeeds and ending == :rule_out and lead_to((old self).settled(), pond, answer) {
+      every duck in answer {
+        @notes.arrows.has(duck) == (old self).settled().arrows.has(duck)
+      }
+    }
+  }
 
   trial = @trial else return
-  notes = match ending {
-    :keep => @notes
-    :take_back => trial.earlier
+  var notes = if ending == :keep { @notes } else { trial.earlier }
+  if ending == :rule_out {
+    if @refutation(pond) is none { fail Refusal.no_dead_end_yet }
+    notes.rub_out([trial.supposed])
   }
 
   self = Work { notes }

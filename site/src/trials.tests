@@ -1,5 +1,10 @@
 // Puddle 1's ducks are at B2 facing north, D3 east and B4 west.
 import random
+import ./generator { Level }
+import ./hints
+import ./model
+import ./needs
+import ./puzzle { Puzzle }
 import ./sketches { cell_at, duck_at, names, sketch }
 
 const puddle = sketch(3, ["010..", "...##", "102..", "..110", "011.1"])
@@ -79,8 +84,89 @@ test "whatever a trial did, Take back undoes it all and Keep leaves it" (seed: u
   }
 
   var kept = copy work
-  kept.end_trial(:keep)
+  kept.end_trial(puddle, :keep)
   expect kept == Work(work.notes)
-  work.end_trial(:take_back)
+  work.end_trial(puddle, :take_back)
   expect work == before
+}
+
+test "Rule out is earned by a forced duck, and rubs out just the supposed arrow" {
+  supposed = duck_at("D1", :south)
+  var work = after([Move.suppose(supposed)])
+  expect work.end_trial(puddle, :rule_out) fails Refusal.no_dead_end_yet
+  work.play(puddle, :place(duck_at("D3", :east)))
+  work.play(puddle, :toggle_arrow(duck_at("A2", :east)))
+  expect work.refutation(puddle)?.forced == [duck_at("D3", :east)]
+  work.end_trial(puddle, :rule_out)
+  expect work == after([Move.toggle_arrow(supposed)])
+}
+
+test "ruling out an arrow that had already gone doesn't put it back" {
+  supposed = duck_at("C2", :south)
+  var work = after([Move.toggle_arrow(supposed), Move.suppose(supposed)])
+  work.end_trial(puddle, :rule_out)
+  expect work == after([Move.toggle_arrow(supposed)])
+}
+
+// Whether some order of the `others` comes to a dead end, with each forced when it's added.
+fn can_reach_dead_end(pond: Pond, ducks: [Duck], arrows: [Duck], others: [Duck]) -> Bool {
+  if not model.failing(pond, ducks, arrows).is_empty() { return true }
+  forced = model.forced(pond, ducks, arrows)
+  others.any(duck => forced.has(duck) and can_reach_dead_end(pond, ducks + [duck], arrows, others))
+}
+
+// Hints make some right notes. Then a duck is supposed, and joined by some that it forces and some
+// that it doesn't, in a shuffled order, while other arrows are rubbed out.
+fn random_trial(puzzle: Puzzle, edit rng: random.Rng) -> Work {
+  pond = puzzle.pond
+  var notes = Notes(pond)
+  for _ in 0..rng.below(pond.duck_count - 1) { hints.choose(puzzle, notes)?.follow(edit notes) }
+  supposed = rng.sample(needs.candidates(pond, notes), 1)[0]
+  var chain = notes.ducks + [supposed]
+  for _ in 0..rng.below(5) {
+    chain += rng.sample(model.forced(pond, chain, notes.arrows), 1)
+  }
+
+  var played = (chain + rng.sample(notes.arrows, rng.below(2))).map(duck => Move.place(duck))
+  played += rng.sample(notes.arrows, 10).map(arrow => Move.toggle_arrow(arrow))
+  rng.shuffle(edit played)
+
+  var work = Work(notes)
+  work.play(pond, :suppose(supposed))
+  for move in played {
+    work.play(pond, move) catch _ { continue }
+  }
+
+  work
+}
+
+test "Rule out is allowed just when the plain model finds a dead end, in any order of the ducks" {
+  set_time_limit(120s)
+  level = each(Level.puddle, Level.pond, Level.lake, Level.marsh)
+  var rng = random.new(Int(level)), chain_lengths = Set<Int?>()
+  for number in 1..=3 {
+    puzzle = generator.generate(level, number)
+    pond = puzzle.pond
+    for _ in 0..40 {
+      work = random_trial(puzzle, edit rng)
+      Trial { earlier, supposed } = work.trial else continue
+      start = earlier.ducks + [supposed]
+      found = work.refutation(pond)
+      expect (found is not none)
+        == can_reach_dead_end(pond, start, earlier.arrows, work.notes.ducks)
+      chain_lengths.add(found?.forced.size)
+
+      Refutation { forced, dead_end } = found else continue
+      expect not puzzle.flock.has(supposed)
+      for done, duck in forced {
+        expect model.forced(pond, start + forced[..done], earlier.arrows).has(duck)
+      }
+
+      clue = dead_end.pad()?.name() else "flock"
+      expect model.failing(pond, start + forced, earlier.arrows).has(clue)
+    }
+  }
+
+  expect chain_lengths.has(none) and chain_lengths.has(0) and chain_lengths.has(1)
+  expect level != :marsh or chain_lengths.has(2)
 }

@@ -21,6 +21,8 @@ pub fn refusal(reason: Refusal) -> Text {
       "That duck is from before the trial, so it can't be lifted or turned until the trial ends."
     :arrow_stays_out =>
       "That arrow was rubbed out before the trial, so it can't be put back until the trial ends."
+    :no_dead_end_yet =>
+      "No dead end follows from the supposed duck yet. Place the ducks that it forces, since only those count."
   }
 }
 
