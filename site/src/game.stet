@@ -8,9 +8,10 @@ import ./hints { Hint }
 import ./journal { Journal, PondName }
 import ./moves { Move, Refusal }
 import ./notes { Notes }
+import ./trials { Work }
 
-// This tab's moves on a pond, and the notes that they led to.
-data Past { history: undo.History<Notes>, led_to: Notes }
+// This tab's moves on a pond, and the work that they led to.
+data Past { history: undo.History<Work>, led_to: Work }
 
 var pasts = Map<PondName, Past>()
 
@@ -28,7 +29,8 @@ live is_damaged = @saved.is_unreadable or @saved.value.has_lost_sheet
 pub live name = PondName.parse(router.fragment()) else @saved.value.latest()
 pub live puzzle = generator.generate(@name.level, @name.number)
 pub live pond = @puzzle.pond
-pub live notes = @saved.value.notes_on(@name, @pond)
+live work = @saved.value.work_on(@name, @pond)
+pub live notes = @work.notes
 
 pub live is_solved = @notes.solve(@pond)
 pub live next_hint = hints.choose(@puzzle, @notes)
@@ -36,7 +38,7 @@ pub live is_untouched = @notes == Notes(@pond)
 pub live solved_count = @saved.value.solved_count(@name.level)
 
 // Undo must never erase what was done in another tab, so it's off once the notes have moved on.
-live is_own_work = @pasts.get(@name)?.led_to == @notes
+live is_own_work = @pasts.get(@name)?.led_to == @work
 pub live can_undo = @is_own_work and @pasts[@name].history.can_undo()
 pub live can_redo = @is_own_work and @pasts[@name].history.can_redo()
 
@@ -72,8 +74,8 @@ pub fn choose_level(level: Level) { open(@saved.value.latest_at(level)) }
 pub fn play(move: Move) {
   catch_up()
   if @is_solved { return }
-  var changed = copy @notes
-  moves.play(@pond, edit changed, move) catch reason {
+  var changed = copy @work
+  changed.play(@pond, move) catch reason {
     @refusal = reason
     return
   }
@@ -87,35 +89,35 @@ pub fn follow(hint: Hint) {
   if hint != @next_hint { return }
   var changed = copy @notes
   hint.follow(edit changed)
-  step_to(changed)
+  step_to(Work(changed))
 }
 
 pub fn forget_refusal() { @refusal = none }
 
 pub fn start_over() {
   catch_up()
-  step_to(Notes(@pond))
+  step_to(Work(Notes(@pond)))
 }
 
 pub fn undo_move() {
   catch_up()
-  var earlier = copy @notes
+  var earlier = copy @work
   if @is_own_work and @pasts[@name].history.undo(edit earlier) { keep(earlier) }
 }
 
 pub fn redo_move() {
   catch_up()
-  var later = copy @notes
+  var later = copy @work
   if @is_own_work and @pasts[@name].history.redo(edit later) { keep(later) }
 }
 
-fn step_to(changed: Notes) {
-  if changed == @notes { return forget_refusal() }
+fn step_to(changed: Work) {
+  if changed == @work { return forget_refusal() }
   if not @is_own_work {
-    @pasts[@name] = Past { history: undo.History<Notes>.new(), led_to: @notes }
+    @pasts[@name] = Past { history: undo.History<Work>.new(), led_to: @work }
   }
 
-  @pasts[@name].history.record(@notes)
+  @pasts[@name].history.record(@work)
   keep(changed)
 }
 
@@ -136,12 +138,12 @@ action warn_of_lost_work() {
   @has_lost_work = true
 }
 
-fn keep(changed: Notes) {
+fn keep(changed: Work) {
   (open_name, open_pond) = (@name, @pond)
   @saved.change(it => it.write(open_name, open_pond, changed))
   forget_refusal()
   @has_lost_work = false
 
   // The journal gives notes back in an order of its own, so these may not equal `changed`.
-  @pasts[@name].led_to = @notes
+  @pasts[@name].led_to = @work
 }

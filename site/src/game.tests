@@ -61,15 +61,15 @@ fn saved_journal(player: Player) -> Journal {
 
 fn saved_marks(player: Player, which: PondName) -> Marks {
   clues = puddles[which.number - 1]
-  arrows = saved_journal(player).notes_on(which, clues).arrows
+  arrows = saved_journal(player).work_on(which, clues).notes.arrows
   names(clues.possible_ducks().filter(arrow => not arrows.has(arrow)))
 }
 
 // Saves a move as another tab would. A tab that the browser has frozen doesn't hear of it.
 fn play_elsewhere(player: Player, which: PondName, move: Move, is_heard: Bool = true) {
   clues = puddles[which.number - 1]
-  var stored = saved_journal(player), changed = stored.notes_on(which, clues)
-  moves.play(clues, edit changed, move)
+  var stored = saved_journal(player), changed = stored.work_on(which, clues)
+  changed.play(clues, move)
   stored.write(which, clues, changed)
   player.tab.store(:local, "journal", json.encode(stored), is_heard: is_heard)
 }
@@ -127,7 +127,7 @@ test "a tab that missed a save keeps the other tab's duck, and adds its own" {
   player = Player()
   play_elsewhere(player, PondName {}, :place(duck_at("D3", :east)), is_heard: false)
   player.tap("B2", :north)
-  expect names(saved_journal(player).notes_on(PondName {}, puddles[0]).ducks)
+  expect names(saved_journal(player).work_on(PondName {}, puddles[0]).notes.ducks)
     == ["B2 north", "D3 east"]
 }
 
@@ -142,7 +142,7 @@ test "no key in a tab that missed a save costs the other tab its duck" {
   right_duck = duck_at("B2", :north)
   play_elsewhere(player, PondName {}, :place(right_duck), is_heard: false)
   player.tab.press(each("d", "h", "ctrl+z", "ctrl+shift+z"))
-  expect saved_journal(player).notes_on(PondName {}, puddles[0]).ducks.has(right_duck)
+  expect saved_journal(player).work_on(PondName {}, puddles[0]).notes.ducks.has(right_duck)
 }
 
 fn is_warned(player: Player) -> Bool {
@@ -209,7 +209,7 @@ test "the page warns just when it drops saved work, however it meets the damage"
 
   player.tap("B4", :west)
   expect not is_warned(player)
-  ducks = saved_journal(player).notes_on(PondName {}, puddles[0]).ducks
+  ducks = saved_journal(player).work_on(PondName {}, puddles[0]).notes.ducks
   expect ducks.has(duck_at("D3", :east)) == text.contains("D3e")
 }
 

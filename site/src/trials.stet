@@ -25,6 +25,11 @@ pub type Work { pub readonly notes: Notes, pub readonly trial: Trial? = none }
 
 pub fn Work.new(take notes: Notes) -> Work { Work { notes } }
 
+// Takes up a trial where it was left. It's none if the notes don't build on the trial's start.
+pub fn Work.resume(take trial: Trial, take notes: Notes) -> Work? {
+  if trial.underlies(notes) { Work { notes, trial } } else { none }
+}
+
 // The notes that no trial has a part in.
 pub fn Work.settled(self) -> read Notes {
   if @trial is some(trial) { trial.earlier } else { @notes }
