@@ -168,6 +168,8 @@ main > header p { color: var(--soft-ink) }
 }
 
 .message.hinting { background: #fff0bd }
+.message.trying { background: #ebe6fa }
+.trial-title { font-weight: 700 }
 .message.won { background: #fde4ec; text-align: center }
 .lost-work { font-weight: 700; color: #9c2f12 }
 
@@ -176,6 +178,7 @@ main > header p { color: var(--soft-ink) }
 }
 
 .hint {
+  flex: none;
   width: min(7.25rem, 30vw);
   padding: 0;
   border-color: #e5b72e;
@@ -184,13 +187,14 @@ main > header p { color: var(--soft-ink) }
 
 .hint:hover { background: #ffe383 }
 
-.tools, .switch, .history {
+.tools, .switch, .endings, .history {
   display: flex;
   gap: 0.5rem;
 }
 
-.tools button { min-height: 2.75rem; font-weight: 600 }
-.switch, .switch button, .history button { flex: auto }
+.tools button, .endings button { min-height: 2.75rem; font-weight: 600 }
+.switch, .history button { flex: auto }
+.switch button, .endings button { flex: 1; padding: 0 }
 
 .switch {
   gap: 0;
@@ -198,7 +202,17 @@ main > header p { color: var(--soft-ink) }
   background: #efebd6;
 }
 
-.switch button { padding-inline: 0.4rem; border: 0; background: none; box-shadow: none }
+.switch button {
+  flex-direction: column;
+  gap: 0;
+  border: 0;
+  font-size: 0.8125rem;
+  line-height: 1.2;
+  background: none;
+  box-shadow: none;
+}
+
+.switch svg { width: 1.25rem; height: 1.25rem }
 .switch [aria-pressed="true"] { color: white; background: var(--water) }
 
 .tip { font-size: 0.875rem; color: var(--soft-ink) }

@@ -9,7 +9,7 @@
 import random
 import test_tabs { TestColor, css, wait }
 import ./grid { Heading }
-import ./playing { Player, redraw, settle }
+import ./playing { Player, press_all, redraw, settle, spoken }
 import ./sketches { cell_at }
 
 with test_tabs
@@ -359,12 +359,6 @@ test "a win offers to lead the flock just while it's swimming" {
     expect player.message().contains("the ducks will follow you") == has_left_home
   }
 }
-
-fn press_all(player: Player, keys: Str) {
-  for key in keys.words() { player.tab.press(key) }
-}
-
-fn spoken(player: Player) -> Text { player.tab.texts(css("#cursor")).join("") }
 
 test "a pond can be solved by keys alone" {
   player = Player()

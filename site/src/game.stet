@@ -8,7 +8,7 @@ import ./hints { Hint }
 import ./journal { Journal, PondName }
 import ./moves { Move, Refusal }
 import ./notes { Notes }
-import ./trials { Work }
+import ./trials { Ending, Work }
 
 // This tab's moves on a pond, and the work that they led to.
 data Past { history: undo.History<Work>, led_to: Work }
@@ -31,9 +31,11 @@ pub live puzzle = generator.generate(@name.level, @name.number)
 pub live pond = @puzzle.pond
 live work = @saved.value.work_on(@name, @pond)
 pub live notes = @work.notes
+pub live trial = @work.trial
+pub live refutation = @work.refutation(@pond)
 
 pub live is_solved = @notes.solve(@pond)
-pub live next_hint = hints.choose(@puzzle, @notes)
+pub live next_hint = if @trial is none { hints.choose(@puzzle, @notes) } else { none }
 pub live is_untouched = @notes == Notes(@pond)
 pub live solved_count = @saved.value.solved_count(@name.level)
 
@@ -71,15 +73,27 @@ pub fn open(chosen: PondName?) {
 
 pub fn choose_level(level: Level) { open(@saved.value.latest_at(level)) }
 
-pub fn play(move: Move) {
+// Returns whether the move was allowed.
+pub fn play(move: Move) -> Bool {
   catch_up()
-  if @is_solved { return }
+  if @is_solved { return false }
   var changed = copy @work
   changed.play(@pond, move) catch reason {
-    @refusal = reason
-    return
+    refuse(reason)
+    return false
   }
 
+  step_to(changed)
+  true
+}
+
+// A tab that missed a save mustn't end a trial that it has never shown.
+pub fn end_trial(ending: Ending) {
+  shown = copy @trial
+  catch_up()
+  if @trial is none or @trial != shown { return }
+  var changed = copy @work
+  changed.end_trial(@pond, ending) catch reason { return refuse(reason) }
   step_to(changed)
 }
 
@@ -92,6 +106,7 @@ pub fn follow(hint: Hint) {
   step_to(Work(changed))
 }
 
+pub fn refuse(reason: Refusal) { @refusal = reason }
 pub fn forget_refusal() { @refusal = none }
 
 pub fn start_over() {

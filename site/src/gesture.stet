@@ -8,7 +8,16 @@ import ./pond { Pond }
 // A pointer that travels less than this share of a cell has only tapped.
 const least_drag = 0.35
 
-pub type Tool = duck | pencil
+pub type Tool = duck | pencil | what_if
+
+// What choosing an arrow does with this tool.
+pub fn Tool.move(self, arrow: Duck) -> Move {
+  match self {
+    :duck => :place(arrow)
+    :pencil => :toggle_arrow(arrow)
+    :what_if => :suppose(arrow)
+  }
+}
 
 // A pointer that's only hovering makes a gesture too, whose move is shown but not played.
 pub data Gesture { tool: Tool, from: Point, to: Point }
@@ -19,14 +28,10 @@ pub fn Gesture.move(self, pond: Pond, notes: Notes) -> Move? {
   is_drag = (@to - @from).length() >= least_drag
   if pond.pad_at(cell) is some(pad) and not is_drag { return :tidy(pad) }
   if not pond.is_open(cell) { return none }
+  if @tool == :duck and not is_drag and notes.duck_at(cell) is not none { return :lift(cell) }
 
   way = if is_drag { @to - @from } else { @from - center(cell) }
-  duck = Duck { cell, heading: nearest_heading(way) }
-  match @tool {
-    :pencil => :toggle_arrow(duck)
-    :duck if not is_drag and notes.duck_at(cell) is not none => :lift(cell)
-    :duck => :place(duck)
-  }
+  @tool.move(Duck { cell, heading: nearest_heading(way) })
 }
 
 fn cell_under(pond: Pond, point: Point) -> Cell? {

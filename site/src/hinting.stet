@@ -26,6 +26,7 @@ task drop_stale_hint {
 }
 
 pub fn ask() {
+  if game.trial is not none { return game.refuse(:hint_is_off) }
   if not @is_current {
     @asked = game.next_hint
     @has_asked_why = false

@@ -6,8 +6,18 @@ import ./grid { Cell, Duck, Heading }
 import ./hinting
 import ./moves { Move }
 import ./pointer
+import ./trials { Ending }
 
-pub type Action = go(Heading) | choose(Heading) | touch | swap_tool | hint | undo | redo
+pub type Action =
+  | go(Heading)
+  | choose(Heading)
+  | touch
+  | swap_tool
+  | hint
+  | undo
+  | redo
+  | what_if
+  | end_trial(Ending)
 
 pub live commands: List<Command<Action>> = [
   Command { id: :go(:north), label: "Move up", keys: "up" },
@@ -23,6 +33,10 @@ pub live commands: List<Command<Action>> = [
   Command { id: :choose(:east), label: "East arrow", keys: "d" },
   Command { id: :undo, label: "Undo", keys: "mod+z" },
   Command { id: :redo, label: "Redo", keys: "mod+shift+z" },
+  Command { id: :what_if, label: "What if", keys: "t" },
+  Command { id: :end_trial(:keep), label: "Keep a trial", keys: "k" },
+  Command { id: :end_trial(:take_back), label: "Take a trial back", keys: "b" },
+  Command { id: :end_trial(:rule_out), label: "Rule out its duck", keys: "r" },
 ]
 
 var listener = shortcuts.Listener()
@@ -55,6 +69,8 @@ pub fn press(event: KeyEvent) {
     :undo => game.undo_move()
     :redo => game.redo_move()
     :swap_tool => pointer.choose_tool(if pointer.tool == :duck { :pencil } else { :duck })
+    :what_if => pointer.choose_tool(:what_if)
+    :end_trial(ending) => game.end_trial(ending)
     else => act_at_cursor(chosen)
   }
 }
@@ -86,8 +102,7 @@ fn act_at_cursor(chosen: Action) {
         @cursor = next
       }
     }
-    :choose(heading) if pointer.tool == :duck => game.play(:place(Duck { cell, heading }))
-    :choose(heading) => game.play(:toggle_arrow(Duck { cell, heading }))
-    else => game.play(@aim else :lift(cell))
+    :choose(heading) => pointer.play(pointer.tool.move(Duck { cell, heading }))
+    else => pointer.play(@aim else :lift(cell))
   }
 }

@@ -27,6 +27,7 @@ pub type Refusal =
   | earlier_duck_stays
   | arrow_stays_out
   | no_dead_end_yet
+  | hint_is_off
 
 // The ducks are all on open water, and there are no more of them than the pond has.
 pub spec fn is_lawful(notes: Notes, pond: Pond) -> Bool {

@@ -10,6 +10,7 @@ pub view Panel() {
     <Pager/>
     <Tally/>
     if not game.is_solved { <Tools/> }
+    if game.trial is not none { <Endings/> }
     <Message/>
     if game.is_solved { <NextPond/> } else { <Tip/> }
     <History/>
@@ -68,11 +69,16 @@ view Message() {
   <div
     class="message"
     class.hinting={hinting.shown is not none}
+    class.trying={game.trial is not none}
     class.won={game.is_solved}
     role="status"
   >
     if game.has_lost_work {
       <p class="lost-work">"Some saved work couldn't be read, and has been dropped."</p>
+    }
+
+    if game.trial is some(trial) {
+      <p class="trial-title">{wording.trial_title(trial.supposed, game.refutation)}</p>
     }
 
     if game.is_solved {
@@ -86,7 +92,11 @@ view Message() {
         if hinting.is_explained { {lesson.reason} } else { {lesson.nudge} }
       </p>
     } else if game.refusal is some(reason) {
-      <p>{wording.refusal(reason)}</p>
+      <p>
+        if game.trial is none { {wording.refusal(reason)} } else { {wording.refusal_in_trial(reason)} }
+      </p>
+    } else if game.refutation is some(found) {
+      <p>{wording.dead_end(found)}</p>
     } else {
       <p>{wording.progress(game.pond, game.notes)}</p>
     }
@@ -102,8 +112,22 @@ view Tools() {
       <button aria-pressed={pointer.tool == :pencil} on.click={pointer.choose_tool(:pencil)}>
         <Icon name={icons.pencil}/>"Pencil"
       </button>
+      <button aria-pressed={pointer.tool == :what_if} on.click={pointer.choose_tool(:what_if)}>
+        <Icon name={icons.circle_question_mark}/>"What if"
+      </button>
     </div>
     <HintButton/>
+  </div>
+}
+
+// Rule out can always be pressed, so that it can say why it's refused.
+view Endings() {
+  <div class="endings" role="group" aria-label="End the trial">
+    <button on.click={game.end_trial(:keep)}>"Keep"</button>
+    <button on.click={game.end_trial(:take_back)}>"Take back"</button>
+    <button class.primary={game.refutation is not none} on.click={game.end_trial(:rule_out)}>
+      "Rule out"
+    </button>
   </div>
 }
 
@@ -112,12 +136,13 @@ view Tip() {
     match pointer.tool {
       :duck => "Tap an arrow to place a duck facing that way. Drag a duck to turn it, or tap to lift it."
       :pencil => "Tap an arrow to rub it out or put it back. Tap a full pad to rub out all that reach it."
+      :what_if => "Tap an arrow to suppose a duck there. That begins a trial, which you can take back whole."
     }
   </p>
 }
 
 view HintButton() {
-  <button class="hint" on.click={hinting.ask()}>
+  <button class="hint" aria-disabled={game.trial is not none} on.click={hinting.ask()}>
     <Icon name={icons.lightbulb}/>
     match hinting.shown {
       none => "Hint"

@@ -104,6 +104,19 @@ pub fn Player.bill(self, name: Str) -> Heading? {
 pub fn Player.tally(self) -> Text { @tab.texts(css(".tally p")).join("") }
 pub fn Player.message(self) -> Text { @tab.texts(css(".message :is(h2, p)")).join(" ") }
 
+pub fn press_all(player: Player, keys: Str) {
+  for key in keys.words() { player.tab.press(key) }
+}
+
+pub fn spoken(player: Player) -> Text { player.tab.texts(css("#cursor")).join("") }
+
+pub fn Player.suppose(self, name: Str, heading: Heading) {
+  @tab.click("What if")
+  @tap(name, heading)
+}
+
+pub fn Player.is_in_trial(self) -> Bool { @tab.is_visible("Take back") }
+
 pub fn Player.solve_first_puddle(self) {
   @tap("B2", :north)
   @tap("D3", :east)

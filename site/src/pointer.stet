@@ -2,6 +2,7 @@
 import ./game
 import ./gesture { Gesture, Tool }
 import ./layout { Point }
+import ./moves { Move }
 
 const left_button = 0
 const right_button = 2
@@ -32,6 +33,11 @@ pub fn choose_tool(tool: Tool) {
   cancel()
 }
 
+// Once a duck has been supposed, the trial goes on with the Duck tool.
+pub fn play(move: Move) {
+  if game.play(move) and move is :suppose(_) { choose_tool(:duck) }
+}
+
 pub fn press(event: PointerEvent) {
   if is_extra(event) or not [left_button, right_button].has(event.button) { return }
   @pressed = event.id
@@ -46,7 +52,7 @@ pub fn slide(event: PointerEvent) {
 
 pub fn release(event: PointerEvent) {
   if @pressed != event.id { return }
-  if @aim is some(move) { game.play(move) }
+  if @aim is some(move) { play(move) }
   @pressed = none
 
   // A finger can't hover, so a pad that it taps keeps its arrows lit.

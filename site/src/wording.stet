@@ -1,8 +1,10 @@
 // What the page says about the state of play.
-import ./grid { Cell }
+import ./dead_ends { DeadEnd }
+import ./grid { Cell, Duck }
 import ./moves { Refusal }
 import ./notes { Notes }
 import ./pond { Pad, Pond }
+import ./trials { Refutation }
 
 pub fn refusal(reason: Refusal) -> Text {
   match reason {
@@ -15,15 +17,22 @@ pub fn refusal(reason: Refusal) -> Text {
     :cell_taken => "There's already a duck there. Suppose one in an empty cell."
     :already_at_dead_end =>
       "Your notes are already at a dead end, so a trial would show nothing. Mend them first."
-    :already_in_trial => "A pond has one trial at a time. End this one first, or choose another tool."
+    :already_in_trial =>
+      "A pond has one trial at a time. End this one first, or choose another tool."
     :supposed_duck_stays => "The supposed duck can't be lifted or turned until the trial ends."
     :earlier_duck_stays =>
       "That duck is from before the trial, so it can't be lifted or turned until the trial ends."
     :arrow_stays_out =>
       "That arrow was rubbed out before the trial, so it can't be put back until the trial ends."
-    :no_dead_end_yet =>
-      "No dead end follows from the supposed duck yet. Place the ducks that it forces, since only those count."
+    :no_dead_end_yet => "No dead end follows from the supposed duck yet. Place the ducks that it forces, since only those count."
+    :hint_is_off => "Hint is off in a trial, since it would give the answer away."
   }
+}
+
+// The ducks that a refusal says to lift may be ones that the trial holds.
+pub fn refusal_in_trial(reason: Refusal) -> Text {
+  way_out = if reason is :no_ducks_left | :too_many_arms(_) { " Or end the trial." } else { "" }
+  refusal(reason) + way_out
 }
 
 pub fn progress(pond: Pond, notes: Notes) -> Text {
@@ -40,6 +49,43 @@ pub fn progress(pond: Pond, notes: Notes) -> Text {
     "Each duck trails a V of ripples along the two diagonals behind it. A lily pad counts the arms that cross it, and reeds stop an arm short."
   } else {
     "{waiting.size.with_noun("pad is", "pads are")} still waiting for ripples. Tap a full pad to rub out the arrows that would send it more."
+  }
+}
+
+pub fn trial_title(supposed: Duck, refutation: Refutation?) -> Text {
+  supposing = "Supposing {supposed.cell.name()} {supposed.heading.name}"
+  found = refutation else return "{supposing}."
+  pad = found.dead_end.pad() else return "{supposing}: dead end at the number of ducks."
+  "{supposing}: dead end at {pad.name()}."
+}
+
+// It names the ducks that were counted, since the trial may have others.
+pub fn dead_end(found: Refutation) -> Text {
+  cells = found.forced.map(duck => duck.cell.name())
+  cause = match cells {
+    [] => "With that duck"
+    [only] => "With the duck that it forces at {only}"
+    [.., last] => "With the ducks that it forces at {cells[..cells.size - 1].join(", ")} and {last}"
+  }
+
+  "{cause}, {failure(found.dead_end)}. The supposed duck can be ruled out."
+}
+
+fn failure(found: DeadEnd) -> Text {
+  match found {
+    :too_many_arms(pad) => "{pad.cell.name()} has too many arms"
+    :too_few_ducks(pad, missing, ducks_left) =>
+      "{pad.cell.name()} needs {arms(missing)} with {ducks_left.with_noun("duck", "ducks")} left"
+    :too_few_arrows(need) => {
+      fitting = match need.sources.size {
+        0 => "no arrow fits"
+        1 => "only 1 arrow fits"
+        else => "only {need.sources.size} arrows fit"
+      }
+
+      pad = need.pad else return "the flock is {need.missing} short, and {fitting}"
+      "{pad.name()} needs {arms(need.missing)}, and {fitting}"
+    }
   }
 }
 

@@ -1,0 +1,188 @@
+// Trials, as they're played on the page. Puddle 1's ducks are at B2 facing north, D3 east and B4
+// west.
+//
+//       A B C D E
+//     1 0 1 0 . .
+//     2 . . . # #
+//     3 1 0 2 . .
+//     4 . . 1 1 0
+//     5 0 1 1 . 1
+import test_tabs { css }
+import ./playing { Player, press_all, settle, spoken }
+
+with test_tabs
+
+// What's drawn in each of Puddle 1's open cells that isn't fresh: a duck, or its remaining arrows.
+fn changes(player: Player) -> Text {
+  settle()
+  "D1 E1 A2 B2 C2 D3 E3 A4 B4 D5".words()
+    .list()
+    .filter_map(cell => {
+      if player.bill(cell) is some(heading) { return some("{cell} duck {heading.name}") }
+      arrows = player.arrows(cell)
+      if arrows == "nesw" { none } else { some("{cell} {arrows}") }
+    })
+    .join(", ")
+}
+
+fn is_chosen(player: Player, tool: Str) -> Bool {
+  player.tab.attribute(tool, "aria-pressed") == "true"
+}
+
+const not_yet = "No dead end follows from the supposed duck yet."
+
+test "a trial is taken back whole, brought back by Undo, and ruled out" {
+  set_time_limit(120s)
+  player = Player()
+  player.suppose("C2", :south)
+  expect is_chosen(player, "Duck")
+  expect player.message()
+    == "Supposing C2 south: dead end at C4. With that duck, C4 needs 1 arm, and no arrow fits. The supposed duck can be ruled out."
+  player.tap("B1", :north)
+  tried = changes(player)
+  expect tried == "A2 ne, C2 duck south, D3 nw"
+
+  player.tab.click("Take back")
+  expect changes(player) == "" and not player.is_in_trial()
+  player.tab.click("Undo")
+  expect changes(player) == tried and player.is_in_trial()
+  player.tab.click("Rule out")
+  expect changes(player) == "C2 new" and not player.is_in_trial()
+}
+
+test "Rule out waits until a forced duck reaches a dead end" {
+  set_time_limit(120s)
+  player = Player()
+  player.suppose("D1", :south)
+  expect player.message().starts_with("Supposing D1 south. ")
+  expect not player.message().contains("dead end") and player.tab.count(css(".primary")) == 0
+  player.tab.click("Rule out")
+  expect player.message().contains(not_yet) and player.is_in_trial()
+
+  player.tap("D3", :east)
+  expect player.message()
+    == "Supposing D1 south: dead end at C3. With the duck that it forces at D3, C3 needs 2 arms with 1 duck left. The supposed duck can be ruled out."
+  expect player.tab.texts(css(".primary")) == ["Rule out"]
+  player.tab.press("r")
+  expect changes(player) == "D1 new"
+}
+
+test "neither unforced ducks nor rubbed-out arrows earn Rule out" {
+  set_time_limit(120s)
+  player = Player()
+  player.suppose("B2", :north)
+  for cell in ["A2", "C2"] { player.tap(cell, :south) }
+  settle()
+  expect player.plant("B1") == "flooded"
+  player.tab.click("Rule out")
+  expect player.message().contains(not_yet)
+  player.tap("B1", :north)
+  expect player.message().ends_with("Lift or turn a duck first. Or end the trial.")
+
+  for cell in ["A2", "C2"] { player.tap(cell, :south) }
+  player.tab.click("Pencil")
+  player.tap("D3", :east)
+  expect changes(player) == "B2 duck north, D3 nsw"
+  player.tab.click("Rule out")
+  expect player.message().contains(not_yet)
+  player.tab.press("b")
+  expect changes(player) == "" and player.tab.is_disabled("Start over")
+}
+
+test "a trial holds the earlier notes and gives no hint, and finding the flock keeps it" {
+  set_time_limit(120s)
+  player = Player()
+  player.tap("B2", :north)
+  player.tab.click("Pencil")
+  player.tap("E1", :south)
+  player.tab.click("Hint")
+  player.suppose("D3", :east)
+  expect player.tab.attribute("Hint", "aria-disabled") == "true"
+
+  player.tap("B2", :north)
+  expect player.message().contains("That duck is from before the trial, so it can't be lifted")
+  press_all(player, "up right w")
+  expect player.message().contains("The supposed duck can't be lifted or turned")
+  press_all(player, "right up up p s p")
+  expect player.message().contains("That arrow was rubbed out before the trial")
+  press_all(player, "h h h")
+  expect player.message()
+    == "Supposing D3 east. Hint is off in a trial, since it would give the answer away."
+  held = changes(player)
+  expect held == "E1 new, B2 duck north, D3 duck east"
+
+  player.tap("B4", :west)
+  expect player.tab.is_visible("You found the flock!") and player.tab.is_visible("1 solved")
+  expect not player.is_in_trial()
+  player.tab.click("Undo")
+  expect player.is_in_trial() and player.tally() == "2 of 3 ducks" and changes(player) == held
+}
+
+test "a trial can be begun and kept by keys alone" {
+  set_time_limit(120s)
+  player = Player()
+  press_all(player, "t up right d left left up up x")
+  expect player.is_in_trial()
+  player.tab.press("k")
+  expect changes(player) == "A2 ne, C2 nw, D3 duck east" and not player.is_in_trial()
+  player.tab.press("h")
+  expect player.tab.is_visible("Why?")
+  press_all(player, "down down right right")
+  expect spoken(player) == "D3 has a duck facing east."
+  player.tab.press("x")
+  expect player.tally() == "0 of 3 ducks"
+}
+
+test "a trial can't begin at a dead end or under a duck, and a refusal is no move" {
+  player = Player()
+  player.tap("C2", :south)
+  player.suppose("B2", :north)
+  expect player.message().starts_with("Your notes are already at a dead end")
+  expect not player.is_in_trial() and is_chosen(player, "What if")
+  player.tab.click("Duck")
+  player.tap("C2", :south)
+  player.tap("B2", :north)
+  player.suppose("B2", :east)
+  expect player.message().starts_with("There's already a duck there.") and not player.is_in_trial()
+
+  for placed in [0, 1, 0] {
+    player.tab.click("Undo")
+    expect player.tally() == "{placed} of 3 ducks"
+  }
+
+  expect player.tab.is_disabled("Undo")
+}
+
+test "a drag begins a trial, as one move, and a second can't begin in it" {
+  player = Player()
+  player.tab.click("What if")
+  player.point("B2", :east)
+  player.tab.pointer_down()
+  player.point("B1", :east)
+  player.tab.pointer_up()
+  player.suppose("D3", :east)
+  expect player.message().starts_with("Supposing B2 north. A pond has one trial at a time.")
+  player.tab.click("Undo")
+  expect not player.is_in_trial() and player.tab.is_disabled("Undo")
+  player.tab.click("Redo")
+  expect player.is_in_trial() and player.tally() == "1 of 3 ducks"
+}
+
+test "Start over ends a trial and clears the pond, and can be undone" {
+  player = Player()
+  player.tap("B2", :north)
+  player.suppose("D3", :east)
+  player.tab.click("Start over")
+  expect player.tally() == "0 of 3 ducks" and not player.is_in_trial()
+  player.tab.click("Undo")
+  player.tab.click("Take back")
+  expect changes(player) == "B2 duck north"
+}
+
+test "the keys that end a trial do nothing outside one" {
+  player = Player()
+  player.tab.click("Hint")
+  before = player.tab.screen()
+  press_all(player, "k b r")
+  expect player.tab.screen() == before
+}
