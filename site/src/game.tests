@@ -3,7 +3,7 @@ import json
 import random
 import test_tabs
 import ./grid { Heading }
-import ./playing { Player }
+import ./playing { Player, press_all, settle }
 import ./sketches { cell_at, duck_at, names, sketch }
 
 with test_tabs
@@ -221,4 +221,67 @@ test "the warning goes with the first move or change of pond, even if nothing ca
   expect is_warned(player)
   if each(false, true) { player.tap("B2", :north) } else { player.tab.click("Next pond") }
   expect not is_warned(player)
+}
+
+test "a trial survives a change of pond and a reload, and Rule out does what the hint would" {
+  set_time_limit(120s)
+  player = Player(address: "/#marsh-2", size: 9)
+  player.tab.set_frame_rate(1)
+  for _ in 0..36 { player.tab.press("h") }
+  player.suppose("A7", :south)
+  reported = player.message()
+  expect reported.starts_with("Supposing A7 south: dead end at B8.")
+
+  player.tab.click("Next pond")
+  expect player.tab.is_visible("Marsh 3") and not player.is_in_trial()
+  player.tab.click("Previous pond")
+  player.tab.reload()
+  expect player.is_in_trial() and player.message() == reported
+  player.tab.click("Rule out")
+
+  // Three presses follow one hint.
+  marsh = generator.generate(:marsh, 2)
+  var hinted = Notes(marsh.pond)
+  for _ in 0..39 / 3 { hints.choose(marsh, hinted)?.follow(edit hinted) }
+  left = saved_journal(player).work_on(PondName { level: :marsh, number: 2 }, marsh.pond)
+  expect names(left.notes.ducks) == names(hinted.ducks) and left.trial is none
+  expect names(left.notes.arrows) == names(hinted.arrows)
+}
+
+test "an old save opens with no trial, and one tab can take back another's" {
+  first = Player.with_journal(
+    `{"sheets":{"puddle-1":{"ducks":["B2n"],"rubbed_out":["E1s"],"was_solved":false}},"recent":["puddle-1"]}`
+  )
+  second = Player()
+  before = first.tab.stored(:local, "journal")
+  expect [first, second].all(player => not is_warned(player) and not player.is_in_trial())
+
+  first.suppose("D3", :east)
+  expect second.is_in_trial() and second.message().starts_with("Supposing D3 east.")
+  second.tab.click("Take back")
+  settle()
+  for player in [first, second] {
+    expect not player.is_in_trial() and player.tally() == "1 of 3 ducks"
+    expect player.bill("B2") == :north and player.arrows("E1") == "new"
+    expect player.arrows("D3") == "nesw"
+  }
+
+  expect first.tab.stored(:local, "journal") == before and first.tab.is_disabled("Undo")
+}
+
+test "a tab that missed the start of a trial can't end it, or follow a hint in it" {
+  player = Player()
+  press_all(player, "h h")
+  play_elsewhere(player, PondName {}, :suppose(duck_at("C2", :south)), is_heard: false)
+  before = player.tab.stored(:local, "journal")
+  player.tab.press(each("k", "b", "r", "h"))
+  expect player.is_in_trial() and player.tab.stored(:local, "journal") == before
+}
+
+test "a tab that missed a move in a trial ends the trial as it now stands" {
+  player = Player()
+  player.suppose("D1", :south)
+  play_elsewhere(player, PondName {}, :place(duck_at("D3", :east)), is_heard: false)
+  player.tab.click("Rule out")
+  expect saved_marks(player, PondName {}) == ["D1 south"] and player.tally() == "0 of 3 ducks"
 }
