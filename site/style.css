@@ -154,6 +154,8 @@ main > header p { color: var(--soft-ink) }
   stroke-linejoin: round;
 }
 
+.tally p { display: flex; align-items: center; gap: 0.25rem }
+.tally.failing { border-radius: 0.25rem; outline: 3px solid #ff9b85; outline-offset: 2px; color: #9c2f12 }
 .tally .duck-icon { width: min(1.5rem, 6vw) }
 .tally span:not(.placed) .duck-icon { fill: #f0ecd9; stroke: #a9a68f }
 

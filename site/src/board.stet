@@ -80,6 +80,8 @@ fn scene(motion: Motion, seconds: F64) -> Scene {
   Scene {
     pond: game.pond,
     notes: game.notes,
+    trial: game.trial,
+    failing_pad: game.failing_pad,
     aim: if would_confuse { none } else { aim },
     cursor: keyboard.cursor,
     lesson: hinting.shown,

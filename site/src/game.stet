@@ -33,6 +33,7 @@ live work = @saved.value.work_on(@name, @pond)
 pub live notes = @work.notes
 pub live trial = @work.trial
 pub live refutation = @work.refutation(@pond)
+pub live failing_pad = @refutation?.dead_end.pad()
 
 pub live is_solved = @notes.solve(@pond)
 pub live next_hint = if @trial is none { hints.choose(@puzzle, @notes) } else { none }

@@ -54,9 +54,13 @@ view NextPond() {
 
 view Tally() {
   live placed = game.notes.ducks.size
+  live is_failing = game.refutation is not none and game.failing_pad is none
 
-  <div class="tally">
-    <p>"{@placed} of {game.pond.duck_count} ducks"</p>
+  <div class="tally" class.failing={@is_failing}>
+    <p>
+      if @is_failing { <Icon name={icons.circle_x}/> }
+      "{@placed} of {game.pond.duck_count} ducks"
+    </p>
     <div aria-hidden="true">
       for duck in 0..game.pond.duck_count {
         <span class.placed={duck < @placed}><DuckIcon/></span>
@@ -93,7 +97,11 @@ view Message() {
       </p>
     } else if game.refusal is some(reason) {
       <p>
-        if game.trial is none { {wording.refusal(reason)} } else { {wording.refusal_in_trial(reason)} }
+        if game.trial is none {
+          {wording.refusal(reason)}
+        } else {
+          {wording.refusal_in_trial(reason)}
+        }
       </p>
     } else if game.refutation is some(found) {
       <p>{wording.dead_end(found)}</p>

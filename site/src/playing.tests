@@ -126,6 +126,11 @@ pub fn Player.solve_first_puddle(self) {
 // The first letters of the headings whose arrows are drawn in a cell.
 pub fn Player.arrows(self, name: Str) -> Text { @arrows_where(name, 0.26, color => color.a > 115) }
 
+// And of those that have only left a faint trace.
+pub fn Player.traces(self, name: Str) -> Text {
+  @arrows_where(name, 0.26, color => 50 < color.a <= 115)
+}
+
 pub fn is_gold(color: TestColor) -> Bool { color == (TestColor { r: 255, g: 217, b: 90, a: 255 }) }
 
 pub fn is_coral(color: TestColor) -> Bool {

@@ -19,6 +19,18 @@ fn Trial.underlies(self, notes: Notes) -> Bool {
     and notes.arrows.all(arrow => @earlier.arrows.has(arrow))
 }
 
+// A duck is from before the trial, is the supposed one, or has been tried since.
+pub type Role = earlier | supposed | tried
+
+pub fn Trial.role_of(self, duck: Duck) -> Role {
+  if duck == @supposed { :supposed } else if @earlier.ducks.has(duck) { :earlier } else { :tried }
+}
+
+// The arrows that have been rubbed out in the trial, apart from any under a duck.
+pub fn Trial.traces(self, notes: Notes) -> List<Duck> {
+  @earlier.arrows.filter(arrow => not notes.arrows.has(arrow) and notes.duck_at(arrow.cell) is none)
+}
+
 // All of a player's work on a pond. `notes` has what's showing, including what a trial has done.
 pub type Work { pub readonly notes: Notes, pub readonly trial: Trial? = none }
   claim if @trial is some(trial) { trial.underlies(@notes) }

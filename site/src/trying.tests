@@ -7,8 +7,17 @@
 //     3 1 0 2 . .
 //     4 . . 1 1 0
 //     5 0 1 1 . 1
+import json
 import test_tabs { css }
+import ./deduction { supposing }
+import ./generator
+import ./journal { Journal, PondName }
+import ./needs
+import ./notes { Notes }
 import ./playing { Player, press_all, settle, spoken }
+import ./pond { Pond }
+import ./sketches { duck_at }
+import ./trials { Work }
 
 with test_tabs
 
@@ -185,4 +194,31 @@ test "the keys that end a trial do nothing outside one" {
   before = player.tab.screen()
   press_all(player, "k b r")
   expect player.tab.screen() == before
+}
+
+fn opening_on(name: PondName, pond: Pond, work: Work) -> Player {
+  var journal = Journal()
+  journal.visit(name)
+  journal.write(name, pond, work)
+  Player { ..Player.with_journal(json.encode(journal)), size: pond.size }
+}
+
+// Six arrows are left to fit beside the supposed duck. They could supply every pad, but not seven
+// ducks.
+test "when the number of ducks is the clue that fails, it's named and marked" {
+  set_time_limit(120s)
+  pond = generator.generate(:marsh, 38).pond
+  six = [
+    duck_at("B3", :north), duck_at("C7", :south), duck_at("G2", :east),
+    duck_at("G9", :south), duck_at("H6", :south), duck_at("I8", :east),
+  ]
+
+  var notes = Notes(pond)
+  fitting = needs.candidates(pond, supposing(notes, duck_at("G5", :east)))
+  notes.rub_out(fitting.filter(arrow => not six.has(arrow)))
+  player = opening_on(PondName { level: :marsh, number: 38 }, pond, Work(notes))
+  player.suppose("G5", :east)
+  expect player.message()
+    == "Supposing G5 east: dead end at the number of ducks. With that duck, the flock is 7 short, and only 6 arrows fit. The supposed duck can be ruled out."
+  expect player.tab.texts(css(".tally.failing p")) == ["1 of 8 ducks"]
 }

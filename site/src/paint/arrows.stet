@@ -9,6 +9,7 @@ import ./brush { Pen, dot, line, placed, ring }
 import ./wakes
 
 const pencil = "rgb(214 244 246 / 0.5)"
+const faint = "rgb(214 244 246 / 0.24)"
 
 // Gold marks arrows that could supply a pad, and coral those that can be rubbed out.
 pub const gold = "#ffd95a"
@@ -25,6 +26,8 @@ pub fn draw_all(pen: Pen, pond: Pond, notes: Notes, aim: Move?) {
     else => {}
   }
 }
+
+pub fn draw_trace(pen: Pen, arrow: Duck) { draw(pen, arrow, 0.022, faint) }
 
 fn light_sources(pen: Pen, pond: Pond, notes: Notes, pad: Pad) {
   color = if notes.missing(pond, pad) > 0 { gold } else { coral }

@@ -8,8 +8,10 @@ import ../moves { Move }
 import ../notes { Notes }
 import ../pond { Pond }
 import ../swim { Swim }
+import ../trials { Trial }
 import ./advice
 import ./arrows
+import ./badges
 import ./brush { Pen, faded, fill, label, noise, placed, ring, stroke }
 import ./ducks { Breed }
 import ./motion { Motion, spring }
@@ -21,6 +23,8 @@ import ./wakes
 pub data Scene {
   pond: Pond,
   notes: Notes,
+  trial: Trial?,
+  failing_pad: Cell?,
   aim: Move?,
   cursor: Cell?,
   lesson: Lesson?,
@@ -55,6 +59,7 @@ pub fn draw(pen: Pen, width: F64, scene: Scene) {
     draw_workings(pen, scene)
     draw_pads(pen, scene, scene.pond.pads.map(pad => center(pad.cell)))
     draw_ducks(pen, scene)
+    draw_badges(pen, scene)
   }
 
   draw_reeds(pen, scene)
@@ -65,11 +70,24 @@ fn draw_workings(pen: Pen, scene: Scene) {
   draw_grid(pen, scene.pond)
   draw_cursor(pen, scene)
   for duck, age in scene.motion.ducks { wakes.draw(pen, scene.pond, duck, age, scene.seconds) }
-  if scene.aim is some(:place(duck)) { wakes.outline(pen, scene.pond, duck, "#d5f6f8") }
+  if previewed(scene) is some(duck) { wakes.outline(pen, scene.pond, duck, "#d5f6f8") }
+  if scene.trial is some(trial) {
+    for arrow in trial.traces(scene.notes) { arrows.draw_trace(pen, arrow) }
+  }
+
   arrows.draw_all(pen, scene.pond, scene.notes, scene.aim)
   if scene.lesson is some(lesson) {
     if scene.is_explained { advice.draw_reason(pen, scene.pond, lesson, scene.seconds) }
     advice.draw_nudge(pen, lesson, scene.seconds)
+  }
+}
+
+// The duck that the pointer is about to place or suppose.
+fn previewed(scene: Scene) -> Duck? {
+  match scene.aim {
+    some(:place(duck)) => duck
+    some(:suppose(duck)) if scene.notes.duck_at(duck.cell) is none => duck
+    else => none
   }
 }
 
@@ -162,9 +180,15 @@ fn draw_ducks(pen: Pen, scene: Scene) {
     if not is_turning { draw_sitting_duck(pen, duck, scene.seconds) }
   }
 
-  if scene.aim is some(:place(duck)) {
+  if previewed(scene) is some(duck) {
     faded(pen, 0.55, () => draw_sitting_duck(pen, duck, scene.seconds))
   }
+}
+
+fn draw_badges(pen: Pen, scene: Scene) {
+  trial = scene.trial else return
+  for duck in scene.notes.ducks { badges.mark_duck(pen, duck.cell, trial.role_of(duck)) }
+  if scene.failing_pad is some(pad) { badges.mark_dead_end(pen, pad) }
 }
 
 fn draw_sitting_duck(pen: Pen, duck: Duck, seconds: F64) {
