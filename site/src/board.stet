@@ -31,7 +31,13 @@ pub view Board() {
       class.aiming={pointer.aim is not none}
     ></canvas>
     <p class="sr-only" id="cursor" aria-live="polite">
-      if keyboard.cursor is some(cell) { {wording.contents(game.pond, game.notes, cell)} }
+      if keyboard.cursor is some(cell) {
+        {wording.contents(game.pond, game.notes, cell)}
+        if game.trial is some(trial)
+            and wording.trial_marks(trial, game.notes, game.failing_pad, cell) is some(marks) {
+          " {marks}"
+        }
+      }
     </p>
   </div>
 }

@@ -222,3 +222,34 @@ test "when the number of ducks is the clue that fails, it's named and marked" {
     == "Supposing G5 east: dead end at the number of ducks. With that duck, the flock is 7 short, and only 6 arrows fit. The supposed duck can be ruled out."
   expect player.tab.texts(css(".tally.failing p")) == ["1 of 8 ducks"]
 }
+
+test "a screen reader is told what a trial's marks show" {
+  player = Player()
+  player.tap("B2", :north)
+  player.tab.click("Pencil")
+  player.tap("D1", :north)
+  player.suppose("C2", :south)
+  player.tap("E1", :west)
+  press_all(player, "up right up up p a d")
+  for (keys, told) in [
+    ("", "D1 has arrows: south. Rubbed out in the trial: east, west."),
+    ("right", "E1 has a duck facing west. It was placed in the trial."),
+    (
+      "down left left",
+      "C2 has a duck facing south. It's the supposed duck, and can't be lifted or turned.",
+    ),
+    (
+      "left",
+      "B2 has a duck facing north. It's from before the trial, and can't be lifted or turned.",
+    ),
+    ("left", "A2 has arrows: north, east, south, west."),
+    (
+      "down down right right",
+      "The pad at C4 wants 1 arm and has 0. The trial has reached a dead end here.",
+    ),
+    ("k", "The pad at C4 wants 1 arm and has 0."),
+  ] {
+    press_all(player, keys)
+    expect spoken(player) == told
+  }
+}

@@ -4,7 +4,7 @@ import ./grid { Cell, Duck }
 import ./moves { Refusal }
 import ./notes { Notes }
 import ./pond { Pad, Pond }
-import ./trials { Refutation }
+import ./trials { Refutation, Trial }
 
 pub fn refusal(reason: Refusal) -> Text {
   match reason {
@@ -100,6 +100,21 @@ pub fn contents(pond: Pond, notes: Notes, cell: Cell) -> Text {
   headings = notes.arrows.filter(arrow => arrow.cell == cell).map(arrow => arrow.heading.name)
   if headings.is_empty() { return "{cell.name()} has no arrows." }
   "{cell.name()} has arrows: {headings.join(", ")}."
+}
+
+// What a trial's marks in a cell show, as a sentence to follow its contents.
+pub fn trial_marks(trial: Trial, notes: Notes, failing_pad: Cell?, cell: Cell) -> Text? {
+  if failing_pad == cell { return "The trial has reached a dead end here." }
+  if notes.duck_at(cell) is some(duck) {
+    return match trial.role_of(duck) {
+      :earlier => "It's from before the trial, and can't be lifted or turned."
+      :supposed => "It's the supposed duck, and can't be lifted or turned."
+      :tried => "It was placed in the trial."
+    }
+  }
+
+  traces = trial.traces(notes).filter(arrow => arrow.cell == cell).map(arrow => arrow.heading.name)
+  if traces.is_empty() { none } else { "Rubbed out in the trial: {traces.join(", ")}." }
 }
 
 fn shortfall(pond: Pond, notes: Notes, pad: Pad) -> Text {
