@@ -155,7 +155,7 @@ main > header p { color: var(--soft-ink) }
 }
 
 .tally p { display: flex; align-items: center; gap: 0.25rem }
-.tally.failing { border-radius: 0.25rem; outline: 3px solid #ff9b85; outline-offset: 2px; color: #9c2f12 }
+.tally.failing { border-radius: 0.25rem; outline: 3px solid #ff9b85; outline-offset: 1px; color: #9c2f12 }
 .tally .duck-icon { width: min(1.5rem, 6vw) }
 .tally span:not(.placed) .duck-icon { fill: #f0ecd9; stroke: #a9a68f }
 
@@ -271,5 +271,6 @@ dialog.help { width: 42rem; max-width: calc(100vw - 2rem); color: var(--ink); ba
   /* The tools and the hint come straight after the pond, so that they fit on one screen with it. */
   .panel { gap: 0.5rem; padding: 0.75rem }
   .message { min-height: 6.5rem; font-size: 0.9375rem; line-height: 1.35 }
+  .message.trying { gap: 0.125rem; padding: 0.375rem 0.75rem; font-size: 0.875rem; line-height: 1.3 }
   .pager { order: 1; margin: 0.25rem 0 -0.25rem; padding: 0; border: 0 }
 }

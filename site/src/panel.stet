@@ -12,7 +12,8 @@ pub view Panel() {
     if not game.is_solved { <Tools/> }
     if game.trial is not none { <Endings/> }
     <Message/>
-    if game.is_solved { <NextPond/> } else { <Tip/> }
+    // A trial's buttons take the tip's room, so that Undo stays about where it was.
+    if game.is_solved { <NextPond/> } else if game.trial is none { <Tip/> }
     <History/>
   </div>
 }

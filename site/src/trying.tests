@@ -46,7 +46,7 @@ test "a trial is taken back whole, brought back by Undo, and ruled out" {
   player.suppose("C2", :south)
   expect is_chosen(player, "Duck")
   expect player.message()
-    == "Supposing C2 south: dead end at C4. With that duck, C4 needs 1 arm, and no arrow fits. The supposed duck can be ruled out."
+    == "Supposing C2 south: dead end at C4. Then C4 needs 1 arm, and no arrow fits. The supposed duck can be ruled out."
   player.tap("B1", :north)
   tried = changes(player)
   expect tried == "A2 ne, C2 duck south, D3 nw"
@@ -70,7 +70,7 @@ test "Rule out waits until a forced duck reaches a dead end" {
 
   player.tap("D3", :east)
   expect player.message()
-    == "Supposing D1 south: dead end at C3. With the duck that it forces at D3, C3 needs 2 arms with 1 duck left. The supposed duck can be ruled out."
+    == "Supposing D1 south: dead end at C3. That forces the duck at D3. Then C3 needs 2 arms with 1 duck left. The supposed duck can be ruled out."
   expect player.tab.texts(css(".primary")) == ["Rule out"]
   player.tab.press("r")
   expect changes(player) == "D1 new"
@@ -219,7 +219,7 @@ test "when the number of ducks is the clue that fails, it's named and marked" {
   player = opening_on(PondName { level: :marsh, number: 38 }, pond, Work(notes))
   player.suppose("G5", :east)
   expect player.message()
-    == "Supposing G5 east: dead end at the number of ducks. With that duck, the flock is 7 short, and only 6 arrows fit. The supposed duck can be ruled out."
+    == "Supposing G5 east: dead end at the number of ducks. Then the flock is 7 short, and only 6 arrows fit. The supposed duck can be ruled out."
   expect player.tab.texts(css(".tally.failing p")) == ["1 of 8 ducks"]
 }
 
@@ -251,5 +251,48 @@ test "a screen reader is told what a trial's marks show" {
   ] {
     press_all(player, keys)
     expect spoken(player) == told
+  }
+}
+
+fn expect_to_fit_a_phone(player: Player) {
+  for part in ["#pond", ".endings", ".message"] {
+    box = player.tab.bounding_box(css(part))
+    expect box.y >= 0.0 and box.y + box.height <= 800.0
+  }
+
+  expect not player.tab.overflows_horizontally(css("html"))
+}
+
+test "on a phone, the pond, the three buttons and the longest messages show together" {
+  set_time_limit(120s)
+
+  // This duck forces all of the other seven before it fails.
+  pond = generator.generate(:marsh, 23).pond
+  var work = Work(Notes(pond))
+  work.play(pond, :suppose(duck_at("F2", :east)))
+  for cell in ["B6", "B8", "C2", "D3", "D7", "E1"] { work.play(pond, :place(duck_at(cell, :west))) }
+  work.play(pond, :place(duck_at("F8", :east)))
+  player = opening_on(PondName { level: :marsh, number: 23 }, pond, work)
+  player.tab.resize(390, 800)
+  expect player.message().contains(
+    "That forces the ducks at E1, C2, D3, B6, D7, B8 and F8. Then H1 needs 1 arm with 0 ducks left."
+  )
+  expect_to_fit_a_phone(player)
+
+  waiting = pond.pads.first_where(pad => work.notes.missing(pond, pad) > 0) else panic("none waits")
+  player.tap(waiting.cell.name(), :north)
+  expect player.message().contains("is still waiting")
+  expect_to_fit_a_phone(player)
+
+  saved = player.tab.stored(:local, "journal") else panic("nothing is saved")
+  player.tab.store(:local, "journal", saved.replace(`"sheets":{`, `"sheets":{"lake-1":7,`))
+  expect player.message().starts_with("Some saved work") and player.is_in_trial()
+  expect_to_fit_a_phone(player)
+
+  for width in [320, 360, 600, 832, 833, 1280] {
+    player.tab.resize(width, 700)
+    for box in ["html", ".panel", ".panel > *", ".panel button"] {
+      expect not player.tab.overflows_horizontally(css(box))
+    }
   }
 }

@@ -63,12 +63,12 @@ pub fn trial_title(supposed: Duck, refutation: Refutation?) -> Text {
 pub fn dead_end(found: Refutation) -> Text {
   cells = found.forced.map(duck => duck.cell.name())
   cause = match cells {
-    [] => "With that duck"
-    [only] => "With the duck that it forces at {only}"
-    [.., last] => "With the ducks that it forces at {cells[..cells.size - 1].join(", ")} and {last}"
+    [] => ""
+    [only] => "That forces the duck at {only}. "
+    [.., last] => "That forces the ducks at {cells[..cells.size - 1].join(", ")} and {last}. "
   }
 
-  "{cause}, {failure(found.dead_end)}. The supposed duck can be ruled out."
+  "{cause}Then {failure(found.dead_end)}. The supposed duck can be ruled out."
 }
 
 fn failure(found: DeadEnd) -> Text {
