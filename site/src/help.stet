@@ -30,6 +30,7 @@ pub view Help() {
         </button>
       </header>
       <Rules/>
+      <Trials/>
       <h3>"Keys"</h3>
       <shortcuts.Sheet commands={keyboard.commands}/>
     </dialog.Dialog>
@@ -62,6 +63,35 @@ view Rules() {
     </li>
     <li>
       "Tap a waiting pad to light the arrows that reach it. If there's only one, that's a duck."
+    </li>
+  </ul>
+}
+
+view Trials() {
+  <h3>"Trying a duck"</h3>
+  <ul>
+    <li>
+      "Choose an arrow with "
+      <b>"What if"</b>
+      " to suppose a duck and begin a trial, and then play as usual. The supposed duck has a question mark, ducks that you add have a dashed ring, and arrows that you rub out leave a trace. Neither it nor the earlier ducks, which have a padlock, can be lifted or turned. Arrows rubbed out earlier stay out, and Hint is off."
+    </li>
+    <li>
+      <b>"Keep"</b>
+      " makes the trial's work ordinary notes, and "
+      <b>"Take back"</b>
+      " restores the notes that you had before. "
+      <b>"Rule out"</b>
+      " takes it back and rubs out the supposed duck's arrow, but only once that duck has led to a dead end."
+    </li>
+    <li>
+      "A clue is a pad or the number of ducks, and an arrow fits if its wake crosses no full pad. It's a "
+      <b>"dead end"</b>
+      " if a pad has too many arms, or needs more than there are ducks left, or a clue has fewer fitting arrows than it needs."
+    </li>
+    <li>
+      "A clue with just as many as it needs "
+      <b>"forces"</b>
+      " them. Only the forced ducks that you place count toward a dead end. Other ducks don't, and nor do arrows that you rub out in the trial."
     </li>
   </ul>
 }

@@ -296,3 +296,13 @@ test "on a phone, the pond, the three buttons and the longest messages show toge
     }
   }
 }
+
+test "the help explains trials, and lists their keys" {
+  player = Player()
+  player.tab.click("How to play")
+  expect player.tab.is_visible("Trying a duck")
+  keys = player.tab.texts(css(".help dl")).join("")
+  for listed in ["What if T", "Keep a trial K", "Take a trial back B", "Rule out its duck R"] {
+    expect keys.contains(listed)
+  }
+}
