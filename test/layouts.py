@@ -4,20 +4,20 @@
 import functools, http.server, json, os, signal, subprocess, tempfile, threading, time
 
 CTRL, SHIFT = 2, 8
-LETTERS = "wasdxphz"
-US_POSITIONS = "KeyW KeyA KeyS KeyD KeyX KeyP KeyH KeyZ"
+LETTERS = "wasdxphztkbr"
+US_POSITIONS = "KeyW KeyA KeyS KeyD KeyX KeyP KeyH KeyZ KeyT KeyK KeyB KeyR"
 
 # For each of LETTERS, where the key that should act as it is, and what that key types. Thai and
 # Hindi write some of their letters as combining marks.
 LAYOUTS = {
-    "French": ("KeyZ KeyQ KeyS KeyD KeyX KeyP KeyH KeyW", LETTERS),
-    "Dvorak": ("Comma KeyA Semicolon KeyH KeyB KeyR KeyJ Slash", LETTERS),
-    "Russian": (US_POSITIONS, "цфывчзря"),
-    "Russian with Caps Lock": (US_POSITIONS, "ЦФЫВЧЗРЯ"),
-    "Greek": (US_POSITIONS, "ςασδχπηζ"),
-    "Arabic": (US_POSITIONS, "\u0635\u0634\u0633\u064a\u0621\u062d\u0627\u0626"),
-    "Thai": (US_POSITIONS, "ไฟหกปย\u0e49ผ"),
-    "Hindi": (US_POSITIONS, "\u0948\u094b\u0947\u094d\u0902जप\u0946"),
+    "French": ("KeyZ KeyQ KeyS KeyD KeyX KeyP KeyH KeyW KeyT KeyK KeyB KeyR", LETTERS),
+    "Dvorak": ("Comma KeyA Semicolon KeyH KeyB KeyR KeyJ Slash KeyK KeyV KeyN KeyO", LETTERS),
+    "Russian": (US_POSITIONS, "цфывчзряелик"),
+    "Russian with Caps Lock": (US_POSITIONS, "ЦФЫВЧЗРЯЕЛИК"),
+    "Greek": (US_POSITIONS, "ςασδχπηζτκβρ"),
+    "Arabic": (US_POSITIONS, "\u0635\u0634\u0633\u064a\u0621\u062d\u0627\u0626\u0641\u0646\ufefb\u0642"),
+    "Thai": (US_POSITIONS, "ไฟหกปย\u0e49ผะา\u0e34พ"),
+    "Hindi": (US_POSITIONS, "\u0948\u094b\u0947\u094d\u0902जप\u0946\u0942कव\u0940"),
 }
 
 
@@ -87,6 +87,12 @@ def press_every_letter(tab, positions, typed):
         ("z", CTRL | SHIFT, "0 of 3 ducks"),
         ("p", 0, "Tap an arrow to rub it out"),
         ("p", 0, "Tap an arrow to place a duck"),
+        ("t", 0, "Tap an arrow to suppose a duck"),
+        ("d", 0, "Supposing D3 east."),
+        ("r", 0, "No dead end follows"),
+        ("k", 0, "Tap an arrow to place a duck"),
+        ("z", CTRL, "Supposing D3 east."),
+        ("b", 0, "0 of 3 ducks"),
         ("h", 0, "One duck sends an arm to B1"),
     ]:
         tab.press(*keys[letter], held)
@@ -97,9 +103,20 @@ def press_every_letter(tab, positions, typed):
 def press_idle_keys(tab):
     for typed in "éàıßq,1":
         tab.press("KeyW", typed)
+        tab.press("KeyT", typed)
         tab.press("KeyZ", typed, CTRL)
     tab.press("KeyH", "h")
     tab.expect("So a duck at D3 faces east.")
+    tab.expect("Tap an arrow to place a duck")
+
+    # Nor do they end a trial.
+    tab.press("KeyT", "t")
+    tab.press("KeyD", "d")
+    for typed in [*"éàıßq,1", "Dead"]:
+        for position in ["KeyK", "KeyB"]:
+            tab.press(position, typed)
+    tab.press("KeyH", "h")
+    tab.expect("Hint is off in a trial")
 
 
 def play(tab):
