@@ -48,15 +48,34 @@ pub fn find(pond: Pond, notes: Notes) -> DeadEnd? {
   }
 
   if pond.pads.first_where(pad => notes.missing(pond, pad) < 0) is some(pad) {
+    prove every answer: List<Duck> { not lead_to(notes, pond, answer) } by {
+      if lead_to(notes, pond, answer) {
+        needs.count_the_rest(answer, notes.ducks, duck => pond.wake_reaches(duck, pad.cell))
+      }
+    }
+
     return :too_many_arms(pad)
   }
 
   ducks_left = pond.duck_count - notes.ducks.size
   if pond.pads.first_where(pad => notes.missing(pond, pad) > ducks_left) is some(pad) {
+    prove every answer: List<Duck> { not lead_to(notes, pond, answer) } by {
+      if lead_to(notes, pond, answer) {
+        needs.count_the_rest(answer, notes.ducks, _ => true)
+        needs.count_the_rest(answer, notes.ducks, duck => pond.wake_reaches(duck, pad.cell))
+      }
+    }
+
     return :too_few_ducks(pad, notes.missing(pond, pad), ducks_left)
   }
 
-  :too_few_arrows(try needs.all(pond, notes).first_where(need => need.sources.size < need.missing))
+  waiting = needs.all(pond, notes)
+  starved = try waiting.first_where(need => need.sources.size < need.missing)
+  prove every answer: List<Duck> { not is_met(starved, answer) } by {
+    pigeonhole(answer.filter(duck => starved.sources.has(duck)), duck => duck, starved.sources)
+  }
+
+  :too_few_arrows(starved)
 }
 
 // The first of these ducks that's among the fitting arrows of a clue that has none to spare.
@@ -67,5 +86,14 @@ pub fn first_forced(ducks: [Duck], pond: Pond, notes: Notes) -> Duck? {
   }
 
   tight = needs.all(pond, notes).filter(need => need.sources.size == need.missing)
-  ducks.first_where(duck => tight.any(need => need.sources.has(duck)))
+  forced = try ducks.first_where(duck => tight.any(need => need.sources.has(duck)))
+  prove every need in tight {
+    every answer: List<Duck> {
+      if is_met(need, answer) and need.sources.has(forced) { answer.has(forced) }
+    }
+  } by {
+    pigeonhole(answer.filter(duck => need.sources.has(duck)), duck => duck, need.sources)
+  }
+
+  forced
 }

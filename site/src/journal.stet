@@ -161,6 +161,8 @@ pub fn Journal.work_on(self, name: PondName, pond: Pond) -> Work {
         and reads_as(result.settled(), saved.settled(), pond)
         and result.trial?.supposed == saved.trial?.supposed
     }
+  } by {
+    trials.settled_notes_are_lawful(saved, pond)
   }
 
   sheet = @sheets.get(name.slug()) else return Work(Notes(pond))
@@ -168,7 +170,28 @@ pub fn Journal.work_on(self, name: PondName, pond: Pond) -> Work {
   tried = sheet.trial else return Work(earlier)
   notes = read_notes(pond, tried.ducks, tried.rubbed_out)
   supposed = notes.ducks.first_where(duck => code(duck) == tried.supposed) else return Work(earlier)
-  Work.resume(Trial { earlier, supposed }, notes) else Work(earlier)
+  trial = Trial { earlier, supposed }
+  prove every saved: Work {
+    if @has_saved(name, pond, saved.settled())
+        and @has_saved_trial(name, pond, saved)
+        and is_lawful(saved.notes, pond) {
+      trial.underlies(notes)
+    }
+  } by {
+    trials.settled_notes_are_lawful(saved, pond)
+    a_trial_still_underlies(saved, trial, notes, pond)
+  }
+
+  Work.resume(trial, notes) else Work(earlier)
+}
+
+// A trial that was saved isn't mistaken for one that's been tampered with.
+proof fn a_trial_still_underlies(saved: Work, trial: Trial, notes: Notes, pond: Pond) {
+  claim if saved.trial?.supposed == trial.supposed
+      and reads_as(trial.earlier, saved.settled(), pond)
+      and reads_as(notes, saved.notes, pond) {
+    trial.underlies(notes)
+  }
 }
 
 fn read_notes(pond: Pond, ducks: [Text], rubbed_out: [Text]) -> Notes {

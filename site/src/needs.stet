@@ -64,7 +64,9 @@ pub fn candidates(pond: Pond, notes: Notes) -> List<Duck> {
 // The need of each pad that's waiting for an arm, and then that of the whole flock.
 pub fn all(pond: Pond, notes: Notes) -> List<Need> {
   claim every pad in pond.pads {
-    notes.missing(pond, pad) <= 0 or any need in result { need.pad == pad.cell }
+    notes.missing(pond, pad) <= 0 or any need in result {
+      need.pad == pad.cell and need.missing == notes.missing(pond, pad)
+    }
   }
 
   claim result.last() is some(need) and need.pad is none
@@ -142,7 +144,7 @@ pub proof fn sources_are_those_that_fit(clue: Cell?, pond: Pond, notes: Notes) {
 }
 
 // A flock can be counted in two parts: the ducks that have been found, and the rest.
-proof fn count_the_rest(flock: [Duck], found: [Duck], counts: fn(Duck) -> Bool) {
+pub proof fn count_the_rest(flock: [Duck], found: [Duck], counts: fn(Duck) -> Bool) {
   require are_apart(flock), are_apart(found), every duck in found { flock.has(duck) }
   claim flock.count(counts)
     == found.count(counts) + flock.count(duck => counts(duck) and not found.has(duck))

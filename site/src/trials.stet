@@ -12,7 +12,7 @@ pub data Trial { earlier: Notes, supposed: Duck }
 pub type Ending = keep | take_back | rule_out
 
 // The notes still have the supposed duck and every earlier one, and no arrow that had gone before.
-fn Trial.underlies(self, notes: Notes) -> Bool {
+pub fn Trial.underlies(self, notes: Notes) -> Bool {
   @earlier.duck_at(@supposed.cell) is none
     and notes.ducks.has(@supposed)
     and @earlier.ducks.all(duck => notes.ducks.has(duck))
@@ -45,6 +45,12 @@ pub fn Work.resume(take trial: Trial, take notes: Notes) -> Work? {
 // The notes that no trial has a part in.
 pub fn Work.settled(self) -> read Notes {
   if @trial is some(trial) { trial.earlier } else { @notes }
+}
+
+pub proof fn settled_notes_are_lawful(work: Work, pond: Pond) {
+  claim if is_lawful(work.notes, pond) { is_lawful(work.settled(), pond) }
+
+  pigeonhole(work.settled().ducks, duck => duck, work.notes.ducks)
 }
 
 // Whether a trial stands in the way of a move that could otherwise be made.
@@ -131,6 +137,12 @@ pub fn Trial.refutation(self, pond: Pond, placed: [Duck]) -> Refutation? {
 
   var reached = supposing(@earlier, @supposed), forced = List<Duck>()
   loop {
+    invariant every answer: List<Duck> {
+      if lead_to(@earlier, pond, answer) and answer.has(@supposed) {
+        lead_to(reached, pond, answer)
+      }
+    }
+
     if dead_ends.find(pond, reached) is some(dead_end) { return Refutation { forced, dead_end } }
     duck = try dead_ends.first_forced(placed, pond, reached)
     reached.place(duck)
