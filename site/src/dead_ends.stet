@@ -78,9 +78,22 @@ pub fn find(pond: Pond, notes: Notes) -> DeadEnd? {
   :too_few_arrows(starved)
 }
 
-// The first of these ducks that's among the fitting arrows of a clue that has none to spare.
+// The duck is among the fitting arrows of a clue that has exactly as many as it needs.
+pub spec fn is_forced(duck: Duck, pond: Pond, notes: Notes) -> Bool {
+  fitting = sources_for(none, pond, notes)
+  (fitting.has(duck) and fitting.size == pond.duck_count - notes.ducks.size)
+    or any pad in pond.pads {
+      sources = sources_for(pad.cell, pond, notes)
+      sources.has(duck) and sources.size == notes.missing(pond, pad)
+    }
+}
+
 pub fn first_forced(ducks: [Duck], pond: Pond, notes: Notes) -> Duck? {
-  claim if result is some(duck) { ducks.has(duck) }
+  claim if result is some(duck) { ducks.has(duck) and is_forced(duck, pond, notes) }
+  claim if result is none {
+    every duck in ducks { not is_forced(duck, pond, notes) }
+  }
+
   claim every answer: List<Duck> {
     if result is some(duck) and lead_to(notes, pond, answer) { answer.has(duck) }
   }

@@ -1,5 +1,5 @@
 // Trying a duck out, in a way that can all be taken back.
-import ./dead_ends { DeadEnd }
+import ./dead_ends { DeadEnd, is_at_dead_end }
 import ./deduction { supposing }
 import ./grid { Cell, Duck }
 import ./moves { Move, Refusal, is_allowed, is_lawful, leaves_arrow, leaves_duck }
@@ -126,6 +126,10 @@ pub data Refutation { forced: List<Duck>, dead_end: DeadEnd }
 // Follows the supposed duck through those of `placed` that it forces. A forced duck stays forced
 // until there's a dead end, so whether one is reached doesn't depend on their order.
 pub fn Trial.refutation(self, pond: Pond, placed: [Duck]) -> Refutation? {
+  claim if supposing(@earlier, @supposed) returns start and is_at_dead_end(start, pond) {
+    result is not none
+  }
+
   // The page adds no ducks of its own.
   claim if result is some(found) {
     every duck in found.forced { placed.has(duck) }
@@ -136,7 +140,9 @@ pub fn Trial.refutation(self, pond: Pond, placed: [Duck]) -> Refutation? {
   }
 
   var reached = supposing(@earlier, @supposed), forced = List<Duck>()
+  spec start = reached
   loop {
+    invariant identical(reached, start) or not is_at_dead_end(start, pond)
     invariant every answer: List<Duck> {
       if lead_to(@earlier, pond, answer) and answer.has(@supposed) {
         lead_to(reached, pond, answer)
@@ -157,6 +163,12 @@ pub fn Work.refutation(self, pond: Pond) -> Refutation? {
 
 pub fn Work.end_trial(edit self, pond: Pond, ending: Ending) {
   claim if fails { identical(self, old self) and ending == :rule_out } else { @trial is none }
+  claim if ending == :rule_out
+      and old @trial is not none
+      and (old self).refutation(pond) returns found {
+    succeeds == (found is not none)
+  }
+
   claim if ending == :keep { identical(@notes, old @notes) }
   claim if ending == :take_back { identical(@notes, (old self).settled()) }
   claim if succeeds and ending == :rule_out and old @trial is some(trial) {
