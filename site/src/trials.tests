@@ -170,3 +170,29 @@ test "Rule out is allowed just when the plain model finds a dead end, in any ord
   expect chain_lengths.has(none) and chain_lengths.has(0) and chain_lengths.has(1)
   expect level != :marsh or chain_lengths.has(2)
 }
+
+// Makes each of a marsh's "what if" steps by a trial, and returns how many there were.
+fn try_every_what_if(number: Int) -> Int {
+  puzzle = generator.generate(:marsh, number)
+  var notes = Notes(puzzle.pond), tried = 0
+  while hints.choose(puzzle, notes) is some(hint) {
+    var work = Work(notes)
+    hint.follow(edit notes)
+    :deduce(:dead_end(_, arrow, _)) = hint else continue
+    work.play(puzzle.pond, :suppose(arrow))
+    for pad in puzzle.pond.pads {
+      work.play(puzzle.pond, :tidy(pad)) catch _ { continue }
+    }
+
+    work.end_trial(puzzle.pond, :rule_out)
+    expect work == Work(notes)
+    tried += 1
+  }
+
+  tried
+}
+
+test "a trial can make a hint's what-if step, and tapping its full pads costs no arrow" {
+  set_time_limit(120s)
+  expect try_every_what_if(each(1..=12)) > 0
+}
