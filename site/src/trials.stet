@@ -123,42 +123,40 @@ fn Trial.holds(self, cell: Cell) -> Refusal? {
 // How a supposed duck fails: once these forced ducks have joined it, the notes are at a dead end.
 pub data Refutation { forced: List<Duck>, dead_end: DeadEnd }
 
-// Follows the supposed duck through those of `placed` that it forces. A forced duck stays forced
+// Follows the supposed duck through the trial's ducks that it forces. A forced duck stays forced
 // until there's a dead end, so whether one is reached doesn't depend on their order.
-pub fn Trial.refutation(self, pond: Pond, placed: [Duck]) -> Refutation? {
-  claim if supposing(@earlier, @supposed) returns start and is_at_dead_end(start, pond) {
+pub fn Work.refutation(self, pond: Pond) -> Refutation? {
+  claim if @trial is some(trial)
+      and supposing(trial.earlier, trial.supposed) returns start
+      and is_at_dead_end(start, pond) {
     result is not none
   }
 
   // The page adds no ducks of its own.
   claim if result is some(found) {
-    every duck in found.forced { placed.has(duck) }
+    every duck in found.forced { @notes.ducks.has(duck) }
   }
 
   claim every answer: List<Duck> {
-    if result is not none and lead_to(@earlier, pond, answer) { not answer.has(@supposed) }
+    if result is not none and @trial is some(trial) and lead_to(trial.earlier, pond, answer) {
+      not answer.has(trial.supposed)
+    }
   }
 
-  var reached = supposing(@earlier, @supposed), forced = List<Duck>()
+  Trial { earlier, supposed } = try @trial
+  var reached = supposing(earlier, supposed), forced = List<Duck>()
   spec start = reached
   loop {
     invariant identical(reached, start) or not is_at_dead_end(start, pond)
     invariant every answer: List<Duck> {
-      if lead_to(@earlier, pond, answer) and answer.has(@supposed) {
-        lead_to(reached, pond, answer)
-      }
+      if lead_to(earlier, pond, answer) and answer.has(supposed) { lead_to(reached, pond, answer) }
     }
 
     if dead_ends.find(pond, reached) is some(dead_end) { return Refutation { forced, dead_end } }
-    duck = try dead_ends.first_forced(placed, pond, reached)
+    duck = try dead_ends.first_forced(@notes.ducks, pond, reached)
     reached.place(duck)
     forced.push(duck)
   }
-}
-
-pub fn Work.refutation(self, pond: Pond) -> Refutation? {
-  trial = try @trial
-  trial.refutation(pond, @notes.ducks)
 }
 
 pub fn Work.end_trial(edit self, pond: Pond, ending: Ending) {
