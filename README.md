@@ -41,7 +41,7 @@ The brief left these open. Ducks face north, east, south or west, and sit on ope
 ## Trials
 
 - **Beginning.** Choosing an arrow with What if places the supposed duck and selects the Duck tool. It's refused in a cell that has a duck, when the notes are already at a dead end, and in a trial, and then What if stays selected. An arrow that was rubbed out can be supposed, just as a duck can be placed on it.
-- **In a trial,** the supposed duck and earlier ducks can't be lifted or turned, arrows that were rubbed out earlier can't be put back, and Hint is off. Each says why. The supposed duck has a ring and a question mark, the trial's other ducks have a dashed ring, and earlier ducks have a padlock. Arrows rubbed out in the trial leave a faint trace.
+- **In a trial,** the supposed duck and earlier ducks can't be lifted or turned, arrows that were rubbed out earlier can't be put back, and Hint is off. Each refusal says why. The supposed duck has a ring and a question mark, the trial's other ducks have a dashed ring, and earlier ducks have a padlock. Arrows rubbed out in the trial leave a faint trace.
 - **Ending.** Take back leaves exactly the ducks and arrows from before the trial. Rule out does too, but for the supposed duck's arrow, and if the earlier notes were right, that's never a real duck's. Finding the flock keeps the trial, even if the supposed duck is the last one. Start over ends it, and clears the pond. Beginning and ending are each one move to undo.
 - **A dead end** is a pad with too many arms, a pad that needs more arms than there are ducks left, or a clue with fewer fitting arrows than it needs. A clue is a pad or the number of ducks, and an arrow fits if it's showing and its wake crosses no full pad. A clue with exactly as many as it needs forces them.
 - **Rule out has to be earned.** The page starts from the earlier notes and the supposed duck, and adds the trial's other ducks as each becomes forced, in any order. It ignores unforced ducks and what the trial rubbed out, adds no ducks of its own, and never looks at the hidden flock. At the first dead end it names the forced ducks and one failing clue, whose counts leave out any other trial ducks. It marks that pad, or the count of ducks.
@@ -49,7 +49,7 @@ The brief left these open. Ducks face north, east, south or west, and sit on ope
 
 ## What's proved
 
-The claims rest on `contains`, `is_open`, `arm_reaches`, `wake_reaches` and `is_answer` in site/src/pond.stet, on `missing` and `duck_at` in notes.stet, and on the table of headings in grid.stet. Those define the rules, so a slip in one would change the claims too. Tests compare the counts, answers and hints that they lead to with a separate plain model.
+The claims rest on `contains`, `is_open`, `arm_reaches`, `wake_reaches` and `is_answer` in site/src/pond.stet, on `missing` and `duck_at` in notes.stet, on `is_at_dead_end` and `is_forced` in dead_ends.stet, and on the table of headings in grid.stet. Those define the rules, so a slip in one would change the claims too. Tests compare the counts, answers and hints that they lead to with a separate plain model.
 
 | | Proved | Where the proof stops, and tests take over |
 |-|-|-|
@@ -60,7 +60,9 @@ The claims rest on `contains`, `is_open`, `arm_reaches`, `wake_reaches` and `is_
 | Winning | The test for a win passes exactly when the placed ducks are an answer. | That the page then says so, and the flock swims. |
 | Hints | A hint's conclusion is true, and so are the counts and arrows that it reasons from. It never marks a real duck's arrow in coral or with a cross. Its move changes just the ducks and arrows that it's about, and never places a wrong duck, lifts a right one or rubs out a right arrow. The causes that are found for a "what if" are enough to leave its clue short, and each of their pads is one that the supposed duck would fill and that a gold arrow in another cell reaches. | Its words, including how those causes are worded, and its other marks. That there's always a hint, and that hints alone finish a pond, even from muddled notes. |
 | Moves | A move changes just the ducks and arrows that it should, and is refused just when it's against the rules, in which case it changes nothing. None puts a duck on a pad or in reeds, puts two in a cell, or adds one too many. Tapping a pad changes the notes only when it has exactly its number of arms, and while they're right, it keeps them right. | Turning a tap or a key into a move, the reason given for a refusal, and undo. |
-| Saves | Notes that are written to the journal read back with the same ducks and arrows, and leave its other sheets alone. Noting which pond is open changes no sheet. A pond is marked as solved just when an answer has been written for it. Even a damaged journal never puts a duck where a move couldn't. No control saves notes without first asking to catch up with other tabs. | The journal's trip through JSON and the browser's storage, that damage costs no other sheet, that catching up gives a move the newest notes to start from, the names of its sheets, and adding up the solved ponds. |
+| Trials | A trial remembers the notes that it began from, and no move changes them, or ends it without a win. It always has the supposed duck and the earlier ducks, and no arrow that was rubbed out earlier. Take back leaves exactly the earlier notes, Keep leaves the trial's, and Rule out leaves the earlier notes without the supposed arrow. If the earlier notes were right, Rule out never rubs out a real duck's arrow. | That each button and key asks for its ending, that Hint is off, Start over, undo, and how a trial is drawn and spoken. |
+| Dead ends | A dead end is found just when the notes are at one, and never in right notes. Its clue does fail, with the counts that are given. A duck is found to be forced just when it is. Rule out is allowed if the supposed duck alone leads to a dead end, and the forced ducks that are reported are all the player's. | Following a chain of forced ducks: that Rule out is allowed just when some order of them reaches a dead end, and that the clue which is named fails there. Its words and marks. |
+| Saves | Notes that are written to the journal read back with the same ducks and arrows, and so do a trial's supposed duck and earlier notes. They leave its other sheets alone. Noting which pond is open changes no sheet. A pond is marked as solved just when an answer has been written for it. Even a damaged journal never puts a duck where a move couldn't. No control saves notes without first asking to catch up with other tabs. | The journal's trip through JSON and the browser's storage, that damage costs no other sheet, that catching up gives a move the newest notes to start from, the names of its sheets, and adding up the solved ponds. |
 
 The first row is claimed on the type `Puzzle`, which is all that the generator can return. That there's no second answer follows from solving the pond by steps that are proved to lose none. **That the counts are exact is checked at run time,** for every pond, and a pond that fails is thrown away.
 
@@ -70,6 +72,8 @@ The proofs about drawing and about the controls assume that Stet's experimental 
 
 - **The canvas** is read back from its pixels, in board.tests: all the digits, beads and reeds of a pond at each level, whole wakes of ducks, previews and hints, and a hint's marks. Digits are known by their shapes, which has only been tried with DejaVu Sans.
 - **A hint's words and marks** are worked out again from the plain model, in tutor.tests, for each hint on the way through random ponds and notes. What a "what if" names has to be enough, by itself, to leave its clue short.
+- **Rule out** is compared with the plain model, which tries every order of a trial's ducks, on random trials at each level. In Marshes 1 to 12, a trial makes each "what if" step that a hint would.
+- **Trials** are played on the page by mouse and keys, with undo, reloads and two tabs. Their rings, badges and traces are read back from the canvas, and their longest messages have to fit a screen of 390 by 800.
 - **The swimming flock** keeps off the bank and out of the reeds. On random ponds, each ripple of its trails ends where it meets a clump of reeds. Puddle 1's trails are read back from the canvas, where each fresh ripple in open water has to be in its place, and none in either clump.
 - **Undo** is compared with a plain model, over shuffled sessions on two ponds that another tab is changing.
 - **Damaged saves** are generated, and each sheet that's left whole has to read back. The warning is checked on opening, after another tab's save, and in a tab that missed one.
@@ -80,7 +84,7 @@ The proofs about drawing and about the controls assume that Stet's experimental 
 
 | | |
 |-|-|
-| The rules | grid, pond, notes, moves |
+| The rules | grid, pond, notes, moves, dead_ends, trials |
 | Solving and making ponds | needs, deduction, puzzle, generator, hints |
 | Other plain code | gesture, journal, layout, lesson, wording, swim |
 | The page's state | game, pointer, keyboard, hinting |
