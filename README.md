@@ -10,12 +10,16 @@ It's written in Stet, whose pages are experimental. It has only been tried in Ch
     stet test --scripts # also runs test/layouts.py, which needs Python 3.10
     stet release        # writes the site to site/dist
 
+## Open question
+
+**Is it right that Rule out leaves some twins?** It was asked to rub out every twin, but a twin can be a real duck. In a fresh Pond 10, E2 north fails only because it takes the cell that D1's duck needs, and its twin, E4 south, is in the flock. So a twin stays unless the trial rules it out too, as [Trials](#trials) says. About one twin in a hundred stays, and most of those aren't real. Sparing just the real ones would mean looking at the hidden flock, and would give them away.
+
 ## Playing
 
 - **Tap one of a cell's four arrows** to place a duck facing that way, or drag the way that it should face. Tap a duck to lift it.
 - **Rub out arrows** with the pencil or a right click. Tapping a full pad, such as a 0, rubs out all that would reach it. Pointing at any pad lights them. A red pad, which has too many arms, refuses a tap until a duck is lifted or turned.
 - **Hint** names two pads whose arms need the same source, or a count or a mistake to look at. Press it again for the reason, and once more to make the move.
-- **What if** supposes a duck, and begins a trial. Play on, and then **Keep** the trial's work, **Take back** all of it, or **Rule out** the supposed duck once it has led to a dead end.
+- **What if** supposes a duck, and begins a trial. Play on, and then **Keep** the trial's work, **Take back** all of it, or **Rule out** the supposed duck and its twins once it has led to a dead end.
 - **By keyboard,** the arrows move, W, A, S and D choose a heading, X taps, P swaps the duck and the pencil, and H hints. T chooses What if, and K, B and R end a trial. The swimming flock follows the cursor, as it does the pointer.
 
 Puddles and ponds only need ripples traced back. Lakes also need two clues compared, and marshes need a "what if". Each pond has an address to share, such as `#lake-12`, and the browser keeps your notes on it. Each has its own Undo, which lasts until the page is reloaded or another tab changes that pond.
@@ -32,7 +36,7 @@ The brief left these open. Ducks face north, east, south or west, and sit on ope
 
 - **Start over** doesn't ask first. It can be undone, but not after a reload.
 - **A "what if" reason** names just what leaves its clue short. That's each pad that the supposed duck would fill and that shuts out a gold arrow in some other cell, and the duck's own cell if another gold arrow is in it.
-- **A letter key** goes by the Latin letter that it types, with or without Ctrl. One that types any other letter, or a combining mark as in Thai, acts as the key in its position on a US keyboard. A key that types punctuation does nothing, and that includes W's on a Hebrew layout.
+- **A letter key** goes by the Latin letter that it types, with or without Ctrl. One that types any other letter, or a combining mark as in Thai, acts as the key in its position on a US keyboard. A key that types punctuation does nothing, and that includes W's on a Hebrew layout. Nor does one that types two letters, as B's does on some Arabic layouts, so there a trial is taken back by its button.
 - **"Put back"** restores all four arrows in its cell, since restoring one would give the heading away.
 - **Ponds may repeat,** as Puddle 47 does Puddle 44. Every address keeps its pond.
 - **A sheet that can't be read** costs only its own pond's notes and solved mark. If two sheets have one name, the first that can be read is kept. A journal that can't be read at all, such as one that isn't JSON, is set aside as `journal.unread`. Either way the page says so, until the next move or change of pond, though a reload may end that sooner. A damaged list of recent ponds is forgotten without a warning, since it costs no work.
@@ -42,9 +46,11 @@ The brief left these open. Ducks face north, east, south or west, and sit on ope
 
 - **Beginning.** Choosing an arrow with What if places the supposed duck and selects the Duck tool. It's refused in a cell that has a duck, when the notes are already at a dead end, and in a trial, and then What if stays selected. An arrow that was rubbed out can be supposed, just as a duck can be placed on it.
 - **In a trial,** the supposed duck and earlier ducks can't be lifted or turned, arrows that were rubbed out earlier can't be put back, and Hint is off. Each refusal says why. The supposed duck has a ring and a question mark, the trial's other ducks have a dashed ring, and earlier ducks have a padlock. Arrows rubbed out in the trial leave a faint trace.
-- **Ending.** Take back leaves exactly the ducks and arrows from before the trial. Rule out does too, but for the supposed duck's arrow, and if the earlier notes were right, that's never a real duck's. Finding the flock keeps the trial, even if the supposed duck is the last one. Start over ends it, and clears the pond. Beginning and ending are each one move to undo.
+- **Ending.** Take back leaves exactly the ducks and arrows from before the trial. Rule out does too, but for the arrows of the supposed duck and its twins, and if the earlier notes were right, none of those is a real duck's. Finding the flock keeps the trial, even if the supposed duck is the last one. Start over ends it, and clears the pond. Beginning and ending are each one move to undo.
 - **A dead end** is a pad with too many arms, a pad that needs more arms than there are ducks left, or a clue with fewer fitting arrows than it needs. A clue is a pad or the number of ducks, and an arrow fits if it's showing and its wake crosses no full pad. A clue with exactly as many as it needs forces them.
 - **Rule out has to be earned.** The page starts from the earlier notes and the supposed duck, and adds the trial's other ducks as each becomes forced, in any order. It ignores unforced ducks and what the trial rubbed out, adds no ducks of its own, and never looks at the hidden flock. At the first dead end it names the forced ducks and one failing clue, whose counts leave out any other trial ducks. It marks that pad, or the count of ducks.
+- **Twins** are arrows whose wakes reach exactly the same pads, and an arrow that reaches no pad has none. Rule out goes by the earlier notes. So a twin counts even if the trial rubbed it out or put a duck on it, but not if it was rubbed out earlier or lies under an earlier duck. A hint's "what if" still rubs out one arrow.
+- **A twin goes only if the trial rules it out too.** The page supposes the twin instead, and follows the same ducks by the same rule. That always reaches a dead end, unless the trial's came from the supposed duck taking up its cell. While Rule out is allowed, the message says how many twins will go, if any will, even after a refusal.
 - **A trial is saved with its pond,** beside the earlier notes. So a tab that still runs a page from before trials shows the earlier notes, and its next save takes every trial back. A saved trial that doesn't build on its earlier notes is dropped without a warning, as a saved duck on a pad is. A tab that missed a save only ends the trial that it was showing.
 
 ## What's proved
