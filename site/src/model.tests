@@ -35,6 +35,13 @@ pub fn reaches(pond: Pond, duck: Duck, cell: Cell) -> Bool {
   counts(Pond { ..pond, pads: [Pad { cell, number: 0 }] }, [duck]) == [1]
 }
 
+// The other arrows that add just what this one does to each pad's count, if it adds anything.
+pub fn twins(pond: Pond, arrow: Duck, arrows: [Duck]) -> List<Duck> {
+  crossed = counts(pond, [arrow])
+  if crossed.sum() == 0 { return [] }
+  arrows.filter(other => other != arrow and counts(pond, [other]) == crossed)
+}
+
 // Tries every flock, and gives up on one only when a pad has too many arms or can't get enough.
 pub fn answers(pond: Pond) -> List<List<Duck>> {
   var choices = List<(Duck, List<Int>)>()

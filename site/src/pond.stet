@@ -98,6 +98,13 @@ pub fn Pond.wake_reaches(self, duck: Duck, cell: Cell) -> Bool {
     or @arm_reaches(duck.cell, duck.heading.right, cell)
 }
 
+// Whether two different arrows reach exactly the same pads, and at least one.
+pub fn Pond.are_twins(self, first: Duck, second: Duck) -> Bool {
+  first != second
+    and @pads.all(pad => @wake_reaches(first, pad.cell) == @wake_reaches(second, pad.cell))
+    and @pads.any(pad => @wake_reaches(first, pad.cell))
+}
+
 // How many arms reach a cell. A duck's two arms never meet, so it's enough to count wakes.
 pub fn Pond.arms_at(self, flock: [Duck], cell: Cell) -> Size {
   claim result

@@ -1,6 +1,6 @@
 import random
 import ./model
-import ./sketches { cell_at, duck_at, sketch }
+import ./sketches { cell_at, duck_at, names, sketch }
 
 fn wake(pond: Pond, duck: Duck) -> Text {
   pond.cells().filter(cell => pond.wake_reaches(duck, cell)).map(cell => cell.name()).join(" ")
@@ -39,6 +39,18 @@ test "an answer has the right number of ducks on open water, and matches every p
   expect pond.possible_ducks().size == 24
 }
 
+fn twins_of(pond: Pond, arrow: Duck) -> List<Text> {
+  names(pond.possible_ducks().filter(other => pond.are_twins(arrow, other)))
+}
+
+test "twins reach exactly the same pads, and an arrow that reaches none has no twins" {
+  pond = sketch(3, ["010..", "...##", "102..", "..110", "011.1"])
+  expect twins_of(pond, duck_at("C2", :south)) == ["A2 south", "D3 south"]
+  expect twins_of(pond, duck_at("E3", :north)) == ["E3 east"]
+  expect twins_of(pond, duck_at("D3", :east)).is_empty()
+  expect twins_of(pond, duck_at("D1", :south)).is_empty()
+}
+
 test "every wake on any pond crosses the cells that walking its arms does" (seed: u32) {
   var rng = random.new(seed)
   var pond = Pond { size: rng.between(1, max_size), reeds: [], pads: [], duck_count: 0 }
@@ -53,4 +65,17 @@ test "every wake on any pond crosses the cells that walking its arms does" (seed
   }
 
   expect cells.map(cell => Int(pond.arms_at(ducks, cell))) == model.counts(pond, ducks)
+}
+
+test "on any pond, an arrow's twins are those that the plain model finds" (seed: u32) {
+  var rng = random.new(seed)
+  var pond = Pond { size: rng.between(1, max_size), reeds: [], pads: [], duck_count: 0 }
+  for cell in rng.sample(pond.cells(), rng.below(pond.cells().size / 2 + 1)) {
+    if rng.below(3) == 0 { pond.reeds.push(cell) } else { pond.pads.push(Pad { cell, number: 0 }) }
+  }
+
+  arrows = pond.possible_ducks()
+  for arrow in rng.sample(arrows, 3) {
+    expect twins_of(pond, arrow) == names(model.twins(pond, arrow, arrows))
+  }
 }
