@@ -121,10 +121,21 @@ fn Trial.holds(self, cell: Cell) -> Refusal? {
 }
 
 // How a supposed duck fails: once these forced ducks have joined it, the notes are at a dead end.
-pub data Refutation { forced: List<Duck>, dead_end: DeadEnd }
+// `twins` has those of its twins that fail too.
+pub data Refutation { forced: List<Duck>, dead_end: DeadEnd, twins: List<Duck> }
 
-// Follows the supposed duck through the trial's ducks that it forces. A forced duck stays forced
-// until there's a dead end, so whether one is reached doesn't depend on their order.
+// The arrow was showing before the trial, and is a twin of the supposed duck.
+spec fn Trial.has_twin(self, pond: Pond, arrow: Duck) -> Bool {
+  @earlier.arrows.has(arrow)
+    and @earlier.duck_at(arrow.cell) is none
+    and arrow != @supposed
+    and (any pad in pond.pads { pond.wake_reaches(arrow, pad.cell) })
+    and every pad in pond.pads {
+      pond.wake_reaches(arrow, pad.cell) == pond.wake_reaches(@supposed, pad.cell)
+    }
+}
+
+// What Rule out would rest on, and what it would rub out. It's none until that has been earned.
 pub fn Work.refutation(self, pond: Pond) -> Refutation? {
   claim if @trial is some(trial)
       and supposing(trial.earlier, trial.supposed) returns start
@@ -143,7 +154,53 @@ pub fn Work.refutation(self, pond: Pond) -> Refutation? {
     }
   }
 
+  // Only twins go with the supposed duck, and each does if it alone leads to a dead end.
+  claim if result is some(found) and @trial is some(trial) {
+    every arrow in found.twins { trial.has_twin(pond, arrow) }
+  }
+
+  claim every arrow: Duck {
+    if result is some(found)
+        and @trial is some(trial)
+        and trial.has_twin(pond, arrow)
+        and supposing(trial.earlier, arrow) returns start
+        and is_at_dead_end(start, pond) {
+      found.twins.has(arrow)
+    }
+  }
+
+  claim every answer: List<Duck> {
+    if result is some(found) and @trial is some(trial) and lead_to(trial.earlier, pond, answer) {
+      every arrow in found.twins { not answer.has(arrow) }
+    }
+  }
+
   Trial { earlier, supposed } = try @trial
+  (forced, dead_end) = try follow(supposed, pond, earlier, @notes.ducks)
+
+  // A duck may fail just because it takes up a cell that another needs. Then its twin in some other
+  // cell could be a real duck, so each twin has to reach a dead end of its own.
+  twins = earlier.showing_arrows()
+    .filter(arrow => pond.are_twins(supposed, arrow))
+    .filter(twin => follow(twin, pond, earlier, @notes.ducks) is not none)
+  Refutation { forced, dead_end, twins }
+}
+
+// Follows a supposed duck to a dead end, through the placed ducks that it forces. A forced duck
+// stays forced until there's a dead end, so whether one is reached doesn't depend on their order.
+fn follow(supposed: Duck, pond: Pond, earlier: Notes, placed: [Duck]) -> (List<Duck>, DeadEnd)? {
+  claim if supposing(earlier, supposed) returns start and is_at_dead_end(start, pond) {
+    result is not none
+  }
+
+  claim if result is some((forced, _)) {
+    every duck in forced { placed.has(duck) }
+  }
+
+  claim every answer: List<Duck> {
+    if result is not none and lead_to(earlier, pond, answer) { not answer.has(supposed) }
+  }
+
   var reached = supposing(earlier, supposed), forced = List<Duck>()
   spec start = reached
   loop {
@@ -152,8 +209,8 @@ pub fn Work.refutation(self, pond: Pond) -> Refutation? {
       if lead_to(earlier, pond, answer) and answer.has(supposed) { lead_to(reached, pond, answer) }
     }
 
-    if dead_ends.find(pond, reached) is some(dead_end) { return Refutation { forced, dead_end } }
-    duck = try dead_ends.first_forced(@notes.ducks, pond, reached)
+    if dead_ends.find(pond, reached) is some(dead_end) { return (forced, dead_end) }
+    duck = try dead_ends.first_forced(placed, pond, reached)
     reached.place(duck)
     forced.push(duck)
   }
@@ -169,9 +226,24 @@ pub fn Work.end_trial(edit self, pond: Pond, ending: Ending) {
 
   claim if ending == :keep { identical(@notes, old @notes) }
   claim if ending == :take_back { identical(@notes, (old self).settled()) }
+  claim if ending == :rule_out
+      and old @trial is some(trial)
+      and (old self).refutation(pond) returns some(found) {
+    @notes.arrows == trial.earlier.arrows.filter(
+      arrow => arrow != trial.supposed and not found.twins.has(arrow)
+    )
+  }
+
+  // Rule out leaves just the earlier ducks, and changes no earlier arrow but the supposed duck's
+  // and its twins'.
   claim if succeeds and ending == :rule_out and old @trial is some(trial) {
     @notes.ducks == trial.earlier.ducks
-      and @notes.arrows == trial.earlier.arrows.filter(arrow => arrow != trial.supposed)
+      and not @notes.arrows.has(trial.supposed)
+      and every arrow: Duck {
+        @notes.arrows.has(arrow) == trial.earlier.arrows.has(arrow)
+          or arrow == trial.supposed
+          or trial.has_twin(pond, arrow)
+      }
   }
 
   // If the notes were right before the trial, Rule out never rubs out a real duck's arrow.
@@ -186,8 +258,8 @@ pub fn Work.end_trial(edit self, pond: Pond, ending: Ending) {
   trial = @trial else return
   var notes = if ending == :keep { @notes } else { trial.earlier }
   if ending == :rule_out {
-    if @refutation(pond) is none { fail Refusal.no_dead_end_yet }
-    notes.rub_out([trial.supposed])
+    found = @refutation(pond) else fail Refusal.no_dead_end_yet
+    notes.rub_out(found.twins + [trial.supposed])
   }
 
   self = Work { notes }

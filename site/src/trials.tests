@@ -20,6 +20,10 @@ fn refusal_of(edit work: Work, move: Move) -> Refusal? {
   none
 }
 
+fn lost_arrows(work: Work, pond: Pond) -> List<Text> {
+  names(pond.possible_ducks().filter(arrow => not work.notes.arrows.has(arrow)))
+}
+
 const groundwork: List<Move> = [:place(duck_at("B2", :north)), :toggle_arrow(duck_at("E1", :south))]
 
 test "a trial can't begin under a duck, off the water, at a dead end or in another" {
@@ -90,7 +94,7 @@ test "whatever a trial did, Take back undoes it all and Keep leaves it" (seed: u
   expect work == before
 }
 
-test "Rule out is earned by a forced duck, and rubs out just the supposed arrow" {
+test "Rule out is earned by a forced duck, and rubs out just the arrow if it has no twins" {
   supposed = duck_at("D1", :south)
   var work = after([Move.suppose(supposed)])
   expect work.end_trial(puddle, :rule_out) fails Refusal.no_dead_end_yet
@@ -105,7 +109,48 @@ test "ruling out an arrow that had already gone doesn't put it back" {
   supposed = duck_at("C2", :south)
   var work = after([Move.toggle_arrow(supposed), Move.suppose(supposed)])
   work.end_trial(puddle, :rule_out)
-  expect work == after([Move.toggle_arrow(supposed)])
+  expect lost_arrows(work, puddle) == ["A2 south", "C2 south", "D3 south"]
+}
+
+test "a twin goes even if the trial rubbed it out, or put a duck on it" {
+  played = each(
+    Move.toggle_arrow(duck_at("A2", :south)),
+    Move.place(duck_at("A2", :south)),
+    Move.place(duck_at("A2", :north)),
+  )
+
+  var work = after([Move.suppose(duck_at("C2", :south)), played])
+  expect work.refutation(puddle)?.twins.size == 2
+  work.end_trial(puddle, :rule_out)
+  expect work.notes.ducks.is_empty()
+  expect lost_arrows(work, puddle) == ["A2 south", "C2 south", "D3 south"]
+}
+
+// Each supposed duck fails just because it's in the cell of a real one, which faces another way.
+test "a twin that's a real duck stays" {
+  (level, number, supposed, twin) = each(
+    (Level.pond, 10, duck_at("E2", :north), duck_at("E4", :south)),
+    (Level.lake, 1, duck_at("F3", :east), duck_at("D3", :west)),
+  )
+
+  puzzle = generator.generate(level, number)
+  expect puzzle.pond.are_twins(supposed, twin) and puzzle.flock.has(twin)
+  var work = Work(Notes(puzzle.pond))
+  work.play(puzzle.pond, :suppose(supposed))
+  work.end_trial(puzzle.pond, :rule_out)
+  expect lost_arrows(work, puzzle.pond) == names([supposed])
+}
+
+// If only the real ones stayed, staying would give them away.
+test "twins that the trial says nothing against stay, though they aren't real" {
+  lake = generator.generate(:lake, 1)
+  supposed = duck_at("F3", :south)
+  var work = Work(Notes(lake.pond))
+  twins = model.twins(lake.pond, supposed, work.notes.arrows)
+  expect twins.size == 3 and not twins.any(twin => lake.flock.has(twin))
+  work.play(lake.pond, :suppose(supposed))
+  work.end_trial(lake.pond, :rule_out)
+  expect lost_arrows(work, lake.pond) == ["F3 south"]
 }
 
 // Whether some order of the `others` comes to a dead end, with each forced when it's added.
@@ -156,7 +201,7 @@ test "Rule out is allowed just when the plain model finds a dead end, in any ord
         == can_reach_dead_end(pond, start, earlier.arrows, work.notes.ducks)
       chain_lengths.add(found?.forced.size)
 
-      Refutation { forced, dead_end } = found else continue
+      Refutation { forced, dead_end, .. } = found else continue
       expect not puzzle.flock.has(supposed)
       for done, duck in forced {
         expect model.forced(pond, start + forced[..done], earlier.arrows).has(duck)
@@ -169,6 +214,46 @@ test "Rule out is allowed just when the plain model finds a dead end, in any ord
 
   expect chain_lengths.has(none) and chain_lengths.has(0) and chain_lengths.has(1)
   expect level != :marsh or chain_lengths.has(2)
+}
+
+// Whether the trial would still come to a dead end if the supposed duck left its cell free.
+fn fails_by_its_wake_alone(pond: Pond, trial: Trial, others: [Duck]) -> Bool {
+  var rest = Pond { ..pond, duck_count: pond.duck_count - 1 }
+  for at, arms in model.counts(pond, [trial.supposed]) { rest.pads[at].number -= arms }
+  can_reach_dead_end(rest, trial.earlier.ducks, trial.earlier.arrows, others)
+}
+
+test "Rule out takes just the twins that the plain model rules out, and never a real duck" {
+  set_time_limit(120s)
+  (level, number) = each((Level.puddle, 1), (Level.pond, 10), (Level.lake, 1), (Level.marsh, 12))
+  puzzle = generator.generate(level, number)
+  pond = puzzle.pond
+  var rng = random.new(number), gone = 0
+  for _ in 0..100 {
+    work = random_trial(puzzle, edit rng)
+    found = work.refutation(pond) else continue
+    trial = work.trial else panic("only a trial is refuted")
+    Trial { earlier, supposed } = trial
+    twins = model.twins(pond, supposed, earlier.arrows)
+      .filter(twin => earlier.ducks.all(duck => duck.cell != twin.cell))
+    going = twins.filter(twin => {
+      can_reach_dead_end(pond, earlier.ducks + [twin], earlier.arrows, work.notes.ducks)
+    })
+
+    expect names(found.twins) == names(going)
+    expect twins.all(twin => going.has(twin) or twin.cell != supposed.cell)
+    expect going == twins or not fails_by_its_wake_alone(pond, trial, work.notes.ducks)
+    gone += going.size
+
+    var ended = copy work
+    ended.end_trial(pond, :rule_out)
+    expect ended.notes.ducks == earlier.ducks
+    expect ended.notes.arrows
+      == earlier.arrows.filter(arrow => arrow != supposed and not going.has(arrow))
+    expect puzzle.flock.all(duck => ended.notes.arrows.has(duck))
+  }
+
+  expect gone > 0
 }
 
 // Makes each of a marsh's "what if" steps by a trial, and returns how many there were.

@@ -40,7 +40,7 @@ fn is_chosen(player: Player, tool: Str) -> Bool {
 
 const not_yet = "No dead end follows from the supposed duck yet."
 
-test "a trial is taken back whole, brought back by Undo, and ruled out" {
+test "a trial is taken back whole, brought back by Undo, and ruled out with its twins" {
   set_time_limit(120s)
   player = Player()
   player.suppose("C2", :south)
@@ -56,7 +56,11 @@ test "a trial is taken back whole, brought back by Undo, and ruled out" {
   player.tab.click("Undo")
   expect changes(player) == tried and player.is_in_trial()
   player.tab.click("Rule out")
-  expect changes(player) == "C2 new" and not player.is_in_trial()
+  expect changes(player) == "A2 new, C2 new, D3 new" and not player.is_in_trial()
+  player.tab.click("Undo")
+  expect changes(player) == tried and player.is_in_trial()
+  player.tab.click("Take back")
+  expect changes(player) == "" and player.tab.is_disabled("Start over")
 }
 
 test "Rule out waits until a forced duck reaches a dead end" {
