@@ -272,5 +272,8 @@ dialog.help { width: 42rem; max-width: calc(100vw - 2rem); color: var(--ink); ba
   .panel { gap: 0.5rem; padding: 0.75rem }
   .message { min-height: 6.5rem; font-size: 0.9375rem; line-height: 1.35 }
   .message.trying { gap: 0.125rem; padding: 0.375rem 0.75rem; font-size: 0.875rem; line-height: 1.3 }
+
+  /* A count of twins beside a warning or a refusal can take eight lines. */
+  .message.crowded { gap: 0; padding-block: 0.125rem; font-size: 0.8125rem; line-height: 1.2 }
   .pager { order: 1; margin: 0.25rem 0 -0.25rem; padding: 0; border: 0 }
 }

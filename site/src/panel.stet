@@ -71,10 +71,13 @@ view Tally() {
 }
 
 view Message() {
+  live has_twins = game.refutation is some(found) and not found.twins.is_empty()
+
   <div
     class="message"
     class.hinting={hinting.shown is not none}
     class.trying={game.trial is not none}
+    class.crowded={@has_twins and (game.has_lost_work or game.refusal is not none)}
     class.won={game.is_solved}
     role="status"
   >
@@ -101,7 +104,7 @@ view Message() {
         if game.trial is none {
           {wording.refusal(reason)}
         } else {
-          {wording.refusal_in_trial(reason)}
+          {wording.refusal_in_trial(reason, game.refutation)}
         }
       </p>
     } else if game.refutation is some(found) {

@@ -16,7 +16,7 @@ import ./needs
 import ./notes { Notes }
 import ./playing { Player, press_all, settle, spoken }
 import ./pond { Pond }
-import ./sketches { duck_at }
+import ./sketches { duck_at, names }
 import ./trials { Work }
 
 with test_tabs
@@ -46,8 +46,9 @@ test "a trial is taken back whole, brought back by Undo, and ruled out with its 
   player.suppose("C2", :south)
   expect is_chosen(player, "Duck")
   expect player.message()
-    == "Supposing C2 south: dead end at C4. Then C4 needs 1 arm, and no arrow fits. The supposed duck can be ruled out."
+    == "Supposing C2 south: dead end at C4. Then C4 needs 1 arm, and no arrow fits. The supposed duck can be ruled out, along with 2 twins."
   player.tap("B1", :north)
+  expect player.message().ends_with("along with 2 twins.")
   tried = changes(player)
   expect tried == "A2 ne, C2 duck south, D3 nw"
 
@@ -78,6 +79,94 @@ test "Rule out waits until a forced duck reaches a dead end" {
   expect player.tab.texts(css(".primary")) == ["Rule out"]
   player.tab.press("r")
   expect changes(player) == "D1 new"
+}
+
+test "a twin in the supposed duck's own cell goes too, and a refusal doesn't hide it" {
+  set_time_limit(120s)
+  player = Player()
+  player.suppose("E3", :north)
+  expect player.message().starts_with("Supposing E3 north: dead end")
+  expect player.message().ends_with("The supposed duck can be ruled out, along with 1 twin.")
+  player.tab.press("h")
+  expect player.message()
+    .ends_with("give the answer away. The supposed duck can be ruled out, along with 1 twin.")
+  player.tab.click("Rule out")
+  expect changes(player) == "E3 sw"
+}
+
+test "a twin that was rubbed out earlier, or is under an earlier duck, doesn't count" {
+  set_time_limit(120s)
+  player = Player()
+  player.tab.click("Pencil")
+  player.tap("A2", :south)
+  player.tab.click("Duck")
+  player.tap("D3", :east)
+  player.suppose("C2", :south)
+  expect player.message().starts_with("Supposing C2 south: dead end")
+  expect player.message().ends_with("The supposed duck can be ruled out.")
+  player.tab.press("h")
+  expect player.message().ends_with("give the answer away.")
+  player.tab.click("Rule out")
+  expect changes(player) == "A2 new, C2 new, D3 duck east"
+  player.tap("D3", :east)
+  expect changes(player) == "A2 new, C2 new"
+}
+
+// The ducks and rubbed-out arrows that are saved for a pond that's too large to read from pixels.
+fn saved_notes(player: Player, name: PondName) -> Text {
+  pond = generator.generate(name.level, name.number).pond
+  journal =
+    json.decode<Journal>(player.tab.stored(:local, "journal") else panic("nothing is saved"))
+  notes = journal.work_on(name, pond).notes
+  lost = pond.possible_ducks().filter(arrow => not notes.arrows.has(arrow))
+  (names(notes.ducks).map(duck => "duck {duck}") + names(lost)).join(", ")
+}
+
+test "Keep leaves the twins, and R takes them all as one move" {
+  set_time_limit(120s)
+  name = PondName { level: :pond }
+  player = Player(address: "/#pond-1", size: 6)
+  player.suppose("F2", :north)
+  reported = player.message()
+  expect reported.starts_with("Supposing F2 north: dead end at F6.")
+  expect reported.ends_with("along with 5 twins.")
+  player.tab.click("Keep")
+  expect saved_notes(player, name) == "duck F2 north" and not player.is_in_trial()
+
+  player.tab.click("Undo")
+  in_trial = player.tab.stored(:local, "journal")
+  player.tab.press("r")
+  expect saved_notes(player, name) == "B6 west, C5 south, C5 west, E3 north, F2 east, F2 north"
+  player.tab.click("Undo")
+  expect player.tab.stored(:local, "journal") == in_trial and player.message() == reported
+}
+
+test "twins are counted once a forced duck earns Rule out, and after a reload" {
+  set_time_limit(120s)
+  player = Player(address: "/#marsh-2", size: 9)
+  player.suppose("G3", :north)
+  expect not player.message().contains("twin")
+  player.tab.click("Rule out")
+  expect player.message().contains(not_yet) and not player.message().contains("twin")
+
+  player.tap("A7", :south)
+  reported = player.message()
+  expect reported.starts_with("Supposing G3 north: dead end at E9.")
+  expect reported.ends_with("along with 3 twins.")
+  player.tab.reload()
+  expect player.message() == reported
+  player.tab.click("Rule out")
+  expect saved_notes(player, PondName { level: :marsh, number: 2 })
+    == "A9 south, A9 west, F4 north, G3 north"
+}
+
+test "a twin that stays isn't counted" {
+  set_time_limit(120s)
+  player = Player(address: "/#pond-10", size: 6)
+  player.suppose("E2", :north)
+  expect player.message().ends_with("The supposed duck can be ruled out.")
+  player.tab.click("Rule out")
+  expect saved_notes(player, PondName { level: :pond, number: 10 }) == "E2 north"
 }
 
 test "neither unforced ducks nor rubbed-out arrows earn Rule out" {
@@ -299,6 +388,31 @@ test "on a phone, the pond, the three buttons and the longest messages show toge
       expect not player.tab.overflows_horizontally(css(box))
     }
   }
+}
+
+test "on a phone, the longest messages still fit with twins in them" {
+  set_time_limit(120s)
+  pond = generator.generate(:marsh, 56).pond
+  var work = Work(Notes(pond))
+  work.play(pond, :suppose(duck_at("A3", :north)))
+  for cell in ["C5", "E4", "G8"] { work.play(pond, :place(duck_at(cell, :south))) }
+  for cell in ["D6", "E8"] { work.play(pond, :place(duck_at(cell, :east))) }
+  work.play(pond, :place(duck_at("H2", :north)))
+  player = opening_on(PondName { level: :marsh, number: 56 }, pond, work)
+  player.tab.resize(390, 800)
+  expect player.message().contains("That forces the ducks") and player.message().ends_with("twins.")
+  expect_to_fit_a_phone(player)
+
+  saved = player.tab.stored(:local, "journal") else panic("nothing is saved")
+  player.tab.store(:local, "journal", saved.replace(`"sheets":{`, `"sheets":{"lake-1":7,`))
+  expect player.message().starts_with("Some saved work") and player.message().ends_with("twins.")
+  expect_to_fit_a_phone(player)
+
+  waiting = pond.pads.first_where(pad => work.notes.missing(pond, pad) > 0) else panic("none waits")
+  player.tap(waiting.cell.name(), :north)
+  expect player.message().starts_with("Some saved work") and player.message().ends_with("twins.")
+  expect player.message().contains("is still waiting")
+  expect_to_fit_a_phone(player)
 }
 
 test "the help explains trials, and lists their keys" {

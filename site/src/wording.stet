@@ -29,10 +29,12 @@ pub fn refusal(reason: Refusal) -> Text {
   }
 }
 
-// The ducks that a refusal says to lift may be ones that the trial holds.
-pub fn refusal_in_trial(reason: Refusal) -> Text {
+// The ducks that a refusal says to lift may be ones that the trial holds. It takes the place of the
+// dead end's message, but mustn't hide that Rule out would take more than one arrow.
+pub fn refusal_in_trial(reason: Refusal, refutation: Refutation?) -> Text {
   way_out = if reason is :no_ducks_left | :too_many_arms(_) { " Or end the trial." } else { "" }
-  refusal(reason) + way_out
+  twins = if refutation is some(found) and not found.twins.is_empty() { " {verdict(found)}" } else { "" }
+  refusal(reason) + way_out + twins
 }
 
 pub fn progress(pond: Pond, notes: Notes) -> Text {
@@ -68,7 +70,12 @@ pub fn dead_end(found: Refutation) -> Text {
     [.., last] => "That forces the ducks at {cells[..cells.size - 1].join(", ")} and {last}. "
   }
 
-  "{cause}Then {failure(found.dead_end)}. The supposed duck can be ruled out."
+  "{cause}Then {failure(found.dead_end)}. {verdict(found)}"
+}
+
+fn verdict(found: Refutation) -> Text {
+  if found.twins.is_empty() { return "The supposed duck can be ruled out." }
+  "The supposed duck can be ruled out, along with {found.twins.size.with_noun("twin", "twins")}."
 }
 
 fn failure(found: DeadEnd) -> Text {
