@@ -84,6 +84,11 @@ view Trials() {
       " takes it back and rubs out the supposed duck's arrow, but only once that duck has led to a dead end."
     </li>
     <li>
+      "Rule out also rubs out the duck's "
+      <b>"twins"</b>
+      ", the arrows whose wakes reach exactly the same pads, unless a twin would escape the dead end by sitting in a different cell."
+    </li>
+    <li>
       "A clue is a pad or the number of ducks, and an arrow fits if its wake crosses no full pad. It's a "
       <b>"dead end"</b>
       " if a pad has too many arms, or needs more than there are ducks left, or a clue has fewer fitting arrows than it needs."

@@ -419,6 +419,7 @@ test "the help explains trials, and lists their keys" {
   player = Player()
   player.tab.click("How to play")
   expect player.tab.is_visible("Trying a duck")
+  expect player.tab.screen().contains("the arrows whose wakes reach exactly the same pads")
   keys = player.tab.texts(css(".help dl")).join("")
   for listed in ["What if T", "Keep a trial K", "Take a trial back B", "Rule out its duck R"] {
     expect keys.contains(listed)
