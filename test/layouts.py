@@ -61,6 +61,12 @@ class Tab:
         for kind in ["keyDown", "keyUp"]:
             self.call("Input.dispatchKeyEvent", type=kind, code=position, key=typed, modifiers=held)
 
+    # Chromium's protocol can't press a key that types two letters, so the page is sent its event.
+    def send(self, position, typed):
+        key = {"code": position, "key": typed, "bubbles": True}
+        event = f"new KeyboardEvent('keydown', {json.dumps(key)})"
+        self.call("Runtime.evaluate", expression=f"document.activeElement.dispatchEvent({event})")
+
     def expect(self, text):
         for _ in range(100):
             found = self.call("Runtime.evaluate", expression="document.body?.innerText ?? ''")
@@ -119,6 +125,17 @@ def press_idle_keys(tab):
     tab.expect("Hint is off in a trial")
 
 
+# This begins in a trial. Some Arabic layouts type lam and alef on B's key, and others their ligature.
+def press_two_letter_key(tab):
+    tab.press("KeyR", "r")
+    tab.expect("No dead end follows")
+    tab.send("KeyB", "\u0644\u0627")
+    tab.press("KeyH", "h")
+    tab.expect("Hint is off in a trial")
+    tab.send("KeyB", "\ufefb")
+    tab.expect("0 of 3 ducks")
+
+
 def play(tab):
     tab.expect("0 of 3 ducks")
 
@@ -129,6 +146,7 @@ def play(tab):
         print(name, flush=True)
         press_every_letter(tab, positions, typed)
     press_idle_keys(tab)
+    press_two_letter_key(tab)
 
 
 signal.alarm(120)
