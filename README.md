@@ -12,7 +12,7 @@ It's written in Stet, whose pages are experimental. It has only been tried in Ch
 
 ## Open question
 
-**Is it right that Rule out leaves some twins?** It was asked to rub out every twin, but a twin can be a real duck. In a fresh Pond 10, E2 north fails only because it takes the cell that D1's duck needs, and its twin, E4 south, is in the flock. So a twin stays unless the trial rules it out too, as [Trials](#trials) says. About one twin in a hundred stays, and most of those aren't real. Sparing just the real ones would mean looking at the hidden flock, and would give them away.
+**Is it right that Rule out leaves some twins?** It was asked to rub out every twin, but a twin can be a real duck. In a fresh Pond 10, E2 north fails only because it takes the cell that D1's duck needs, and its twin, E4 south, is in the flock. So a twin stays unless the trial rules it out too, as [Trials](#trials) says. In a sample of 370 ponds, about one twin in a hundred stayed, and most of those weren't real. Sparing just the real ones would mean looking at the hidden flock, and would give them away.
 
 ## Playing
 
@@ -55,7 +55,7 @@ The brief left these open. Ducks face north, east, south or west, and sit on ope
 
 ## What's proved
 
-The claims rest on `contains`, `is_open`, `arm_reaches`, `wake_reaches` and `is_answer` in site/src/pond.stet, on `missing` and `duck_at` in notes.stet, on `is_at_dead_end` and `is_forced` in dead_ends.stet, and on the table of headings in grid.stet. Those define the rules, so a slip in one would change the claims too. Tests compare the counts, answers and hints that they lead to with a separate plain model.
+The claims rest on `contains`, `is_open`, `arm_reaches`, `wake_reaches` and `is_answer` in site/src/pond.stet, on `missing` and `duck_at` in notes.stet, on `is_at_dead_end` and `is_forced` in dead_ends.stet, on `has_twin` in trials.stet, and on the table of headings in grid.stet. Those define the rules, so a slip in one would change the claims too. Tests compare the counts, answers and hints that they lead to with a separate plain model.
 
 | | Proved | Where the proof stops, and tests take over |
 |-|-|-|
@@ -66,8 +66,9 @@ The claims rest on `contains`, `is_open`, `arm_reaches`, `wake_reaches` and `is_
 | Winning | The test for a win passes exactly when the placed ducks are an answer. | That the page then says so, and the flock swims. |
 | Hints | A hint's conclusion is true, and so are the counts and arrows that it reasons from. It never marks a real duck's arrow in coral or with a cross. Its move changes just the ducks and arrows that it's about, and never places a wrong duck, lifts a right one or rubs out a right arrow. The causes that are found for a "what if" are enough to leave its clue short, and each of their pads is one that the supposed duck would fill and that a gold arrow in another cell reaches. | Its words, including how those causes are worded, and its other marks. That there's always a hint, and that hints alone finish a pond, even from muddled notes. |
 | Moves | A move changes just the ducks and arrows that it should, and is refused just when it's against the rules, in which case it changes nothing. None puts a duck on a pad or in reeds, puts two in a cell, or adds one too many. Tapping a pad changes the notes only when it has exactly its number of arms, and while they're right, it keeps them right. | Turning a tap or a key into a move, the reason given for a refusal, and undo. |
-| Trials | A trial remembers the notes that it began from, and no move changes them, or ends it without a win. It always has the supposed duck and the earlier ducks, and no arrow that was rubbed out earlier. Take back leaves exactly the earlier notes, Keep leaves the trial's, and Rule out leaves the earlier notes without the supposed arrow. If the earlier notes were right, Rule out never rubs out a real duck's arrow. | That each button and key asks for its ending, that Hint is off, Start over, undo, and how a trial is drawn and spoken. |
+| Trials | A trial remembers the notes that it began from, and no move changes them, or ends it without a win. It always has the supposed duck and the earlier ducks, and no arrow that was rubbed out earlier. Take back leaves exactly the earlier notes, Keep leaves the trial's, and Rule out leaves the earlier notes without the supposed arrow and the twins that were found to fail. It changes no other arrow. If the earlier notes were right, Rule out never rubs out a real duck's arrow. | That each button and key asks for its ending, that Hint is off, Start over, undo, and how a trial is drawn and spoken. |
 | Dead ends | A dead end is found just when the notes are at one, and never in right notes. Its clue does fail, with the counts that are given. A duck is found to be forced just when it is. Rule out is allowed if the supposed duck alone leads to a dead end, and the forced ducks that are reported are all the player's. | Following a chain of forced ducks: that Rule out is allowed just when some order of them reaches a dead end, and that the clue which is named fails there. Its words and marks. |
+| Twins | Only twins of the supposed duck go with it, and only those that were showing before the trial. Each of those goes if it alone leads to a dead end. If the earlier notes were right, none that goes is a real duck. | Which twins go when it takes forced ducks to reach their dead end, and the count in the message. |
 | Saves | Notes that are written to the journal read back with the same ducks and arrows, and so do a trial's supposed duck and earlier notes. They leave its other sheets alone. Noting which pond is open changes no sheet. A pond is marked as solved just when an answer has been written for it. Even a damaged journal never puts a duck where a move couldn't. No control saves notes without first asking to catch up with other tabs. | The journal's trip through JSON and the browser's storage, that damage costs no other sheet, that catching up gives a move the newest notes to start from, the names of its sheets, and adding up the solved ponds. |
 
 The first row is claimed on the type `Puzzle`, which is all that the generator can return. That there's no second answer follows from solving the pond by steps that are proved to lose none. **That the counts are exact is checked at run time,** for every pond, and a pond that fails is thrown away.
@@ -78,12 +79,12 @@ The proofs about drawing and about the controls assume that Stet's experimental 
 
 - **The canvas** is read back from its pixels, in board.tests: all the digits, beads and reeds of a pond at each level, whole wakes of ducks, previews and hints, and a hint's marks. Digits are known by their shapes, which has only been tried with DejaVu Sans.
 - **A hint's words and marks** are worked out again from the plain model, in tutor.tests, for each hint on the way through random ponds and notes. What a "what if" names has to be enough, by itself, to leave its clue short.
-- **Rule out** is compared with the plain model, which tries every order of a trial's ducks, on random trials at each level. In Marshes 1 to 12, a trial makes each "what if" step that a hint would.
+- **Rule out** is compared with the plain model, which tries every order of a trial's ducks, on random trials at each level. So are the twins that it takes, and a twin may only stay if the dead end needs the supposed duck's cell. Pond 10 and Lake 1 each have a real twin that has to stay. In Marshes 1 to 12, a trial makes each "what if" step that a hint would.
 - **Trials** are played on the page by mouse and keys, with undo, reloads and two tabs. Their rings, badges and traces are read back from the canvas, and their longest messages have to fit a screen of 390 by 800.
 - **The swimming flock** keeps off the bank and out of the reeds. On random ponds, each ripple of its trails ends where it meets a clump of reeds. Puddle 1's trails are read back from the canvas, where each fresh ripple in open water has to be in its place, and none in either clump.
 - **Undo** is compared with a plain model, over shuffled sessions on two ponds that another tab is changing.
 - **Damaged saves** are generated, and each sheet that's left whole has to read back. The warning is checked on opening, after another tab's save, and in a tab that missed one.
-- **Other keyboard layouts** are played on the built page by test/layouts.py, since a page test can't give a key's position.
+- **Other keyboard layouts** are played on the built page by test/layouts.py, since a page test can't give a key's position. The key that types two letters is sent as a scripted event, since Chromium can't be made to press it.
 - **The page** is played by mouse, touch and keys, with undo, links, two tabs, a tab that missed a save, full or damaged storage, and a phone's screen.
 
 ## The code, in site/src
