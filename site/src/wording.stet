@@ -33,7 +33,12 @@ pub fn refusal(reason: Refusal) -> Text {
 // dead end's message, but mustn't hide that Rule out would take more than one arrow.
 pub fn refusal_in_trial(reason: Refusal, refutation: Refutation?) -> Text {
   way_out = if reason is :no_ducks_left | :too_many_arms(_) { " Or end the trial." } else { "" }
-  twins = if refutation is some(found) and not found.twins.is_empty() { " {verdict(found)}" } else { "" }
+  twins = if refutation is some(found) and not found.twins.is_empty() {
+    " {verdict(found)}"
+  } else {
+    ""
+  }
+
   refusal(reason) + way_out + twins
 }
 
