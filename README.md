@@ -55,28 +55,37 @@ The brief left these open. Ducks face north, east, south or west, and sit on ope
 
 ## What's proved
 
-The claims rest on `contains`, `is_open`, `arm_reaches`, `wake_reaches` and `is_answer` in site/src/pond.stet, on `missing` and `duck_at` in notes.stet, on `is_at_dead_end` and `is_forced` in dead_ends.stet, on `has_twin` in trials.stet, and on the table of headings in grid.stet. Those define the rules, so a slip in one would change the claims too. Tests compare the counts, answers and hints that they lead to with a separate plain model.
+Your *notes* are your ducks and arrows on a pond. They're *right* if they have no wrong duck, and every duck that's still hidden has its arrow. The *journal* is what the browser saves, with a *sheet* for each pond.
 
-| | Proved | Where the proof stops, and tests take over |
+The proofs cover the rules behind the page. Unless a row says otherwise, **it's only tested that a tap or a key reaches the right rule, and that the page words and draws the answer correctly.** Undo and Start over are only tested too.
+
+| | Proved | Not proved |
 |-|-|-|
-| Puzzles | Every puzzle has a flock that gives each pad exactly its number, and no other flock of that size does, however many ducks are moved or turned. | That the generator finds a puzzle at all. For the three smaller levels, some ponds are also solved by trying every flock. |
-| Levels | A pond has its level's size and ducks, and no pad on the bank or in reeds. The solver can't finish a lake or a marsh with only the easier steps. | How many reeds it has, and that its number always gives the same pond. |
-| Arms | An arm skips no cell, has no reeds, and has just the cells where a pad would count it. The length that it's drawn at, solid or dotted, ends no later than the near corner of any reeds. When the swimming flock's trails are drawn, none of their ripples is left out. | Which ducks get a wake, which way a solid arm points, and that its ripples keep to that length. The shape of a trail's ripple, and that it stops at reeds. |
-| Pads | Whenever the pads are drawn, each has its own number written on it. | That they're drawn, and in their cells, and their beads, colors and flowers. |
-| Winning | The test for a win passes exactly when the placed ducks are an answer. | That the page then says so, and the flock swims. |
-| Hints | A hint's conclusion is true, and so are the counts and arrows that it reasons from. It never marks a real duck's arrow in coral or with a cross. Its move changes just the ducks and arrows that it's about, and never places a wrong duck, lifts a right one or rubs out a right arrow. The causes that are found for a "what if" are enough to leave its clue short, and each of their pads is one that the supposed duck would fill and that a gold arrow in another cell reaches. | Its words, including how those causes are worded, and its other marks. That there's always a hint, and that hints alone finish a pond, even from muddled notes. |
-| Moves | A move changes just the ducks and arrows that it should, and is refused just when it's against the rules, in which case it changes nothing. None puts a duck on a pad or in reeds, puts two in a cell, or adds one too many. Tapping a pad changes the notes only when it has exactly its number of arms, and while they're right, it keeps them right. | Turning a tap or a key into a move, the reason given for a refusal, and undo. |
-| Trials | A trial remembers the notes that it began from, and no move changes them, or ends it without a win. It always has the supposed duck and the earlier ducks, and no arrow that was rubbed out earlier. Take back leaves exactly the earlier notes, Keep leaves the trial's, and Rule out leaves the earlier notes without the supposed arrow and the twins that were found to fail. It changes no other arrow. If the earlier notes were right, Rule out never rubs out a real duck's arrow. | That each button and key asks for its ending, that Hint is off, Start over, undo, and how a trial is drawn and spoken. |
-| Dead ends | A dead end is found just when the notes are at one, and never in right notes. Its clue does fail, with the counts that are given. A duck is found to be forced just when it is. Rule out is allowed if the supposed duck alone leads to a dead end, and the forced ducks that are reported are all the player's. | Following a chain of forced ducks: that Rule out is allowed just when some order of them reaches a dead end, and that the clue which is named fails there. Its words and marks. |
-| Twins | Only twins of the supposed duck go with it, and only those that were showing before the trial. Each of those goes if it alone leads to a dead end. If the earlier notes were right, none that goes is a real duck. | Which twins go when it takes forced ducks to reach their dead end, and the count in the message. |
-| Saves | Notes that are written to the journal read back with the same ducks and arrows, and so do a trial's supposed duck and earlier notes. They leave its other sheets alone. Noting which pond is open changes no sheet. A pond is marked as solved just when an answer has been written for it. Even a damaged journal never puts a duck where a move couldn't. No control saves notes without first asking to catch up with other tabs. | The journal's trip through JSON and the browser's storage, that damage costs no other sheet, that catching up gives a move the newest notes to start from, the names of its sheets, and adding up the solved ponds. |
+| Puzzles | Every puzzle has a flock that gives each pad exactly its number. No other flock of that size does, however many ducks are moved or turned. | That the generator finds a puzzle at all. |
+| Levels | A pond has its level's size and ducks, and no pad on the bank or in reeds. The solver can't finish a lake or a marsh with only the easier steps. | That a pond needs no harder step than its level's. How many reeds it has, and that its number always gives the same pond. |
+| Arms | An arm skips no cell, crosses no reeds, and covers just the cells where a pad would count it. The length that it's drawn at, solid or dotted, stops at reeds. Drawing the swimming flock's trails skips no ripple. | Which ducks get a wake, which way a solid arm points, and that its ripples keep to that length. The shape of a trail, and that it stops at reeds. |
+| Pads | Whenever the pads are drawn, each has its own number written on it. | That they're drawn, and in their cells. Their beads, colors and flowers. |
+| Winning | The test for a win passes just when the placed ducks solve the pond. | |
+| Hints | A hint's conclusion is true, and so are the counts and arrows that it reasons from. It never picks a real duck's arrow to reject or cross out. Its move changes just what it's about, and never places a wrong duck, lifts a right one or rubs out a right arrow. | That there's always a hint, and that hints alone finish a pond. That a hint is dropped once it's out of date. |
+| "What if" hints | The causes that a hint finds are enough to leave its clue short. Each pad that it blames would be filled by the supposed duck, and would shut out a gold arrow in another cell. | |
+| Moves | A move changes just the ducks and arrows that it should. It's refused just when it's against the rules, and then changes nothing. None puts a duck on a pad or in reeds, puts two in a cell, or adds one too many. Only a pad with exactly its number of arms rubs out arrows, and it keeps right notes right. | The reason given for a refusal. |
+| Trials | A trial always has the supposed duck and the earlier ducks, and no arrow that was rubbed out earlier. No move on the pond changes the earlier notes, or ends the trial without a win. Take back leaves exactly the earlier notes, and Keep leaves the trial's. | That Hint is off. |
+| Dead ends | The test for a dead end passes just when the notes are at one, and never for right notes. The test for a forced duck is exact too. | That a trial's message is true: that the clue it names fails, with those counts, and that the ducks it names are forced. |
+| Rule out | It leaves the earlier notes, and takes only the arrows of the supposed duck and its twins. If the earlier notes were right, it never takes a real duck's arrow. It's allowed if the supposed duck alone leads to a dead end, and the page adds no ducks of its own. | That it's refused until it's earned, and allowed once forced ducks reach a dead end. |
+| Twins | A twin goes only if it was showing before the trial. Such a twin always goes if it would lead to a dead end by itself. | Which other twins go, and the count in the message. |
+| Saves | Notes and trials read back from the journal as they were written. Writing one sheet leaves the others alone, and opening a pond changes none. A pond is marked as solved just when its answer has been written. Even a damaged journal never puts a duck where a move couldn't. Every control asks to catch up with other tabs before it saves notes. | The journal's trip through JSON and the browser's storage, and that each pond has a sheet of its own. That damage costs no other sheet, and that catching up gets the newest notes. The count of solved ponds. |
 
-The first row is claimed on the type `Puzzle`, which is all that the generator can return. That there's no second answer follows from solving the pond by steps that are proved to lose none. **That the counts are exact is checked at run time,** for every pond, and a pond that fails is thrown away.
+**If the earlier notes had a mistake, Rule out can take a real duck's arrow,** and the page gives no warning.
+
+**That a puzzle's counts are exact is checked at run time,** for every pond, and a pond that fails is thrown away. That there's no second answer follows from solving the pond by steps that are proved to lose none.
+
+The claims rest on a few definitions in site/src, and a slip in one of those would change the claims too. They are `contains`, `is_open`, `arm_reaches`, `wake_reaches` and `is_answer` in pond.stet, `missing`, `duck_at` and `lead_to` in notes.stet, `fits` and `sources_for` in needs.stet, `is_at_dead_end` and `is_forced` in dead_ends.stet, `has_twin` in trials.stet, and the table of headings in grid.stet. Tests compare the counts, answers and hints that they lead to with a separate plain model.
 
 The proofs about drawing and about the controls assume that Stet's experimental model of a page is right.
 
 ## How the rest is tested
 
+- **Puzzles** at the three smaller levels are also solved by trying every flock, for a few ponds of each.
 - **The canvas** is read back from its pixels, in board.tests: all the digits, beads and reeds of a pond at each level, whole wakes of ducks, previews and hints, and a hint's marks. Digits are known by their shapes, which has only been tried with DejaVu Sans.
 - **A hint's words and marks** are worked out again from the plain model, in tutor.tests, for each hint on the way through random ponds and notes. What a "what if" names has to be enough, by itself, to leave its clue short.
 - **Rule out** is compared with the plain model, which tries every order of a trial's ducks, on random trials at each level. So are the twins that it takes, and a twin may only stay if the dead end needs the supposed duck's cell. Pond 10 and Lake 1 each have a real twin that has to stay. In Marshes 1 to 12, a trial makes each "what if" step that a hint would.
