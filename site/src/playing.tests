@@ -1,7 +1,10 @@
 // Helpers for page tests, which point at the canvas and read it as a person would.
+import json
 import test_tabs { BrowserTab, TestColor, css, open_blank_tab, open_tab, wait }
+import ./generator
 import ./grid { Heading }
-import ./sketches { cell_at }
+import ./journal { Journal, PondName }
+import ./sketches { cell_at, names }
 
 // A tab, and how many cells wide its pond is.
 pub data Player { tab: BrowserTab, size: Int = 5 }
@@ -32,6 +35,15 @@ pub fn Player.without_motion(address: Str, size: Int) -> Player {
   tab.resize(1280, 900, pixel_ratio: 2.0)
   tab.visit(address)
   Player { tab, size }
+}
+
+pub fn Player.on_touch_screen(width: Int, height: Int) -> Player {
+  tab = open_blank_tab()
+  tab.add_touch_screen()
+  tab.set_frame_rate(2)
+  tab.resize(width, height)
+  tab.visit("/")
+  Player { tab }
 }
 
 // The pixel that's `right` and `down` from the middle of a cell, where 1 is the cell's width.
@@ -103,6 +115,15 @@ pub fn Player.bill(self, name: Str) -> Heading? {
 
 pub fn Player.tally(self) -> Text { @tab.texts(css(".tally p")).join("") }
 pub fn Player.message(self) -> Text { @tab.texts(css(".message :is(h2, p)")).join(" ") }
+
+// The ducks and rubbed-out arrows that are saved for a pond.
+pub fn Player.saved_notes(self, name: PondName) -> Text {
+  pond = generator.generate(name.level, name.number).pond
+  journal = json.decode<Journal>(@tab.stored(:local, "journal") else panic("nothing is saved"))
+  notes = journal.work_on(name, pond).notes
+  lost = pond.possible_ducks().filter(arrow => not notes.arrows.has(arrow))
+  (names(notes.ducks).map(duck => "duck {duck}") + names(lost)).join(", ")
+}
 
 pub fn press_all(player: Player, keys: Str) {
   for key in keys.words() { player.tab.press(key) }

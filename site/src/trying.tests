@@ -16,7 +16,7 @@ import ./needs
 import ./notes { Notes }
 import ./playing { Player, press_all, settle, spoken }
 import ./pond { Pond }
-import ./sketches { duck_at, names }
+import ./sketches { duck_at }
 import ./trials { Work }
 
 with test_tabs
@@ -112,16 +112,6 @@ test "a twin that was rubbed out earlier, or is under an earlier duck, doesn't c
   expect changes(player) == "A2 new, C2 new"
 }
 
-// The ducks and rubbed-out arrows that are saved for a pond that's too large to read from pixels.
-fn saved_notes(player: Player, name: PondName) -> Text {
-  pond = generator.generate(name.level, name.number).pond
-  journal =
-    json.decode<Journal>(player.tab.stored(:local, "journal") else panic("nothing is saved"))
-  notes = journal.work_on(name, pond).notes
-  lost = pond.possible_ducks().filter(arrow => not notes.arrows.has(arrow))
-  (names(notes.ducks).map(duck => "duck {duck}") + names(lost)).join(", ")
-}
-
 test "Keep leaves the twins, and R takes them all as one move" {
   set_time_limit(120s)
   name = PondName { level: :pond }
@@ -131,12 +121,12 @@ test "Keep leaves the twins, and R takes them all as one move" {
   expect reported.starts_with("Supposing F2 north: dead end at F6.")
   expect reported.ends_with("along with 5 twins.")
   player.tab.click("Keep")
-  expect saved_notes(player, name) == "duck F2 north" and not player.is_in_trial()
+  expect player.saved_notes(name) == "duck F2 north" and not player.is_in_trial()
 
   player.tab.click("Undo")
   in_trial = player.tab.stored(:local, "journal")
   player.tab.press("r")
-  expect saved_notes(player, name) == "B6 west, C5 south, C5 west, E3 north, F2 east, F2 north"
+  expect player.saved_notes(name) == "B6 west, C5 south, C5 west, E3 north, F2 east, F2 north"
   player.tab.click("Undo")
   expect player.tab.stored(:local, "journal") == in_trial and player.message() == reported
 }
@@ -156,7 +146,7 @@ test "twins are counted once a forced duck earns Rule out, and after a reload" {
   player.tab.reload()
   expect player.message() == reported
   player.tab.click("Rule out")
-  expect saved_notes(player, PondName { level: :marsh, number: 2 })
+  expect player.saved_notes(PondName { level: :marsh, number: 2 })
     == "A9 south, A9 west, F4 north, G3 north"
 }
 
@@ -166,7 +156,7 @@ test "a twin that stays isn't counted" {
   player.suppose("E2", :north)
   expect player.message().ends_with("The supposed duck can be ruled out.")
   player.tab.click("Rule out")
-  expect saved_notes(player, PondName { level: :pond, number: 10 }) == "E2 north"
+  expect player.saved_notes(PondName { level: :pond, number: 10 }) == "E2 north"
 }
 
 test "neither unforced ducks nor rubbed-out arrows earn Rule out" {
