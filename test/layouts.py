@@ -1,7 +1,7 @@
 #!/usr/bin/env python3
 # Plays the built page in Chromium, on other keyboard layouts. A page test can't, since it has no
 # way to say where a key is as well as what it types.
-import functools, http.server, json, os, signal, subprocess, tempfile, threading, time
+from chromium import built_page
 
 CTRL, SHIFT = 2, 8
 LETTERS = "wasdxphztkbr"
@@ -19,65 +19,6 @@ LAYOUTS = {
     "Thai": (US_POSITIONS, "ไฟหกปย\u0e49ผะา\u0e34พ"),
     "Hindi": (US_POSITIONS, "\u0948\u094b\u0947\u094d\u0902जप\u0946\u0942कव\u0940"),
 }
-
-
-class QuietFiles(http.server.SimpleHTTPRequestHandler):
-    def log_message(self, *_):
-        pass
-
-
-class Tab:
-    """Chromium's only tab, driven by its debugging protocol over a pipe."""
-
-    def __init__(self, profile):
-        chromium = os.environ.get("CHROME") or os.environ.get("CHROME_PATH") or "chromium"
-        flags = ["--headless", "--remote-debugging-pipe", f"--user-data-dir={profile}"]
-        if os.geteuid() == 0:
-            flags.append("--no-sandbox")  # Chromium's sandbox doesn't work for root.
-
-        # Chromium reads from file 3 and writes to file 4, and it quits when they're closed.
-        self.process = subprocess.Popen(
-            ["sh", "-c", 'exec "$@" 3<&0 4>&1 >/dev/null 2>&1', "sh", chromium, *flags],
-            stdin=subprocess.PIPE,
-            stdout=subprocess.PIPE,
-        )
-        self.session = {}
-        target = self.call("Target.createTarget", url="about:blank")
-        self.session = self.call("Target.attachToTarget", flatten=True, **target)
-
-    def call(self, method, **params):
-        request = {"id": 1, "method": method, "params": params, **self.session}
-        self.process.stdin.write(json.dumps(request).encode() + b"\0")
-        self.process.stdin.flush()
-        while True:
-            reply = b""
-            while (byte := self.process.stdout.read(1)) != b"\0":
-                assert byte, "Chromium has gone"
-                reply += byte
-            if "id" in json.loads(reply):
-                return json.loads(reply)["result"]
-
-    def press(self, position, typed, held=0):
-        for kind in ["keyDown", "keyUp"]:
-            self.call("Input.dispatchKeyEvent", type=kind, code=position, key=typed, modifiers=held)
-
-    # Chromium's protocol can't press a key that types two letters, so the page is sent its event.
-    def send(self, position, typed):
-        key = {"code": position, "key": typed, "bubbles": True}
-        event = f"new KeyboardEvent('keydown', {json.dumps(key)})"
-        self.call("Runtime.evaluate", expression=f"document.activeElement.dispatchEvent({event})")
-
-    def expect(self, text):
-        for _ in range(100):
-            found = self.call("Runtime.evaluate", expression="document.body?.innerText ?? ''")
-            if text in found["result"]["value"]:
-                return
-            time.sleep(0.1)
-        raise AssertionError(f"the page doesn't say {text!r}")
-
-    def close(self):
-        self.process.stdin.close()
-        self.process.wait()
 
 
 # This begins and ends with the cursor at D3, and no duck on the pond.
@@ -149,14 +90,5 @@ def play(tab):
     press_two_letter_key(tab)
 
 
-signal.alarm(120)
-files = functools.partial(QuietFiles, directory=os.environ["SITE"])
-server = http.server.ThreadingHTTPServer(("127.0.0.1", 0), files)
-threading.Thread(target=server.serve_forever, daemon=True).start()
-with tempfile.TemporaryDirectory(ignore_cleanup_errors=True) as profile:
-    tab = Tab(profile)
-    try:
-        tab.call("Page.navigate", url=f"http://127.0.0.1:{server.server_port}/")
-        play(tab)
-    finally:
-        tab.close()
+with built_page() as tab:
+    play(tab)
