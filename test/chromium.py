@@ -48,10 +48,18 @@ class Tab:
         event = f"new KeyboardEvent('keydown', {json.dumps(key)})"
         self.call("Runtime.evaluate", expression=f"document.activeElement.dispatchEvent({event})")
 
+    def evaluate(self, expression):
+        found = self.call("Runtime.evaluate", expression=expression, returnByValue=True)
+        assert "exceptionDetails" not in found, found
+        return found["result"].get("value")
+
+    def resize(self, width, height):
+        size = {"width": width, "height": height}
+        self.call("Emulation.setDeviceMetricsOverride", deviceScaleFactor=1, mobile=False, **size)
+
     def expect(self, text):
         for _ in range(100):
-            found = self.call("Runtime.evaluate", expression="document.body?.innerText ?? ''")
-            if text in found["result"]["value"]:
+            if text in self.evaluate("document.body?.innerText ?? ''"):
                 return
             time.sleep(0.1)
         raise AssertionError(f"the page doesn't say {text!r}")

@@ -1,7 +1,13 @@
 // Turning pages by pressing one spot on the screen, as someone does who doesn't look again.
-import test_tabs { css, wait }
-import ./journal { PondName }
+import json
+import test_tabs { BoundingBox, css, role, wait }
+import ./generator
+import ./journal { Journal, PondName }
+import ./needs
+import ./notes { Notes }
 import ./playing { Player }
+import ./puzzle { Puzzle }
+import ./trials { Work }
 
 with test_tabs
 
@@ -9,8 +15,8 @@ type Pressing = slowly_by_finger | quickly_by_mouse
 
 // Finds the button once, and then presses whatever is at that spot.
 fn press_spot(player: Player, button: Str, times: Int, pressing: Pressing) {
-  player.tab.hover(button)
-  spot = player.tab.bounding_box(button)
+  player.tab.hover(role(:button, button))
+  spot = player.tab.bounding_box(role(:button, button))
   for _ in 0..times {
     page = player.tab.bounding_box(css("html"))
     (x, y) = (spot.x + spot.width / 2.0 - page.x, spot.y + spot.height / 2.0 - page.y)
@@ -81,4 +87,86 @@ test "three presses on Next pond's spot pass a trial, and leave it going" {
   expect player.tab.address() == "/#puddle-4"
   player.tab.visit("/#puddle-2")
   expect player.is_in_trial() and player.message().starts_with("Supposing C2 east.")
+}
+
+type Progress = fresh | half_done | in_a_trial | at_a_dead_end | solved
+
+fn work_at(progress: Progress, puzzle: Puzzle) -> Work {
+  (pond, flock) = (puzzle.pond, puzzle.flock)
+  var work = Work(Notes(pond))
+  match progress {
+    :fresh => {}
+    :half_done => work.play(pond, :place(flock[0]))
+    :in_a_trial => work.play(pond, :suppose(flock[0]))
+    :at_a_dead_end => {
+      work.play(pond, :place(flock[0]))
+      fitting = needs.candidates(pond, work.notes)
+      misfit = work.notes.showing_arrows().first_where(arrow => not fitting.has(arrow))
+      work.play(pond, :suppose(misfit else panic("every arrow fits")))
+    }
+    :solved => for duck in flock { work.play(pond, :place(duck)) }
+  }
+
+  work
+}
+
+// The numbers gain a digit on the way, so the pond's title grows too.
+const first_number = 99_997
+
+// Has a run of puddles with one at each stage of progress, and opens on the first.
+fn journal_of_every_stage() -> Text {
+  var journal = Journal()
+  for at, progress in Progress.all {
+    name = PondName { number: first_number + at }
+    puzzle = generator.generate(name.level, name.number)
+    journal.write(name, puzzle.pond, work_at(progress, puzzle))
+  }
+
+  journal.visit(PondName { number: first_number })
+  json.encode(journal)
+}
+
+fn pager_spots(player: Player) -> List<BoundingBox> {
+  ["Previous pond", "Next pond"].map(button => player.tab.bounding_box(role(:button, button)))
+}
+
+test "paging moves neither button and changes no notes, on any screen, however it's scrolled" {
+  set_time_limit(120s)
+  (width, height) = each(
+    (320, 568),
+    (360, 740),
+    (390, 844),
+    (600, 900),
+    (768, 1024),
+    (832, 700),
+    (833, 700),
+    (844, 390),
+    (1280, 720),
+    (1920, 1080),
+  )
+
+  journal = journal_of_every_stage()
+  player = Player.with_journal(journal)
+  player.tab.set_frame_rate(1)
+  player.tab.resize(width, height)
+
+  // Each pond in turn is scrolled as far as leaves the buttons in sight, and they're pressed from
+  // there to the last pond and back. A shorter page would have to slide down the screen.
+  last = Progress.all.size - 1
+  for start in 0..=last {
+    player.tab.visit("/#puddle-{first_number + start}")
+    player.tab.hover(css(".pager"))
+    if start > 0 {
+      player.tab.scroll_by(css(".pager"), 0.0, pager_spots(player)[0].y - 1.0)
+    }
+
+    wait(1s)
+    spots = pager_spots(player)
+    for button in List.filled(last - start, "Next pond") + List.filled(last, "Previous pond") {
+      press_spot(player, button, 1, :quickly_by_mouse)
+      expect pager_spots(player) == spots
+    }
+
+    expect player.tab.stored(:local, "journal") == journal
+  }
 }
