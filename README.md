@@ -7,7 +7,7 @@ It's written in Stet, whose pages are experimental. It has only been tried in Ch
     stet run --watch    # serves the page, and prints its address
     stet prove          # proves the claims
     stet test           # runs the tests, which need Node 22.15 and Chromium
-    stet test --scripts # also runs test/layouts.py, which needs Python 3.10
+    stet test --scripts # also runs the scripts in test/, which need Python 3.10
     stet release        # writes the site to site/dist
 
 ## Open question
@@ -34,6 +34,7 @@ The brief left these open. Ducks face north, east, south or west, and sit on ope
 
 ## Rules and limits of play
 
+- **Previous pond and Next pond stay where they are** on the screen as pages turn, at any width and however the page is scrolled. So they head the panel, and a scrolled page may end in some blank space.
 - **Start over** doesn't ask first. It can be undone, but not after a reload.
 - **A "what if" reason** names just what leaves its clue short. That's each pad that the supposed duck would fill and that shuts out a gold arrow in some other cell, and the duck's own cell if another gold arrow is in it.
 - **A letter key** goes by the Latin letter that it types, with or without Ctrl. One that types any other letter, or a combining mark as in Thai, acts as the key in its position on a US keyboard. A key that types punctuation does nothing, and that includes W's on a Hebrew layout. Nor does one that types two letters, as B's does on some Arabic layouts, so there a trial is taken back by its button.
@@ -91,6 +92,7 @@ The proofs about drawing and about the controls assume that Stet's experimental 
 - **Rule out** is compared with the plain model, which tries every order of a trial's ducks, on random trials at each level. So are the twins that it takes, and a twin may only stay if the dead end needs the supposed duck's cell. Pond 10 and Lake 1 each have a real twin that has to stay. In Marshes 1 to 12, a trial makes each "what if" step that a hint would.
 - **Trials** are played on the page by mouse and keys, with undo, reloads and two tabs. Their rings, badges and traces are read back from the canvas, and their longest messages have to fit a screen of 390 by 800.
 - **The swimming flock** keeps off the bank and out of the reeds. On random ponds, each ripple of its trails ends where it meets a clump of reeds. Puddle 1's trails are read back from the canvas, where each fresh ripple in open water has to be in its place, and none in either clump.
+- **Paging** is tried on ten screens, scrolled and not, through ponds at every stage. Neither button may move, and no notes may change. test/scrollbars.py turns pages with scrollbars that take room.
 - **Undo** is compared with a plain model, over shuffled sessions on two ponds that another tab is changing.
 - **Damaged saves** are generated, and each sheet that's left whole has to read back. The warning is checked on opening, after another tab's save, and in a tab that missed one.
 - **Other keyboard layouts** are played on the built page by test/layouts.py, since a page test can't give a key's position. The key that types two letters is sent as a scripted event, since Chromium can't be made to press it.

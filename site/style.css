@@ -12,6 +12,9 @@
   --water: #17697a;
 }
 
+/* A scrollbar that came and went with the panel's height would move the pager. */
+html { overflow-y: scroll }
+
 body {
   min-height: 100dvh;
   background: radial-gradient(circle at 35% 45%, #c3d99a, #d6e3b2 55%, #e7edcb);
@@ -25,7 +28,7 @@ main {
     "stage panel" auto
     "stage example" 1fr / minmax(0, max(26rem, min(100dvh - 2rem, 60rem))) var(--side);
   gap: 0.75rem 2rem;
-  justify-content: center;
+  place-content: start center;
   padding: 1rem 1.5rem;
   color: var(--ink);
   background: none;
@@ -133,6 +136,7 @@ main > header p { color: var(--soft-ink) }
   border-bottom: 1px solid #e6e1c8;
 }
 
+.pager button { align-self: start }
 .pager hgroup { display: flex; flex-wrap: wrap; align-items: baseline; justify-content: center; gap: 0 0.6rem }
 .panel h2 { font-size: 1.35rem }
 .onward { min-height: 2.75rem }
@@ -258,22 +262,23 @@ dialog.help { width: 42rem; max-width: calc(100vw - 2rem); color: var(--ink); ba
 @media (max-width: 52rem) {
   main {
     grid-template: "header" "stage" "panel" "example" / minmax(0, clamp(22rem, 100dvh - 2rem, 36rem));
-    gap: 0.25rem;
+    gap: 0;
     padding: 0 0.75rem 1rem;
   }
 
-  main > header { padding-top: 0.75rem; text-align: center }
+  main > header { gap: 0; padding-top: 0.25rem; text-align: center }
   main > header p { font-size: 0.875rem }
-  h1 { font-size: 1.75rem }
+  h1 { font-size: 1.5rem }
+  [role="tablist"] { margin-top: 0.125rem; padding: 0.125rem }
   .stage { margin-inline: -0.75rem }
-  .example { margin-top: 0.5rem }
+  .example { margin-top: 0.75rem }
 
-  /* The tools and the hint come straight after the pond, so that they fit on one screen with it. */
-  .panel { gap: 0.5rem; padding: 0.75rem }
+  /* These are packed tightly, so that the tools and the message fit on one screen with the pond. */
+  .panel { gap: 0.375rem; padding: 0.75rem }
+  .pager { margin-bottom: -0.375rem; padding: 0; border: 0 }
   .message { min-height: 6.5rem; font-size: 0.9375rem; line-height: 1.35 }
   .message.trying { gap: 0.125rem; padding: 0.375rem 0.75rem; font-size: 0.875rem; line-height: 1.3 }
 
   /* A count of twins beside a warning or a refusal can take eight lines. */
   .message.crowded { gap: 0; padding-block: 0.125rem; font-size: 0.8125rem; line-height: 1.2 }
-  .pager { order: 1; margin: 0.25rem 0 -0.25rem; padding: 0; border: 0 }
 }

@@ -12,7 +12,12 @@ import ./panel { Panel }
 claim before game.keep(_) { game.catch_up called }
 
 view Page() {
-  <main class="light" on.keydown={keyboard.press(event)}>
+  // A pond with a shorter panel mustn't shorten a scrolled page, which would slide down the screen.
+  <main
+    class="light"
+    style.min-height="calc(100dvh + {panel.scroll_at_paging}px)"
+    on.keydown={keyboard.press(event)}
+  >
     <header>
       <h1>"Wakes " <em>"on the"</em> " Pond"</h1>
       <p>"Find the hidden ducks by the ripples they leave."</p>

@@ -163,7 +163,7 @@ test "paging moves neither button and changes no notes, on any screen, however i
     wait(1s)
     spots = pager_spots(player)
     for button in List.filled(last - start, "Next pond") + List.filled(last, "Previous pond") {
-      press_spot(player, button, 1, :quickly_by_mouse)
+      player.tab.click(role(:button, button))
       expect pager_spots(player) == spots
     }
 

@@ -1,12 +1,18 @@
 // The counts, messages and buttons beside the pond.
+import browser
 import icons { Icon }
 import ./game
 import ./hinting
+import ./journal { PondName }
 import ./pointer
 import ./wording
 
+// How far down the page was scrolled when the pager was last pressed, in pixels.
+pub var scroll_at_paging = 0.0
+
 pub view Panel() {
   <div class="panel">
+    // All that can change height goes below the pager, so that its buttons never move.
     <Pager/>
     <Tally/>
     if not game.is_solved { <Tools/> }
@@ -19,13 +25,18 @@ pub view Panel() {
 }
 
 view Pager() {
+  fn turn_to(name: PondName?) {
+    @scroll_at_paging = window.scroll_y
+    game.open(name)
+  }
+
   <div class="pager">
     <button
       class="ghost icon"
       aria-label="Previous pond"
       data-tip="Previous pond"
       disabled={game.name.previous() is none}
-      on.click={game.open(game.name.previous())}
+      on.click={turn_to(game.name.previous())}
     >
       <Icon name={icons.chevron_left}/>
     </button>
@@ -38,7 +49,7 @@ view Pager() {
       aria-label="Next pond"
       data-tip="Next pond"
       disabled={game.name.next() is none}
-      on.click={game.open(game.name.next())}
+      on.click={turn_to(game.name.next())}
     >
       <Icon name={icons.chevron_right}/>
     </button>
