@@ -1,7 +1,7 @@
 // What becomes of a player's notes as they move between ponds and tabs.
 import json
 import random
-import test_tabs
+import test_tabs { css }
 import ./grid { Heading }
 import ./playing { Player, press_all, settle }
 import ./sketches { cell_at, duck_at, names, sketch }
@@ -143,6 +143,44 @@ test "no key in a tab that missed a save costs the other tab its duck" {
   play_elsewhere(player, PondName {}, :place(right_duck), is_heard: false)
   player.tab.press(each("d", "h", "ctrl+z", "ctrl+shift+z"))
   expect saved_journal(player).work_on(PondName {}, puddles[0]).notes.ducks.has(right_duck)
+}
+
+test "a failed save is reported until one succeeds, which saves the missed moves too" {
+  set_time_limit(120s)
+  player = Player()
+  player.tap("D3", :east)
+  player.tab.set_storage_full(true)
+  expect not player.is_told_of_failed_save()
+  buttons = player.tab.texts(css("button"))
+  player.tap("B2", :north)
+  expect player.is_told_of_failed_save() and player.tab.texts(css("button")) == buttons
+  player.tab.click("Pencil")
+  player.tap("A2", :north)
+  expect player.is_told_of_failed_save()
+
+  player.tab.set_storage_full(false)
+  player.tap("A2", :east)
+  expect not player.is_told_of_failed_save()
+  player.tab.reload()
+  settle()
+  expect player.bill("B2") == :north and player.bill("D3") == :east and player.arrows("A2") == "sw"
+}
+
+// Does what someone might to be rid of a notice.
+fn wave_away(player: Player) {
+  if player.tab.is_visible("Dismiss") { player.tab.click("Dismiss") }
+  player.tab.press("escape")
+}
+
+test "a win that isn't saved is never shown without the warning" {
+  set_time_limit(120s)
+  player = Player()
+  player.tab.set_storage_full(true)
+  player.tap("B2", :north)
+  wave_away(player)
+  player.tap("D3", :east)
+  player.tap("B4", :west)
+  expect player.tab.is_visible("1 solved") and player.is_told_of_failed_save()
 }
 
 fn is_warned(player: Player) -> Bool {

@@ -125,6 +125,10 @@ pub fn Player.saved_notes(self, name: PondName) -> Text {
   (names(notes.ducks).map(duck => "duck {duck}") + names(lost)).join(", ")
 }
 
+pub const unsaved_warning = "Your changes couldn't be saved on this device."
+
+pub fn Player.is_told_of_failed_save(self) -> Bool { @tab.screen().contains(unsaved_warning) }
+
 pub fn press_all(player: Player, keys: Str) {
   for key in keys.words() { player.tab.press(key) }
 }
