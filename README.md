@@ -41,6 +41,7 @@ The brief left these open. Ducks face north, east, south or west, and sit on ope
 - **"Put back"** restores all four arrows in its cell, since restoring one would give the heading away.
 - **Ponds may repeat,** as Puddle 47 does Puddle 44. Every address keeps its pond.
 - **A sheet that can't be read** costs only its own pond's notes and solved mark. If two sheets have one name, the first that can be read is kept. A journal that can't be read at all, such as one that isn't JSON, is set aside as `journal.unread`. Either way the page says so, until the next move or change of pond, though a reload may end that sooner. A damaged list of recent ponds is forgotten without a warning, since it costs no work.
+- **While the latest save has failed,** the page says so, under the pager or in the margin of a phone that's on its side. That can't be dismissed. Each move or change of pond tries again, and a save that succeeds includes the missed moves and ends the warning. But if another tab has saved meanwhile, this one won't save over that. It goes on warning until it's reloaded, which loses the missed moves.
 - **Saving has two limits.** A killed browser may lose its last minute of moves, and two tabs that save at the same instant may lose one.
 
 ## Trials
@@ -94,6 +95,7 @@ The proofs about drawing and about the controls assume that Stet's experimental 
 - **The swimming flock** keeps off the bank and out of the reeds. On random ponds, each ripple of its trails ends where it meets a clump of reeds. Puddle 1's trails are read back from the canvas, where each fresh ripple in open water has to be in its place, and none in either clump.
 - **Paging** is tried on ten screens, scrolled and not, through ponds at every stage. Neither button may move, and no notes may change. test/scrollbars.py turns pages with scrollbars that take room.
 - **Undo** is compared with a plain model, over shuffled sessions on two ponds that another tab is changing.
+- **Failed saves** are met in shuffled sessions, with reloads, another tab, and storage that fills and frees. Whenever what's stored differs from a plain model, the page has to be warning.
 - **Damaged saves** are generated, and each sheet that's left whole has to read back. The warning is checked on opening, after another tab's save, and in a tab that missed one.
 - **Other keyboard layouts** are played on the built page by test/layouts.py, since a page test can't give a key's position. The key that types two letters is sent as a scripted event, since Chromium can't be made to press it.
 - **The page** is played by mouse, touch and keys, with undo, links, two tabs, a tab that missed a save, full or damaged storage, and a phone's screen.
@@ -110,4 +112,4 @@ The proofs about drawing and about the controls assume that Stet's experimental 
 
 Saves and links name a pond by its number. So a change to the generator, or to what the solver can solve, changes the ponds that they refer to. To give warning of that, tests pin the first 200 puddles and ponds, 100 lakes and 40 marshes, and the last of each.
 
-The page uses Stet's look, tabs, dialog, tooltips, shortcuts, icons and extra/undo. It leaves out toasts, since messages have a place of their own beside the pond, and menus, since the four levels fit as tabs.
+The page uses Stet's look, tabs, dialog, tooltips, shortcuts, icons and extra/undo. It leaves out toasts, since messages have a place of their own beside the pond, and a failed save's mustn't be dismissed or cover anything, and menus, since the four levels fit as tabs.

@@ -179,6 +179,15 @@ main > header p { color: var(--soft-ink) }
 .message.won { background: #fde4ec; text-align: center }
 .lost-work { font-weight: 700; color: #9c2f12 }
 
+.failed-save {
+  padding: 0.5rem 0.75rem;
+  border-radius: 0.5rem;
+  font-weight: 700;
+  text-align: center;
+  color: white;
+  background: #9c2f12;
+}
+
 @media (prefers-reduced-motion: reduce) {
   .needs-motion { display: none }
 }
@@ -276,9 +285,20 @@ dialog.help { width: 42rem; max-width: calc(100vw - 2rem); color: var(--ink); ba
   /* These are packed tightly, so that the tools and the message fit on one screen with the pond. */
   .panel { gap: 0.375rem; padding: 0.75rem }
   .pager { margin-bottom: -0.375rem; padding: 0; border: 0 }
+  .failed-save { padding: 0.125rem 0.25rem; font-size: 0.8125rem; line-height: 1.2 }
   .message { min-height: 6.5rem; font-size: 0.9375rem; line-height: 1.35 }
   .message.trying { gap: 0.125rem; padding: 0.375rem 0.75rem; font-size: 0.875rem; line-height: 1.3 }
 
   /* A count of twins beside a warning or a refusal can take eight lines. */
   .message.crowded { gap: 0; padding-block: 0.125rem; font-size: 0.8125rem; line-height: 1.2 }
+}
+
+/* On a phone that's on its side, the pond fills the screen's height and the panel is out of sight. */
+@media (35rem <= width <= 52rem) and (min-aspect-ratio: 4 / 3) {
+  .failed-save {
+    position: fixed;
+    top: 0.5rem;
+    left: 0.25rem;
+    width: calc(50% - max(12rem, 50dvh) - 0.25rem);
+  }
 }

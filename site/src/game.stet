@@ -21,9 +21,16 @@ pub var refusal: Refusal? = none
 // Whether saved work has been dropped since the last move or change of pond.
 pub var has_lost_work = false
 
-live saved =
-  storage.slot("journal", Journal(), from_text: Journal.read, on.outside_change: forget_refusal())
+live saved = storage.slot(
+  "journal",
+  Journal(),
+  from_text: Journal.read,
+  shows_notice: false,
+  on.outside_change: forget_refusal(),
+)
 
+// The slot keeps the changes that it couldn't save, and its next save includes them.
+pub live has_failed_to_save = @saved.has_failed
 live is_damaged = @saved.is_unreadable or @saved.value.has_lost_sheet
 
 pub live name = PondName.parse(router.fragment()) else @saved.value.latest()

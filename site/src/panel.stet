@@ -14,6 +14,10 @@ pub view Panel() {
   <div class="panel">
     // All that can change height goes below the pager, so that its buttons never move.
     <Pager/>
+    if game.has_failed_to_save {
+      <p class="failed-save" role="alert">"Your changes couldn't be saved on this device."</p>
+    }
+
     <Tally/>
     if not game.is_solved { <Tools/> }
     if game.trial is not none { <Endings/> }
