@@ -48,7 +48,8 @@ test "a trial is taken back whole, brought back by Undo, and ruled out with its 
   expect player.message()
     == "Supposing C2 south: dead end at C4. Then C4 needs 1 arm, and no arrow fits. The supposed duck can be ruled out, along with 2 twins."
   player.tap("B1", :north)
-  expect player.message().ends_with("along with 2 twins.")
+  expect player.message().ends_with("The supposed duck can be ruled out, along with 2 twins.")
+  expect not player.message().contains("earlier")
   tried = changes(player)
   expect tried == "A2 ne, C2 duck south, D3 nw"
 
@@ -62,6 +63,34 @@ test "a trial is taken back whole, brought back by Undo, and ruled out with its 
   expect changes(player) == tried and player.is_in_trial()
   player.tab.click("Take back")
   expect changes(player) == "" and player.tab.is_disabled("Start over")
+}
+
+const proviso = ", but only if the earlier notes are right."
+
+test "a dead end that rests on an earlier duck says so, and Rule out trusts that duck" {
+  set_time_limit(120s)
+  player = Player()
+  player.tap("D1", :south)
+  player.suppose("D3", :east)
+  expect player.message().starts_with("Supposing D3 east: dead end at C3.")
+  expect player.message().ends_with("The supposed duck can be ruled out{proviso}")
+  player.tab.click("Rule out")
+  expect changes(player) == "D1 duck south, D3 nsw"
+}
+
+test "an arrow that was rightly rubbed out earlier brings the same words, even after a refusal" {
+  set_time_limit(120s)
+  player = Player()
+  player.tab.resize(390, 800)
+  player.tab.click("Pencil")
+  player.tap("A2", :south)
+  player.suppose("C2", :south)
+  verdict = "The supposed duck can be ruled out, along with 1 twin{proviso}"
+  expect player.message().starts_with("Supposing C2 south: dead end at C4.")
+  expect player.message().ends_with(verdict)
+  player.tab.click("Hint")
+  expect player.message().ends_with("give the answer away. {verdict}")
+  expect_to_fit_a_phone(player)
 }
 
 test "Rule out waits until a forced duck reaches a dead end" {
