@@ -51,6 +51,7 @@ The brief left these open. Ducks face north, east, south or west, and sit on ope
 - **Ending.** Take back leaves exactly the ducks and arrows from before the trial. Rule out does too, but for the arrows of the supposed duck and its twins, and if the earlier notes were right, none of those is a real duck's. Finding the flock keeps the trial, even if the supposed duck is the last one. Start over ends it, and clears the pond. Beginning and ending are each one move to undo.
 - **A dead end** is a pad with too many arms, a pad that needs more arms than there are ducks left, or a clue with fewer fitting arrows than it needs. A clue is a pad or the number of ducks, and an arrow fits if it's showing and its wake crosses no full pad. A clue with exactly as many as it needs forces them.
 - **Rule out has to be earned.** The page starts from the earlier notes and the supposed duck, and adds the trial's other ducks as each becomes forced, in any order. It ignores unforced ducks and what the trial rubbed out, adds no ducks of its own, and never looks at the hidden flock. At the first dead end it names the forced ducks and one failing clue, whose counts leave out any other trial ducks. It marks that pad, or the count of ducks.
+- **Rule out trusts the earlier notes,** so after a mistake it can take a real duck's arrow. If they have any duck, or lack any arrow, then each message that says the duck can be ruled out adds "but only if the earlier notes are right". The words are the same whether they're right or wrong.
 - **Twins** are arrows whose wakes reach exactly the same pads, and an arrow that reaches no pad has none. Rule out goes by the earlier notes. So a twin counts even if the trial rubbed it out or put a duck on it, but not if it was rubbed out earlier or lies under an earlier duck. A hint's "what if" still rubs out one arrow.
 - **A twin goes only if the trial rules it out too.** The page supposes the twin instead, and follows the same ducks by the same rule. That always reaches a dead end, unless the trial's came from the supposed duck taking up its cell. While Rule out is allowed, the message says how many twins will go, if any will, even after a refusal.
 - **A trial is saved with its pond,** beside the earlier notes. So a tab that still runs a page from before trials shows the earlier notes, and its next save takes every trial back. A saved trial that doesn't build on its earlier notes is dropped without a warning, as a saved duck on a pad is. A tab that missed a save only ends the trial that it was showing.
@@ -74,10 +75,9 @@ The proofs cover the rules behind the page. Unless a row says otherwise, **it's 
 | Trials | A trial always has the supposed duck and the earlier ducks, and no arrow that was rubbed out earlier. No move on the pond changes the earlier notes, or ends the trial without a win. Take back leaves exactly the earlier notes, and Keep leaves the trial's. | That Hint is off. |
 | Dead ends | The test for a dead end passes just when the notes are at one, and never for right notes. The test for a forced duck is exact too. | That a trial's message is true: that the clue it names fails, with those counts, and that the ducks it names are forced. |
 | Rule out | It leaves the earlier notes, and takes only the arrows of the supposed duck and its twins. If the earlier notes were right, it never takes a real duck's arrow. It's allowed if the supposed duck alone leads to a dead end, and the page adds no ducks of its own. | That it's refused until it's earned, and allowed once forced ducks reach a dead end. |
+| The warning about earlier notes | A dead end counts as resting on earlier notes just when they have a duck or lack an arrow, right or wrong. When it doesn't, neither the supposed duck nor a twin that goes is a real duck. | That the message then has the warning's words. |
 | Twins | A twin goes only if it was showing before the trial. Such a twin always goes if it would lead to a dead end by itself. | Which other twins go, and the count in the message. |
 | Saves | Notes and trials read back from the journal as they were written. Writing one sheet leaves the others alone, and opening a pond changes none. A pond is marked as solved just when its answer has been written. Even a damaged journal never puts a duck where a move couldn't. Every control asks to catch up with other tabs before it saves notes. | The journal's trip through JSON and the browser's storage, and that each pond has a sheet of its own. That damage costs no other sheet, and that catching up gets the newest notes. The count of solved ponds. |
-
-**If the earlier notes had a mistake, Rule out can take a real duck's arrow,** and the page gives no warning.
 
 **That a puzzle's counts are exact is checked at run time,** for every pond, and a pond that fails is thrown away. That there's no second answer follows from solving the pond by steps that are proved to lose none.
 
@@ -91,7 +91,8 @@ The proofs about drawing and about the controls assume that Stet's experimental 
 - **The canvas** is read back from its pixels, in board.tests: all the digits, beads and reeds of a pond at each level, whole wakes of ducks, previews and hints, and a hint's marks. Digits are known by their shapes, which has only been tried with DejaVu Sans.
 - **A hint's words and marks** are worked out again from the plain model, in tutor.tests, for each hint on the way through random ponds and notes. What a "what if" names has to be enough, by itself, to leave its clue short.
 - **Rule out** is compared with the plain model, which tries every order of a trial's ducks, on random trials at each level. So are the twins that it takes, and a twin may only stay if the dead end needs the supposed duck's cell. Pond 10 and Lake 1 each have a real twin that has to stay. In Marshes 1 to 12, a trial makes each "what if" step that a hint would.
-- **Trials** are played on the page by mouse and keys, with undo, reloads and two tabs. Their rings, badges and traces are read back from the canvas, and their longest messages have to fit a screen of 390 by 800.
+- **The warning about earlier notes** is checked on random trials, from fresh, right and wrong notes. No message may offer a real duck's arrow without it.
+- **Trials** are played on the page by mouse and keys, with undo, reloads and two tabs. Their rings, badges and traces are read back from the canvas, and their longest messages have to fit a screen of 390 by 800, even beside the warnings of a damaged save and a failed one.
 - **The swimming flock** keeps off the bank and out of the reeds. On random ponds, each ripple of its trails ends where it meets a clump of reeds. Puddle 1's trails are read back from the canvas, where each fresh ripple in open water has to be in its place, and none in either clump.
 - **Paging** is tried on ten screens, scrolled and not, through ponds at every stage. Neither button may move, and no notes may change. test/scrollbars.py turns pages with scrollbars that take room.
 - **Undo** is compared with a plain model, over shuffled sessions on two ponds that another tab is changing.

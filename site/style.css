@@ -289,8 +289,14 @@ dialog.help { width: 42rem; max-width: calc(100vw - 2rem); color: var(--ink); ba
   .message { min-height: 6.5rem; font-size: 0.9375rem; line-height: 1.35 }
   .message.trying { gap: 0.125rem; padding: 0.375rem 0.75rem; font-size: 0.875rem; line-height: 1.3 }
 
-  /* A count of twins beside a warning or a refusal can take eight lines. */
-  .message.crowded { gap: 0; padding-block: 0.125rem; font-size: 0.8125rem; line-height: 1.2 }
+  /* A trial's message can take eight lines, and has less room beside a warning. */
+  .message.crowded {
+    gap: 0;
+    margin-inline: -0.375rem;
+    padding: 0.125rem 0.375rem;
+    font-size: 0.8125rem;
+    line-height: 1.15;
+  }
 }
 
 /* On a phone that's on its side, the pond fills the screen's height and the panel is out of sight. */

@@ -44,7 +44,7 @@ pub live failing_pad = @refutation?.dead_end.pad()
 
 pub live is_solved = @notes.solve(@pond)
 pub live next_hint = if @trial is none { hints.choose(@puzzle, @notes) } else { none }
-pub live is_untouched = @notes == Notes(@pond)
+pub live is_untouched = @notes.is_fresh(@pond)
 pub live solved_count = @saved.value.solved_count(@name.level)
 
 // Undo must never erase what was done in another tab, so it's off once the notes have moved on.

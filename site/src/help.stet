@@ -81,7 +81,7 @@ view Trials() {
       <b>"Take back"</b>
       " restores the notes that you had before. "
       <b>"Rule out"</b>
-      " takes it back and rubs out the supposed duck's arrow, but only once that duck has led to a dead end."
+      " takes it back and rubs out the supposed duck's arrow, but only once that duck has led to a dead end. It trusts your earlier notes, so if they have a mistake, it can rub out a real duck's arrow."
     </li>
     <li>
       "Rule out also rubs out the duck's "

@@ -22,6 +22,11 @@ pub fn Notes.new(pond: Pond) -> Notes {
   Notes { ducks: [], arrows: pond.possible_ducks() }
 }
 
+// No duck has been placed, and no arrow rubbed out.
+pub fn Notes.is_fresh(self, pond: Pond) -> Bool {
+  @ducks.is_empty() and pond.possible_ducks().all(arrow => @arrows.has(arrow))
+}
+
 // The game is won when this is true.
 pub fn Notes.solve(self, pond: Pond) -> Bool {
   claim result == is_answer(pond, @ducks)

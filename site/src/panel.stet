@@ -87,12 +87,15 @@ view Tally() {
 
 view Message() {
   live has_twins = game.refutation is some(found) and not found.twins.is_empty()
+  live has_warning = game.has_lost_work or game.has_failed_to_save
+  live is_crowded =
+    game.trial is not none and (@has_warning or (@has_twins and game.refusal is not none))
 
   <div
     class="message"
     class.hinting={hinting.shown is not none}
     class.trying={game.trial is not none}
-    class.crowded={@has_twins and (game.has_lost_work or game.refusal is not none)}
+    class.crowded={@is_crowded}
     class.won={game.is_solved}
     role="status"
   >

@@ -121,8 +121,14 @@ fn Trial.holds(self, cell: Cell) -> Refusal? {
 }
 
 // How a supposed duck fails: once these forced ducks have joined it, the notes are at a dead end.
-// `twins` has those of its twins that fail too.
-pub data Refutation { forced: List<Duck>, dead_end: DeadEnd, twins: List<Duck> }
+// `twins` has those of its twins that fail too. If it rests on earlier notes, a mistake in those
+// could be the cause.
+pub data Refutation {
+  forced: List<Duck>,
+  dead_end: DeadEnd,
+  twins: List<Duck>,
+  rests_on_notes: Bool,
+}
 
 // The arrow was showing before the trial, and is a twin of the supposed duck.
 spec fn Trial.has_twin(self, pond: Pond, arrow: Duck) -> Bool {
@@ -175,6 +181,22 @@ pub fn Work.refutation(self, pond: Pond) -> Refutation? {
     }
   }
 
+  // Any earlier duck or rubbed-out arrow counts, whether it's right or wrong.
+  claim if result is some(found) and @trial is some(trial) {
+    found.rests_on_notes == any duck: Duck {
+      trial.earlier.ducks.has(duck)
+        or (pond.is_open(duck.cell) and not trial.earlier.arrows.has(duck))
+    }
+  }
+
+  // A real duck's arrow is never offered as certain to go, however wrong the notes are.
+  claim every answer: List<Duck> {
+    if result is some(found) and @trial is some(trial) and is_answer(pond, answer) {
+      found.rests_on_notes
+        or every duck in answer { duck != trial.supposed and not found.twins.has(duck) }
+    }
+  }
+
   Trial { earlier, supposed } = try @trial
   (forced, dead_end) = try follow(supposed, pond, earlier, @notes.ducks)
 
@@ -183,7 +205,7 @@ pub fn Work.refutation(self, pond: Pond) -> Refutation? {
   twins = earlier.showing_arrows()
     .filter(arrow => pond.are_twins(supposed, arrow))
     .filter(twin => follow(twin, pond, earlier, @notes.ducks) is not none)
-  Refutation { forced, dead_end, twins }
+  Refutation { forced, dead_end, twins, rests_on_notes: not earlier.is_fresh(pond) }
 }
 
 // Follows a supposed duck to a dead end, through the placed ducks that it forces. A forced duck

@@ -132,7 +132,7 @@ test "a twin that was rubbed out earlier, or is under an earlier duck, doesn't c
   player.tap("D3", :east)
   player.suppose("C2", :south)
   expect player.message().starts_with("Supposing C2 south: dead end")
-  expect player.message().ends_with("The supposed duck can be ruled out.")
+  expect player.message().ends_with("The supposed duck can be ruled out{proviso}")
   player.tab.press("h")
   expect player.message().ends_with("give the answer away.")
   player.tab.click("Rule out")
@@ -331,7 +331,7 @@ test "when the number of ducks is the clue that fails, it's named and marked" {
   player = opening_on(PondName { level: :marsh, number: 38 }, pond, Work(notes))
   player.suppose("G5", :east)
   expect player.message()
-    == "Supposing G5 east: dead end at the number of ducks. Then the flock is 7 short, and only 6 arrows fit. The supposed duck can be ruled out."
+    == "Supposing G5 east: dead end at the number of ducks. Then the flock is 7 short, and only 6 arrows fit. The supposed duck can be ruled out{proviso}"
   expect player.tab.texts(css(".tally.failing p")) == ["1 of 8 ducks"]
 }
 
@@ -409,14 +409,19 @@ test "on a phone, the pond, the three buttons and the longest messages show toge
   }
 }
 
-test "on a phone, the longest messages still fit with twins in them" {
-  set_time_limit(120s)
-  pond = generator.generate(:marsh, 56).pond
-  var work = Work(Notes(pond))
+// In Marsh 56, this duck has twins, and forces six others before it fails.
+fn play_long_trial(edit work: Work, pond: Pond) {
   work.play(pond, :suppose(duck_at("A3", :north)))
   for cell in ["C5", "E4", "G8"] { work.play(pond, :place(duck_at(cell, :south))) }
   for cell in ["D6", "E8"] { work.play(pond, :place(duck_at(cell, :east))) }
   work.play(pond, :place(duck_at("H2", :north)))
+}
+
+test "on a phone, the longest messages still fit with twins in them" {
+  set_time_limit(120s)
+  pond = generator.generate(:marsh, 56).pond
+  var work = Work(Notes(pond))
+  play_long_trial(edit work, pond)
   player = opening_on(PondName { level: :marsh, number: 56 }, pond, work)
   player.tab.resize(390, 800)
   expect player.message().contains("That forces the ducks") and player.message().ends_with("twins.")
@@ -434,11 +439,42 @@ test "on a phone, the longest messages still fit with twins in them" {
   expect_to_fit_a_phone(player)
 }
 
+test "on a phone, the longest messages still fit with the proviso, and beside both warnings" {
+  set_time_limit(120s)
+  pond = generator.generate(:marsh, 56).pond
+  var work = Work(Notes(pond))
+  work.play(pond, :tidy(pond.pads.first_where(pad => pad.number == 0) else panic("there's no 0")))
+  play_long_trial(edit work, pond)
+  player = opening_on(PondName { level: :marsh, number: 56 }, pond, work)
+  player.tab.resize(390, 800)
+
+  (is_damaged, is_full) = (each(false, true), each(false, true))
+  saved = player.tab.stored(:local, "journal") else panic("nothing is saved")
+  damage = if is_damaged { `"lake-1":7,` } else { "" }
+
+  // The journal's latest pond is now another, so opening this one has to be saved.
+  changed = saved.replace(`"sheets":{`, `"sheets":{` + damage).replace(`["marsh-56"]`, `["lake-1"]`)
+  player.tab.store(:local, "journal", changed)
+  player.tab.set_storage_full(is_full)
+  player.tab.reload()
+  expect player.message().contains("That forces the ducks")
+  expect_to_fit_a_phone(player)
+
+  waiting = pond.pads.first_where(pad => work.notes.missing(pond, pad) > 0) else panic("none waits")
+  player.tap(waiting.cell.name(), :north)
+  expect player.message().contains("is still waiting")
+    and player.message().ends_with("twins{proviso}")
+  expect player.message().starts_with("Some saved work") == is_damaged
+  expect player.is_told_of_failed_save() == is_full
+  expect_to_fit_a_phone(player)
+}
+
 test "the help explains trials, and lists their keys" {
   player = Player()
   player.tab.click("How to play")
   expect player.tab.is_visible("Trying a duck")
   expect player.tab.screen().contains("the arrows whose wakes reach exactly the same pads")
+  expect player.tab.screen().contains("It trusts your earlier notes, so if they have a mistake")
   keys = player.tab.texts(css(".help dl")).join("")
   for listed in ["What if T", "Keep a trial K", "Take a trial back B", "Rule out its duck R"] {
     expect keys.contains(listed)

@@ -79,8 +79,13 @@ pub fn dead_end(found: Refutation) -> Text {
 }
 
 fn verdict(found: Refutation) -> Text {
-  if found.twins.is_empty() { return "The supposed duck can be ruled out." }
-  "The supposed duck can be ruled out, along with {found.twins.size.with_noun("twin", "twins")}."
+  var sentence = "The supposed duck can be ruled out"
+  if not found.twins.is_empty() {
+    sentence += ", along with {found.twins.size.with_noun("twin", "twins")}"
+  }
+
+  if found.rests_on_notes { sentence += ", but only if the earlier notes are right" }
+  "{sentence}."
 }
 
 fn failure(found: DeadEnd) -> Text {
