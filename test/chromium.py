@@ -53,6 +53,11 @@ class Tab:
         assert "exceptionDetails" not in found, found
         return found["result"].get("value")
 
+    # The first frame may have begun before the latest change, so this waits for a few.
+    def wait_for_frames(self):
+        frames = "(async () => { for (const _ of [1, 2, 3]) await new Promise(requestAnimationFrame) })()"
+        self.call("Runtime.evaluate", expression=frames, awaitPromise=True)
+
     def resize(self, width, height):
         size = {"width": width, "height": height}
         self.call("Emulation.setDeviceMetricsOverride", deviceScaleFactor=1, mobile=False, **size)

@@ -15,9 +15,9 @@ CANVASES = "[...document.querySelectorAll('canvas')]"
 
 # Reading a canvas's own pixels would move it off the GPU, so this reads a small copy of it.
 READ_CANVAS = """canvas => {
-  const pen = new OffscreenCanvas(64, 64).getContext('2d', { willReadFrequently: true })
-  pen.drawImage(canvas, 0, 0, 64, 64)
-  return [...pen.getImageData(0, 0, 64, 64).data]
+  const pen = new OffscreenCanvas(32, 32).getContext('2d', { willReadFrequently: true })
+  pen.drawImage(canvas, 0, 0, 32, 32)
+  return [...pen.getImageData(0, 0, 32, 32).data]
 }"""
 
 
@@ -50,7 +50,7 @@ def press_all(tab, keys):
 
 
 def has_duck_at_d3(pond):
-    return pond[(32 * 64 + 42) * 4 + 3] == 255
+    return pond[(16 * 32 + 21) * 4 + 3] == 255
 
 
 # The pond's own canvas never holds still, so only its duck is looked for.
@@ -67,7 +67,35 @@ def restart_in_motion(tab):
         wait_until(lambda: pictures(tab)[2] == example, "the example didn't come back")
 
 
-with built_page(*GPU_FLAGS) as tab:
-    tab.resize(1000, 700)
-    tab.expect("0 of 3 ducks")
-    restart_in_motion(tab)
+# Without motion, each canvas that the page has must come back just as it was.
+def expect_every_picture_back(tab, state):
+    tab.expect(state)
+    tab.wait_for_frames()
+    before = pictures(tab)
+    assert all(any(picture) for picture in before), f"a canvas is blank at {state!r}"
+    restart_gpu(tab)
+    wait_until(lambda: pictures(tab) == before, f"a picture didn't come back at {state!r}")
+
+
+def restart_in_each_state(tab):
+    set_motion(tab, "reduce")
+    for keys, state in [
+        ("", "0 of 3 ducks"),
+        ("ArrowUp ArrowRight d", "1 of 3 ducks"),
+        ("h h", "Place it"),
+        ("t ArrowLeft ArrowUp s", "dead end"),
+        ("b ArrowLeft w ArrowDown ArrowDown a", "You found the flock!"),
+    ]:
+        press_all(tab, keys)
+        expect_every_picture_back(tab, state)
+
+    tab.resize(390, 800)
+    tab.evaluate("document.querySelector('.example button').click()")
+    expect_every_picture_back(tab, "Working it out")
+
+
+for restarts in [restart_in_each_state, restart_in_motion]:
+    with built_page(*GPU_FLAGS) as tab:
+        tab.resize(900, 450)
+        tab.expect("0 of 3 ducks")
+        restarts(tab)
