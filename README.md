@@ -39,6 +39,7 @@ The brief left these open. Ducks face north, east, south or west, and sit on ope
 - **A "what if" reason** names just what leaves its clue short. That's each pad that the supposed duck would fill and that shuts out a gold arrow in some other cell, and the duck's own cell if another gold arrow is in it.
 - **A letter key** goes by the Latin letter that it types, with or without Ctrl. One that types any other letter, or a combining mark as in Thai, acts as the key in its position on a US keyboard. A key that types punctuation does nothing, and that includes W's on a Hebrew layout. Nor does one that types two letters, as B's does on some Arabic layouts, so there a trial is taken back by its button.
 - **"Put back"** restores all four arrows in its cell, since restoring one would give the heading away.
+- **Every picture comes back by itself** after the browser resets its graphics.
 - **Ponds may repeat,** as Puddle 47 does Puddle 44. Every address keeps its pond.
 - **A sheet that can't be read** costs only its own pond's notes and solved mark. If two sheets have one name, the first that can be read is kept. A journal that can't be read at all, such as one that isn't JSON, is set aside as `journal.unread`. Either way the page says so, until the next move or change of pond, though a reload may end that sooner. A damaged list of recent ponds is forgotten without a warning, since it costs no work.
 - **While the latest save has failed,** the page says so, under the pager or in the margin of a phone that's on its side. That can't be dismissed. Each move or change of pond tries again, and a save that succeeds includes the missed moves and ends the warning. But if another tab has saved meanwhile, this one won't save over that. It goes on warning until it's reloaded, which loses the missed moves.
@@ -98,6 +99,7 @@ The proofs about drawing and about the controls assume that Stet's experimental 
 - **Undo** is compared with a plain model, over shuffled sessions on two ponds that another tab is changing.
 - **Failed saves** are met in shuffled sessions, with reloads, another tab, and storage that fills and frees. Whenever what's stored differs from a plain model, the page has to be warning.
 - **Damaged saves** are generated, and each sheet that's left whole has to read back. The warning is checked on opening, after another tab's save, and in a tab that missed one.
+- **A reset of the browser's graphics** is made by test/graphics_reset.py, which restarts Chromium's GPU process. Every canvas has to come back as it was, with no move or resize.
 - **Other keyboard layouts** are played on the built page by test/layouts.py, since a page test can't give a key's position. The key that types two letters is sent as a scripted event, since Chromium can't be made to press it.
 - **The page** is played by mouse, touch and keys, with undo, links, two tabs, a tab that missed a save, full or damaged storage, and a phone's screen.
 

@@ -42,9 +42,11 @@ pub view Board() {
   </div>
 }
 
-// The backdrop has a canvas of its own, so that it's only painted when its size changes.
+// The backdrop has a canvas of its own, so that it's only painted when its size changes, or when
+// the browser has wiped it by resetting its graphics.
 fn keep_backdrop(canvas: HTMLCanvasElement) {
   pen = canvas.get_context("2d") else return
+  canvas.on_contextrestored(_ => picture.draw_backdrop(pen, fit(canvas)))
   loop {
     picture.draw_backdrop(pen, fit(canvas))
     await Window.wait_for(["resize"])
