@@ -10,10 +10,6 @@ It's written in Stet, whose pages are experimental. It has only been tried in Ch
     stet test --scripts # also runs the scripts in test/, which need Python 3.10
     stet release        # writes the site to site/dist
 
-## Open question
-
-**Is it right that Rule out leaves some twins?** It was asked to rub out every twin, but a twin can be a real duck. In a fresh Pond 10, E2 north fails only because it takes the cell that D1's duck needs, and its twin, E4 south, is in the flock. So a twin stays unless the trial rules it out too, as [Trials](#trials) says. In a sample of 370 ponds, about one twin in a hundred stayed, and most of those weren't real. Sparing just the real ones would mean looking at the hidden flock, and would give them away.
-
 ## Playing
 
 - **Tap one of a cell's four arrows** to place a duck facing that way, or drag the way that it should face. Tap a duck to lift it.
@@ -36,12 +32,14 @@ The brief left these open. Ducks face north, east, south or west, and sit on ope
 
 - **Previous pond and Next pond stay where they are** on the screen as pages turn, at any width and however the page is scrolled. So they head the panel, and a scrolled page may end in some blank space.
 - **Start over** doesn't ask first. It can be undone, but not after a reload.
+- **Undo** goes back 1,000 moves on each pond.
 - **A "what if" reason** names just what leaves its clue short. That's each pad that the supposed duck would fill and that shuts out a gold arrow in some other cell, and the duck's own cell if another gold arrow is in it.
-- **A letter key** goes by the Latin letter that it types, with or without Ctrl. One that types any other letter, or a combining mark as in Thai, acts as the key in its position on a US keyboard. A key that types punctuation does nothing, and that includes W's on a Hebrew layout. Nor does one that types two letters, as B's does on some Arabic layouts, so there a trial is taken back by its button.
+- **A letter key** goes by the Latin letter that it types, with or without Ctrl. One that types any other letter, or a combining mark as in Thai, acts as the key in its position on a US keyboard. A key that types punctuation does nothing, and that includes W's on a Hebrew layout, but with Ctrl, a dead key or a sign such as « in Z's position is Undo. A key that types two letters does nothing, as B's does on some Arabic layouts, so there a trial is taken back by its button.
 - **"Put back"** restores all four arrows in its cell, since restoring one would give the heading away.
 - **Every picture comes back by itself** after the browser resets its graphics.
 - **Ponds may repeat,** as Puddle 47 does Puddle 44. Every address keeps its pond.
 - **A sheet that can't be read** costs only its own pond's notes and solved mark. If two sheets have one name, the first that can be read is kept. A journal that can't be read at all, such as one that isn't JSON, is set aside as `journal.unread`. Either way the page says so, until the next move or change of pond, though a reload may end that sooner. A damaged list of recent ponds is forgotten without a warning, since it costs no work.
+- **Damage that leaves a sheet readable,** such as a misspelled name for its ducks, may lose notes without a warning.
 - **While the latest save has failed,** the page says so, under the pager or in the margin of a phone that's on its side. That can't be dismissed. Each move or change of pond tries again, and a save that succeeds includes the missed moves and ends the warning. But if another tab has saved meanwhile, this one won't save over that. It goes on warning until it's reloaded, which loses the missed moves.
 - **Saving has two limits.** A killed browser may lose its last minute of moves, and two tabs that save at the same instant may lose one.
 
@@ -54,8 +52,8 @@ The brief left these open. Ducks face north, east, south or west, and sit on ope
 - **Rule out has to be earned.** The page starts from the earlier notes and the supposed duck, and adds the trial's other ducks as each becomes forced, in any order. It ignores unforced ducks and what the trial rubbed out, adds no ducks of its own, and never looks at the hidden flock. At the first dead end it names the forced ducks and one failing clue, whose counts leave out any other trial ducks. It marks that pad, or the count of ducks.
 - **Rule out trusts the earlier notes,** so after a mistake it can take a real duck's arrow. If they have any duck, or lack any arrow, then each message that says the duck can be ruled out adds "but only if the earlier notes are right". The words are the same whether they're right or wrong.
 - **Twins** are arrows whose wakes reach exactly the same pads, and an arrow that reaches no pad has none. Rule out goes by the earlier notes. So a twin counts even if the trial rubbed it out or put a duck on it, but not if it was rubbed out earlier or lies under an earlier duck. A hint's "what if" still rubs out one arrow.
-- **A twin goes only if the trial rules it out too.** The page supposes the twin instead, and follows the same ducks by the same rule. That always reaches a dead end, unless the trial's came from the supposed duck taking up its cell. While Rule out is allowed, the message says how many twins will go, if any will, even after a refusal.
-- **A trial is saved with its pond,** beside the earlier notes. So a tab that still runs a page from before trials shows the earlier notes, and its next save takes every trial back. A saved trial that doesn't build on its earlier notes is dropped without a warning, as a saved duck on a pad is. A tab that missed a save only ends the trial that it was showing.
+- **A twin goes only if the trial rules it out too.** The page supposes the twin instead, and follows the same ducks by the same rule. That always reaches a dead end, unless the trial's came from the supposed duck taking up its cell. Then the twin stays, since it could be a real duck: in a fresh Pond 10, E2 north fails, and its twin, E4 south, is in the flock. While Rule out is allowed, the message counts just the twins that will go, if any will, even after a refusal.
+- **A trial is saved with its pond,** beside the earlier notes. So a tab that still runs a page from before trials shows the earlier notes. It won't save over a trial, and says that it couldn't save. A saved trial that doesn't build on its earlier notes is dropped without a warning, as a saved duck on a pad is. A tab that missed a save only ends the trial that it was showing.
 
 ## What's proved
 
