@@ -180,8 +180,10 @@ main > header p { color: var(--soft-ink) }
 .lost-work { font-weight: 700; color: #9c2f12 }
 
 .failed-save {
-  padding: 0.5rem 0.75rem;
+  padding: 0.375rem 0.25rem;
   border-radius: 0.5rem;
+  font-size: 0.8125rem;
+  line-height: 1.2;
   font-weight: 700;
   text-align: center;
   color: white;
@@ -285,7 +287,7 @@ dialog.help { width: 42rem; max-width: calc(100vw - 2rem); color: var(--ink); ba
   /* These are packed tightly, so that the tools and the message fit on one screen with the pond. */
   .panel { gap: 0.375rem; padding: 0.75rem }
   .pager { margin-bottom: -0.375rem; padding: 0; border: 0 }
-  .failed-save { padding: 0.125rem 0.25rem; font-size: 0.8125rem; line-height: 1.2 }
+  .failed-save { padding-block: 0.125rem }
   .message { min-height: 6.5rem; font-size: 0.9375rem; line-height: 1.35 }
   .message.trying { gap: 0.125rem; padding: 0.375rem 0.75rem; font-size: 0.875rem; line-height: 1.3 }
 
@@ -297,6 +299,8 @@ dialog.help { width: 42rem; max-width: calc(100vw - 2rem); color: var(--ink); ba
     font-size: 0.8125rem;
     line-height: 1.15;
   }
+
+  .crowded .lost-work { font-size: 0.75rem }
 }
 
 /* On a phone that's on its side, the pond fills the screen's height and the panel is out of sight. */

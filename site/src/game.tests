@@ -251,9 +251,7 @@ test "whenever a reload would lose a move, the page is saying so" {
 test "the warning of a failed save shows beside the pond, and covers and shifts none of it" {
   set_time_limit(120s)
   (width, height) = each((320, 568), (390, 800), (600, 900), (740, 360), (800, 600), (1280, 720))
-  player = Player()
-  player.tab.set_frame_rate(1)
-  player.tab.resize(width, height)
+  player = Player.on_touch_screen(width, height)
   still_parts = css("#pond, .pager button")
   places = player.tab.bounding_boxes(still_parts)
   player.tab.set_storage_full(true)

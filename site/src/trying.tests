@@ -445,16 +445,19 @@ test "on a phone, the longest messages still fit with the proviso, and beside bo
   var work = Work(Notes(pond))
   work.play(pond, :tidy(pond.pads.first_where(pad => pad.number == 0) else panic("there's no 0")))
   play_long_trial(edit work, pond)
-  player = opening_on(PondName { level: :marsh, number: 56 }, pond, work)
-  player.tab.resize(390, 800)
-
+  var journal = Journal()
+  journal.write(PondName { level: :marsh, number: 56 }, pond, work)
   (is_damaged, is_full) = (each(false, true), each(false, true))
-  saved = player.tab.stored(:local, "journal") else panic("nothing is saved")
   damage = if is_damaged { `"lake-1":7,` } else { "" }
 
-  // The journal's latest pond is now another, so opening this one has to be saved.
-  changed = saved.replace(`"sheets":{`, `"sheets":{` + damage).replace(`["marsh-56"]`, `["lake-1"]`)
-  player.tab.store(:local, "journal", changed)
+  // A touch screen has taller buttons. Opening the pond is a change to save.
+  player = Player { ..Player.on_touch_screen(390, 800), size: pond.size }
+  player.tab.visit("/#marsh-56")
+  player.tab.store(
+    :local,
+    "journal",
+    json.encode(journal).replace(`"sheets":{`, `"sheets":{` + damage),
+  )
   player.tab.set_storage_full(is_full)
   player.tab.reload()
   expect player.message().contains("That forces the ducks")
