@@ -41,6 +41,7 @@ The brief left these open. Ducks face north, east, south or west, and sit on ope
 - **A sheet that can't be read** costs only its own pond's notes and solved mark. If two sheets have one name, the first that can be read is kept. A journal that can't be read at all, such as one that isn't JSON, is set aside as `journal.unread`. Either way the page says so, until the next move or change of pond, though a reload may end that sooner. A damaged list of recent ponds is forgotten without a warning, since it costs no work.
 - **Damage that leaves a sheet readable,** such as a misspelled name for its ducks, may lose notes without a warning.
 - **While the latest save has failed,** the page says so, under the pager or in the margin of a phone that's on its side. That can't be dismissed. Each move or change of pond tries again, and a save that succeeds includes the missed moves and ends the warning. But if another tab has saved meanwhile, this one won't save over that. It goes on warning until it's reloaded, which loses the missed moves.
+- **In a narrow, nearly square window,** such as 700 by 700, the warning of a failed save takes a scroll to see.
 - **Saving has two limits.** A killed browser may lose its last minute of moves, and two tabs that save at the same instant may lose one.
 
 ## Trials
