@@ -1,11 +1,3 @@
-// The page opens on Puddle 1, whose ducks are at B2 facing north, D3 east and B4 west.
-//
-//       A B C D E
-//     1 0 1 0 . .
-//     2 . . . # #
-//     3 1 0 2 . .
-//     4 . . 1 1 0
-//     5 0 1 1 . 1
 import random
 import test_tabs { TestColor, css, wait }
 import ./grid { Heading }

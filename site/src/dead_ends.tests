@@ -1,9 +1,7 @@
 import random
 import ./generator { Level }
 import ./model
-import ./sketches { cell_at, duck_at, sketch }
-
-const puddle = sketch(3, ["010..", "...##", "102..", "..110", "011.1"])
+import ./sketches { cell_at, duck_at, puddle, sketch }
 
 fn with_ducks(pond: Pond, ducks: [Duck]) -> Notes {
   var notes = Notes(pond)

@@ -1,10 +1,10 @@
 // What becomes of a player's notes as they move between ponds and tabs.
-import json
 import random
 import test_tabs { css, wait }
 import ./grid { Heading }
 import ./playing { Player, press_all, settle, unsaved_warning }
-import ./sketches { cell_at, duck_at, names, sketch }
+import ./saves { play_elsewhere, saved_marks, saved_work }
+import ./sketches { cell_at, duck_at, names }
 
 with test_tabs
 
@@ -27,11 +27,6 @@ test "starting over can still be undone after another tab opens" {
   expect player.tally() == "1 of 3 ducks"
 }
 
-const puddles = [
-  sketch(3, ["010..", "...##", "102..", "..110", "011.1"]),
-  sketch(3, [".1.0.", "#0.0.", "1..#1", "1....", "1.0.1"]),
-]
-
 // Marks are rubbed-out arrows. This tab makes its own at C2, which is open in both puddles.
 type Marks = List<Text>
 
@@ -53,25 +48,6 @@ fn toggled(marks: Marks, mark: Str) -> Marks {
 fn ModelPond.step_to(edit self, take marks: Marks) {
   @earlier.push(replace(edit @marks, marks))
   @later = []
-}
-
-fn saved_journal(player: Player) -> Journal {
-  json.decode<Journal>(player.tab.stored(:local, "journal") else panic("nothing is saved"))
-}
-
-fn saved_marks(player: Player, which: PondName) -> Marks {
-  clues = puddles[which.number - 1]
-  arrows = saved_journal(player).work_on(which, clues).notes.arrows
-  names(clues.possible_ducks().filter(arrow => not arrows.has(arrow)))
-}
-
-// Saves a move as another tab would. A tab that the browser has frozen doesn't hear of it.
-fn play_elsewhere(player: Player, which: PondName, move: Move, is_heard: Bool = true) {
-  clues = puddles[which.number - 1]
-  var stored = saved_journal(player), changed = stored.work_on(which, clues)
-  changed.play(clues, move)
-  stored.write(which, clues, changed)
-  player.tab.store(:local, "journal", json.encode(stored), is_heard: is_heard)
 }
 
 type Deed = mark | start_over | undo | redo | change_pond | mark_elsewhere
@@ -127,8 +103,7 @@ test "a tab that missed a save keeps the other tab's duck, and adds its own" {
   player = Player()
   play_elsewhere(player, PondName {}, :place(duck_at("D3", :east)), is_heard: false)
   player.tap("B2", :north)
-  expect names(saved_journal(player).work_on(PondName {}, puddles[0]).notes.ducks)
-    == ["B2 north", "D3 east"]
+  expect names(saved_work(player, PondName {}).notes.ducks) == ["B2 north", "D3 east"]
 }
 
 test "no key in a tab that missed a save costs the other tab its duck" {
@@ -142,7 +117,7 @@ test "no key in a tab that missed a save costs the other tab its duck" {
   right_duck = duck_at("B2", :north)
   play_elsewhere(player, PondName {}, :place(right_duck), is_heard: false)
   player.tab.press(each("d", "h", "ctrl+z", "ctrl+shift+z"))
-  expect saved_journal(player).work_on(PondName {}, puddles[0]).notes.ducks.has(right_duck)
+  expect saved_work(player, PondName {}).notes.ducks.has(right_duck)
 }
 
 test "a failed save is reported until one succeeds, which saves the missed moves too" {
@@ -332,7 +307,7 @@ test "the page warns just when it drops saved work, however it meets the damage"
 
   player.tap("B4", :west)
   expect not is_warned(player)
-  ducks = saved_journal(player).work_on(PondName {}, puddles[0]).notes.ducks
+  ducks = saved_work(player, PondName {}).notes.ducks
   expect ducks.has(duck_at("D3", :east)) == text.contains("D3e")
 }
 
@@ -366,7 +341,7 @@ test "a trial survives a change of pond and a reload, and Rule out does what the
   marsh = generator.generate(:marsh, 2)
   var hinted = Notes(marsh.pond)
   for _ in 0..39 / 3 { hints.choose(marsh, hinted)?.follow(edit hinted) }
-  left = saved_journal(player).work_on(PondName { level: :marsh, number: 2 }, marsh.pond)
+  left = saved_work(player, PondName { level: :marsh, number: 2 })
   expect names(left.notes.ducks) == names(hinted.ducks) and left.trial is none
   expect names(left.notes.arrows) == names(hinted.arrows)
 }

@@ -1,4 +1,4 @@
-import ./sketches { duck_at, names, sketch }
+import ./sketches { duck_at, names, puddle, sketch }
 
 const small = sketch(1, ["...", "1.0", ".#."])
 
@@ -98,8 +98,6 @@ test "a journal is only given up when its sheets can't be told apart" {
   expect Journal.read(each("", "7", "[]", `{"sheets": [`, `{"sheets":[]}`)) is none
   expect Journal.read(each(`{"recent":7}`, `{"sheets":null,"recent":[7]}`)) == Journal()
 }
-
-const puddle = sketch(3, ["010..", "...##", "102..", "..110", "011.1"])
 
 // Players' browsers hold text like this too.
 test "a trial is saved beside the earlier notes, and reads back" {

@@ -1,4 +1,4 @@
-import ./sketches { duck_at, names, sketch }
+import ./sketches { duck_at, marks, names, sketch }
 
 const small = sketch(1, ["...", "1.0", ".#."])
 
@@ -21,8 +21,7 @@ test "only a full pad rubs out the arrows that reach it" {
   var notes = Notes(small)
   expect play(small, edit notes, :tidy(small.pads[0])) fails Refusal.still_waiting(_)
   play(small, edit notes, :tidy(small.pads[1]))
-  gone = small.possible_ducks().filter(arrow => not notes.arrows.has(arrow))
-  expect names(gone) == ["B1 north", "B1 west"]
+  expect marks(small, notes) == ["B1 north", "B1 west"]
 }
 
 test "the arrows under a duck can't be rubbed out" {

@@ -1,12 +1,12 @@
 // Turning pages by pressing one spot on the screen, as someone does who doesn't look again.
-import json
 import test_tabs { BoundingBox, css, role, wait }
 import ./generator
-import ./journal { Journal, PondName }
+import ./journal { PondName }
 import ./needs
 import ./notes { Notes }
 import ./playing { Player }
 import ./puzzle { Puzzle }
+import ./saves { journal_of, saved_marks }
 import ./trials { Work }
 
 with test_tabs
@@ -45,7 +45,7 @@ test "two taps on Next pond's spot pass a half-done pond, and leave its notes" {
   press_spot(player, "Next pond", 2, :slowly_by_finger)
   expect player.tab.address() == "/#puddle-3"
   player.tab.reload()
-  expect player.saved_notes(PondName { number: 2 }) == "duck C2 east, B4 north, D4 north"
+  expect saved_marks(player, PondName { number: 2 }) == ["duck C2 east", "B4 north", "D4 north"]
 }
 
 test "two taps on Previous pond's spot undo nothing" {
@@ -60,7 +60,7 @@ test "two taps on Previous pond's spot undo nothing" {
 
   press_spot(player, "Previous pond", 2, :slowly_by_finger)
   expect player.tab.address() == "/#puddle-1" and player.tally() == "1 of 3 ducks"
-  expect player.saved_notes(PondName {}) == "duck D3 east"
+  expect saved_marks(player, PondName {}) == ["duck D3 east"]
 }
 
 test "three presses on Next pond's spot pass a trial, and leave it going" {
@@ -113,17 +113,12 @@ fn work_at(progress: Progress, puzzle: Puzzle) -> Work {
 // The numbers gain a digit on the way, so the pond's title grows too.
 const first_number = 99_997
 
-// Has a run of puddles with one at each stage of progress, and opens on the first.
-fn journal_of_every_stage() -> Text {
-  var journal = Journal()
-  for at, progress in Progress.all {
-    name = PondName { number: first_number + at }
-    puzzle = generator.generate(name.level, name.number)
-    journal.write(name, puzzle.pond, work_at(progress, puzzle))
-  }
-
-  journal.visit(PondName { number: first_number })
-  json.encode(journal)
+// A run of puddles, with one at each stage of progress.
+fn every_stage() -> List<(PondName, Work)> {
+  Progress.all.map(progress => {
+    name = PondName { number: first_number + Int(progress) }
+    (name, work_at(progress, generator.generate(name.level, name.number)))
+  })
 }
 
 fn pager_spots(player: Player) -> List<BoundingBox> {
@@ -145,7 +140,7 @@ test "paging moves neither button and changes no notes, on any screen, however i
     (1920, 1080),
   )
 
-  journal = journal_of_every_stage()
+  journal = journal_of(every_stage())
   player = Player.with_journal(journal)
   player.tab.set_frame_rate(1)
   player.tab.resize(width, height)

@@ -1,10 +1,7 @@
 // Helpers for page tests, which point at the canvas and read it as a person would.
-import json
 import test_tabs { BrowserTab, TestColor, css, open_blank_tab, open_tab, wait }
-import ./generator
 import ./grid { Heading }
-import ./journal { Journal, PondName }
-import ./sketches { cell_at, names }
+import ./sketches { cell_at }
 
 // A tab, and how many cells wide its pond is.
 pub data Player { tab: BrowserTab, size: Int = 5 }
@@ -18,13 +15,13 @@ pub fn Player.new(address: Str = "/", size: Int = 5) -> Player {
 }
 
 // Opens the page in a browser that already has this text for its journal.
-pub fn Player.with_journal(text: Str) -> Player {
+pub fn Player.with_journal(text: Str, size: Int = 5) -> Player {
   tab = open_blank_tab()
   tab.store(:local, "journal", text)
   tab.set_frame_rate(10)
   tab.resize(1000, 600)
   tab.visit("/")
-  Player { tab }
+  Player { tab, size }
 }
 
 // Nothing sways, pulses or has to be waited for, and the pond is large enough to read finely.
@@ -115,15 +112,6 @@ pub fn Player.bill(self, name: Str) -> Heading? {
 
 pub fn Player.tally(self) -> Text { @tab.texts(css(".tally p")).join("") }
 pub fn Player.message(self) -> Text { @tab.texts(css(".message :is(h2, p)")).join(" ") }
-
-// The ducks and rubbed-out arrows that are saved for a pond.
-pub fn Player.saved_notes(self, name: PondName) -> Text {
-  pond = generator.generate(name.level, name.number).pond
-  journal = json.decode<Journal>(@tab.stored(:local, "journal") else panic("nothing is saved"))
-  notes = journal.work_on(name, pond).notes
-  lost = pond.possible_ducks().filter(arrow => not notes.arrows.has(arrow))
-  (names(notes.ducks).map(duck => "duck {duck}") + names(lost)).join(", ")
-}
 
 pub const unsaved_warning = "Your changes couldn't be saved on this device."
 

@@ -1,6 +1,6 @@
 import random
 import ./model
-import ./sketches { cell_at, duck_at, names, sketch }
+import ./sketches { cell_at, duck_at, names, puddle, sketch }
 
 fn wake(pond: Pond, duck: Duck) -> Text {
   pond.cells().filter(cell => pond.wake_reaches(duck, cell)).map(cell => cell.name()).join(" ")
@@ -44,11 +44,10 @@ fn twins_of(pond: Pond, arrow: Duck) -> List<Text> {
 }
 
 test "twins reach exactly the same pads, and an arrow that reaches none has no twins" {
-  pond = sketch(3, ["010..", "...##", "102..", "..110", "011.1"])
-  expect twins_of(pond, duck_at("C2", :south)) == ["A2 south", "D3 south"]
-  expect twins_of(pond, duck_at("E3", :north)) == ["E3 east"]
-  expect twins_of(pond, duck_at("D3", :east)).is_empty()
-  expect twins_of(pond, duck_at("D1", :south)).is_empty()
+  expect twins_of(puddle, duck_at("C2", :south)) == ["A2 south", "D3 south"]
+  expect twins_of(puddle, duck_at("E3", :north)) == ["E3 east"]
+  expect twins_of(puddle, duck_at("D3", :east)).is_empty()
+  expect twins_of(puddle, duck_at("D1", :south)).is_empty()
 }
 
 test "every wake on any pond crosses the cells that walking its arms does" (seed: u32) {

@@ -1,5 +1,6 @@
 // Short ways for tests to write ponds, cells and ducks.
 import ./grid { Cell, Duck, Heading }
+import ./notes { Notes }
 import ./pond { Pad, Pond }
 
 // Reads rows such as "1.#", where a digit is a pad, "#" is reeds and "." is open water.
@@ -15,6 +16,16 @@ pub fn sketch(duck_count: Size, rows: [Str]) -> Pond {
 
   drawn
 }
+
+// Puddle 1, which the page opens on. Its ducks are at B2 facing north, D3 east and B4 west.
+//
+//       A B C D E
+//     1 0 1 0 . .
+//     2 . . . # #
+//     3 1 0 2 . .
+//     4 . . 1 1 0
+//     5 0 1 1 . 1
+pub const puddle = sketch(3, ["010..", "...##", "102..", "..110", "011.1"])
 
 // The rows that `sketch` would read as this pond, with a space between them.
 pub fn rows_of(pond: Pond) -> Text {
@@ -33,4 +44,11 @@ pub fn duck_at(name: Str, heading: Heading) -> Duck { Duck { cell: cell_at(name)
 
 pub fn names(ducks: [Duck]) -> List<Text> {
   ducks.map(duck => "{duck.cell.name()} {duck.heading.name}").sorted()
+}
+
+// All that has been done to a fresh pond: its ducks, as in "duck B2 north", and then the arrows
+// that are rubbed out, as in "E1 south".
+pub fn marks(pond: Pond, notes: Notes) -> List<Text> {
+  rubbed_out = pond.possible_ducks().filter(arrow => not notes.arrows.has(arrow))
+  names(notes.ducks).map(duck => "duck {duck}") + names(rubbed_out)
 }

@@ -1,13 +1,10 @@
-// Puddle 1's ducks are at B2 facing north, D3 east and B4 west.
 import random
 import ./generator { Level }
 import ./hints
 import ./model
 import ./needs
 import ./puzzle { Puzzle }
-import ./sketches { cell_at, duck_at, names, sketch }
-
-const puddle = sketch(3, ["010..", "...##", "102..", "..110", "011.1"])
+import ./sketches { cell_at, duck_at, marks, names, puddle }
 
 fn after(played: [Move]) -> Work {
   var work = Work(Notes(puddle))
@@ -18,10 +15,6 @@ fn after(played: [Move]) -> Work {
 fn refusal_of(edit work: Work, move: Move) -> Refusal? {
   work.play(puddle, move) catch reason { return reason }
   none
-}
-
-fn lost_arrows(work: Work, pond: Pond) -> List<Text> {
-  names(pond.possible_ducks().filter(arrow => not work.notes.arrows.has(arrow)))
 }
 
 const groundwork: List<Move> = [:place(duck_at("B2", :north)), :toggle_arrow(duck_at("E1", :south))]
@@ -109,7 +102,7 @@ test "ruling out an arrow that had already gone doesn't put it back" {
   supposed = duck_at("C2", :south)
   var work = after([Move.toggle_arrow(supposed), Move.suppose(supposed)])
   work.end_trial(puddle, :rule_out)
-  expect lost_arrows(work, puddle) == ["A2 south", "C2 south", "D3 south"]
+  expect marks(puddle, work.notes) == ["A2 south", "C2 south", "D3 south"]
 }
 
 test "a twin goes even if the trial rubbed it out, or put a duck on it" {
@@ -123,7 +116,7 @@ test "a twin goes even if the trial rubbed it out, or put a duck on it" {
   expect work.refutation(puddle)?.twins.size == 2
   work.end_trial(puddle, :rule_out)
   expect work.notes.ducks.is_empty()
-  expect lost_arrows(work, puddle) == ["A2 south", "C2 south", "D3 south"]
+  expect marks(puddle, work.notes) == ["A2 south", "C2 south", "D3 south"]
 }
 
 // Each supposed duck fails just because it's in the cell of a real one, which faces another way.
@@ -138,7 +131,7 @@ test "a twin that's a real duck stays" {
   var work = Work(Notes(puzzle.pond))
   work.play(puzzle.pond, :suppose(supposed))
   work.end_trial(puzzle.pond, :rule_out)
-  expect lost_arrows(work, puzzle.pond) == names([supposed])
+  expect marks(puzzle.pond, work.notes) == names([supposed])
 }
 
 // If only the real ones stayed, staying would give them away.
@@ -150,7 +143,7 @@ test "twins that the trial says nothing against stay, though they aren't real" {
   expect twins.size == 3 and not twins.any(twin => lake.flock.has(twin))
   work.play(lake.pond, :suppose(supposed))
   work.end_trial(lake.pond, :rule_out)
-  expect lost_arrows(work, lake.pond) == ["F3 south"]
+  expect marks(lake.pond, work.notes) == ["F3 south"]
 }
 
 // Whether some order of the `others` comes to a dead end, with each forced when it's added.

@@ -1,21 +1,13 @@
-// Trials, as they're played on the page. Puddle 1's ducks are at B2 facing north, D3 east and B4
-// west.
-//
-//       A B C D E
-//     1 0 1 0 . .
-//     2 . . . # #
-//     3 1 0 2 . .
-//     4 . . 1 1 0
-//     5 0 1 1 . 1
-import json
+// Trials, as they're played on the page.
 import test_tabs { css }
 import ./deduction { supposing }
 import ./generator
-import ./journal { Journal, PondName }
+import ./journal { PondName }
 import ./needs
 import ./notes { Notes }
 import ./playing { Player, press_all, settle, spoken }
 import ./pond { Pond }
+import ./saves { journal_of, saved_marks }
 import ./sketches { duck_at }
 import ./trials { Work }
 
@@ -150,12 +142,13 @@ test "Keep leaves the twins, and R takes them all as one move" {
   expect reported.starts_with("Supposing F2 north: dead end at F6.")
   expect reported.ends_with("along with 5 twins.")
   player.tab.click("Keep")
-  expect player.saved_notes(name) == "duck F2 north" and not player.is_in_trial()
+  expect saved_marks(player, name) == ["duck F2 north"] and not player.is_in_trial()
 
   player.tab.click("Undo")
   in_trial = player.tab.stored(:local, "journal")
   player.tab.press("r")
-  expect player.saved_notes(name) == "B6 west, C5 south, C5 west, E3 north, F2 east, F2 north"
+  expect saved_marks(player, name)
+    == ["B6 west", "C5 south", "C5 west", "E3 north", "F2 east", "F2 north"]
   player.tab.click("Undo")
   expect player.tab.stored(:local, "journal") == in_trial and player.message() == reported
 }
@@ -175,8 +168,8 @@ test "twins are counted once a forced duck earns Rule out, and after a reload" {
   player.tab.reload()
   expect player.message() == reported
   player.tab.click("Rule out")
-  expect player.saved_notes(PondName { level: :marsh, number: 2 })
-    == "A9 south, A9 west, F4 north, G3 north"
+  expect saved_marks(player, PondName { level: :marsh, number: 2 })
+    == ["A9 south", "A9 west", "F4 north", "G3 north"]
 }
 
 test "a twin that stays isn't counted" {
@@ -185,7 +178,7 @@ test "a twin that stays isn't counted" {
   player.suppose("E2", :north)
   expect player.message().ends_with("The supposed duck can be ruled out.")
   player.tab.click("Rule out")
-  expect player.saved_notes(PondName { level: :pond, number: 10 }) == "E2 north"
+  expect saved_marks(player, PondName { level: :pond, number: 10 }) == ["E2 north"]
 }
 
 test "neither unforced ducks nor rubbed-out arrows earn Rule out" {
@@ -308,13 +301,6 @@ test "the keys that end a trial do nothing outside one" {
   expect player.tab.screen() == before
 }
 
-fn opening_on(name: PondName, pond: Pond, work: Work) -> Player {
-  var journal = Journal()
-  journal.visit(name)
-  journal.write(name, pond, work)
-  Player { ..Player.with_journal(json.encode(journal)), size: pond.size }
-}
-
 // Six arrows are left to fit beside the supposed duck. They could supply every pad, but not seven
 // ducks.
 test "when the number of ducks is the clue that fails, it's named and marked" {
@@ -328,7 +314,10 @@ test "when the number of ducks is the clue that fails, it's named and marked" {
   var notes = Notes(pond)
   fitting = needs.candidates(pond, supposing(notes, duck_at("G5", :east)))
   notes.rub_out(fitting.filter(arrow => not six.has(arrow)))
-  player = opening_on(PondName { level: :marsh, number: 38 }, pond, Work(notes))
+  player = Player.with_journal(
+    journal_of([(PondName { level: :marsh, number: 38 }, Work(notes))]),
+    size: 9,
+  )
   player.suppose("G5", :east)
   expect player.message()
     == "Supposing G5 east: dead end at the number of ducks. Then the flock is 7 short, and only 6 arrows fit. The supposed duck can be ruled out{proviso}"
@@ -384,7 +373,8 @@ test "on a phone, the pond, the three buttons and the longest messages show toge
   work.play(pond, :suppose(duck_at("F2", :east)))
   for cell in ["B6", "B8", "C2", "D3", "D7", "E1"] { work.play(pond, :place(duck_at(cell, :west))) }
   work.play(pond, :place(duck_at("F8", :east)))
-  player = opening_on(PondName { level: :marsh, number: 23 }, pond, work)
+  player =
+    Player.with_journal(journal_of([(PondName { level: :marsh, number: 23 }, work)]), size: 9)
   player.tab.resize(390, 800)
   expect player.message().contains(
     "That forces the ducks at E1, C2, D3, B6, D7, B8 and F8. Then H1 needs 1 arm with 0 ducks left."
@@ -422,7 +412,8 @@ test "on a phone, the longest messages still fit with twins in them" {
   pond = generator.generate(:marsh, 56).pond
   var work = Work(Notes(pond))
   play_long_trial(edit work, pond)
-  player = opening_on(PondName { level: :marsh, number: 56 }, pond, work)
+  player =
+    Player.with_journal(journal_of([(PondName { level: :marsh, number: 56 }, work)]), size: 9)
   player.tab.resize(390, 800)
   expect player.message().contains("That forces the ducks") and player.message().ends_with("twins.")
   expect_to_fit_a_phone(player)
@@ -445,19 +436,14 @@ test "on a phone, the longest messages still fit with the proviso, and beside bo
   var work = Work(Notes(pond))
   work.play(pond, :tidy(pond.pads.first_where(pad => pad.number == 0) else panic("there's no 0")))
   play_long_trial(edit work, pond)
-  var journal = Journal()
-  journal.write(PondName { level: :marsh, number: 56 }, pond, work)
+  journal = journal_of([(PondName { level: :marsh, number: 56 }, work)], latest: PondName {})
   (is_damaged, is_full) = (each(false, true), each(false, true))
   damage = if is_damaged { `"lake-1":7,` } else { "" }
 
   // A touch screen has taller buttons. Opening the pond is a change to save.
   player = Player { ..Player.on_touch_screen(390, 800), size: pond.size }
   player.tab.visit("/#marsh-56")
-  player.tab.store(
-    :local,
-    "journal",
-    json.encode(journal).replace(`"sheets":{`, `"sheets":{` + damage),
-  )
+  player.tab.store(:local, "journal", journal.replace(`"sheets":{`, `"sheets":{` + damage))
   player.tab.set_storage_full(is_full)
   player.tab.reload()
   expect player.message().contains("That forces the ducks")
