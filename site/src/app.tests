@@ -490,18 +490,11 @@ test "a what-if leaves out the filled pads that shut out no gold arrow" {
     == "Suppose a duck at E2 faced north. It would fill F3. Then too few gold arrows would still fit to supply C6. Crossed arrows would hit a full pad."
 }
 
-// A 0 is hollow, a 1 has a stem, and a 2 is open on its upper left.
-fn digit_on(player: Player, cell: Str) -> Int {
-  leaf = player.color(cell, 0.27, 0.05)
-  if player.color(cell, 0.0, 0.0) == leaf { return 0 }
-  if player.color(cell, 0.0, -0.07) == leaf { 2 } else { 1 }
-}
-
 test "a pad shows its own number, however many arms have reached it" {
   player = Player()
   player.tap("B2", :north)
   settle()
-  expect ["A1", "B1", "C3", "D4"].map(cell => digit_on(player, cell)) == [0, 1, 2, 1]
+  expect ["A1", "B1", "C3", "D4"].map(cell => player.digit(cell)) == [0, 1, 2, 1]
 }
 
 test "pointing at an arrow previews its wake, and places nothing" {

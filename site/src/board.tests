@@ -4,8 +4,8 @@ import test_tabs { TestColor, css, wait }
 import ./generator { Level }
 import ./layout { Point, center }
 import ./model
-import ./playing { Player, is_coral, is_gold, redraw, settle }
-import ./reading { Reader }
+import ./playing { Player, redraw, settle }
+import ./reading { Reader, is_coral, is_gold }
 import ./sketches { cell_at, duck_at, rows_of }
 import ./swim { Ripple, Swim, ripple_half_arc }
 
@@ -28,7 +28,7 @@ test "a placed duck's arms are drawn up to the reeds or the bank, and no further
   player.tap("B5", :west)
   player.tap("D6", :east)
   settle()
-  expect Reader(player).wakes() == [`.n.../`, `/.../.`, `\..X./`, `.\/.s.`, `.w\...`, `..\e..`]
+  expect player.reader().wakes() == [`.n.../`, `/.../.`, `\..X./`, `.\/.s.`, `.w\...`, `..\e..`]
 }
 
 test "a preview's dotted arms stop at reeds, with any tool" {
@@ -37,11 +37,11 @@ test "a preview's dotted arms stop at reeds, with any tool" {
   player.tab.click(each("Duck", "Pencil", "What if"))
   player.point("E4", :south)
   redraw()
-  expect Reader(player).dotted_wakes(color => color.a > 55)
+  expect player.reader().dotted_wakes(color => color.a > 55)
     == [`......`, `......`, `...\./`, `....s.`, `......`, `......`]
   player.point("B1", :north)
   redraw()
-  expect Reader(player).dotted_wakes(color => color.a > 55)
+  expect player.reader().dotted_wakes(color => color.a > 55)
     == [`.n....`, `/.....`, `......`, `......`, `......`, `......`]
 }
 
@@ -53,7 +53,7 @@ test "a hint's dotted arms stop at reeds" {
   player.tab.click("Hint")
   player.tab.click("Why?")
   redraw()
-  expect Reader(player).dotted_wakes(is_gold) == [`.....`, `.....`, `../..`, `.w...`, `..\..`]
+  expect player.reader().dotted_wakes(is_gold) == [`.....`, `.....`, `../..`, `.w...`, `..\..`]
 }
 
 // Between them, these have every number from 0 to 5.
@@ -63,8 +63,8 @@ test "each level's clues are drawn as the generator made them" {
   pond = generator.generate(level, number).pond
   player = Player.without_motion("/#{level.name}-{number}", pond.size)
   redraw()
-  expect Reader(player).clues().join(" ") == rows_of(pond)
-  expect Reader(player).beads().join(" ") == rows_of(pond)
+  expect player.reader().clues().join(" ") == rows_of(pond)
+  expect player.reader().beads().join(" ") == rows_of(pond)
 }
 
 test "a pad fills a bead for each arm, and keeps its number even when it has too many" {
@@ -83,8 +83,8 @@ test "a pad fills a bead for each arm, and keeps its number even when it has too
 
   var arrived = copy pond
   for at, arms in model.counts(pond, flock) { arrived.pads[at].number = arms }
-  expect Reader(player).filled_beads().join(" ") == rows_of(arrived)
-  expect Reader(player).clues().join(" ") == rows_of(pond)
+  expect player.reader().filled_beads().join(" ") == rows_of(arrived)
+  expect player.reader().clues().join(" ") == rows_of(pond)
   expect ["B1", "G2", "C4"].map(cell => player.plant(cell)) == ["flooded", "full", "waiting"]
 }
 
@@ -108,7 +108,7 @@ test "a what-if hint rings its two pads, and marks just the arrows that it speak
   expect player.message().starts_with("Suppose a duck at H5 faced east. It would fill F7.")
   expect player.cells_where(cell => is_gold(player.color(cell, 0.45, 0.0))) == "D1 I4"
 
-  marsh = Reader(player)
+  marsh = player.reader()
   expect marsh.lit(is_gold) == ["D9 south", "D9 west", "E8 south", "E8 west", "H3 west", "H5 south"]
   expect marsh.lit(is_coral) == ["H5 east"] and marsh.crossed() == ["H3 north", "H5 west"]
   expect marsh.dotted_wakes(is_coral) == [
@@ -138,7 +138,7 @@ test "the swimming flock's trails are drawn up to the reeds, and through neither
   set_time_limit(120s)
   player = Player()
   player.solve_first_puddle()
-  puddle = Reader(player)
+  puddle = player.reader()
   clumps = ["D2", "E2"].map(cell => center(cell_at(cell)))
   var beside = 0
   wait(2s)
@@ -170,7 +170,7 @@ test "each ripple of the trails is drawn just where the swim has it" {
   set_time_limit(120s)
   player = Player()
   player.solve_first_puddle()
-  puddle = Reader(player)
+  puddle = player.reader()
   pond = generator.generate(:puddle, 1).pond
   flock = [duck_at("B2", :north), duck_at("D3", :east), duck_at("B4", :west)]
 

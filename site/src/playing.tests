@@ -1,6 +1,7 @@
 // Helpers for page tests, which point at the canvas and read it as a person would.
 import test_tabs { BrowserTab, TestColor, css, open_blank_tab, open_tab, wait }
-import ./grid { Heading }
+import ./grid { Duck, Heading }
+import ./reading { Reader, is_coral, is_gold }
 import ./sketches { cell_at }
 
 // A tab, and how many cells wide its pond is.
@@ -43,33 +44,10 @@ pub fn Player.on_touch_screen(width: Int, height: Int) -> Player {
   Player { tab }
 }
 
-// The pixel that's `right` and `down` from the middle of a cell, where 1 is the cell's width.
+pub fn Player.reader(self) -> Reader { Reader.of_pond(@tab, @size) }
+
 pub fn Player.pixel(self, name: Str, right: F64, down: F64) -> (F64, F64) {
-  cell = cell_at(name)
-  width = @tab.bounding_box(css("#pond")).width
-  across = (F64(cell.column) + 0.5 + right) / F64(@size)
-  below = (F64(cell.row) + 0.5 + down) / F64(@size)
-  (width * (0.08 + 0.84 * across), width * (0.08 + 0.84 * below))
-}
-
-pub fn Player.color(self, name: Str, right: F64, down: F64) -> TestColor {
-  (x, y) = @pixel(name, right, down)
-  @tab.color_at(css("#pond"), x, y)
-}
-
-pub const mud = TestColor { r: 39, g: 76, b: 54, a: 255 }
-
-pub fn leaf_state(leaf: TestColor) -> Text? {
-  if leaf == (TestColor { r: 185, g: 221, b: 124, a: 255 }) { return "waiting" }
-  if leaf == (TestColor { r: 60, g: 143, b: 85, a: 255 }) { return "full" }
-  if leaf == (TestColor { r: 200, g: 80, b: 46, a: 255 }) { return "flooded" }
-  none
-}
-
-// What grows in a cell, going by the color of its leaf or its mud.
-pub fn Player.plant(self, name: Str) -> Text {
-  if leaf_state(@color(name, 0.27, 0.05)) is some(state) { return state }
-  if @color(name, 0.0, 0.37) == mud { "reeds" } else { "nothing" }
+  @reader().pixel(cell_at(name), right, down)
 }
 
 // Points at one of a cell's four arrows.
@@ -89,26 +67,6 @@ pub fn settle() { wait(1s) }
 
 // Leaves time for the next frame.
 pub fn redraw() { wait(200ms) }
-
-// The cells that pass a test, in reading order.
-pub fn Player.cells_where(self, passes: fn(Str) -> Bool) -> Text {
-  var found = List<Text>()
-  for row in 1..=@size {
-    for column in "ABCDEFGHI"[..@size].chars {
-      if passes("{column}{row}") { found.push("{column}{row}") }
-    }
-  }
-
-  found.join(" ")
-}
-
-// Which way the duck in a cell is drawn, going by where its orange or yellow bill is.
-pub fn Player.bill(self, name: Str) -> Heading? {
-  Heading.all.first_where(heading => {
-    color = @color(name, 0.38 * F64(heading.dx), 0.38 * F64(heading.dy))
-    color.a == 255 and color.r > 230 and color.b < 70
-  })
-}
 
 pub fn Player.tally(self) -> Text { @tab.texts(css(".tally p")).join("") }
 pub fn Player.message(self) -> Text { @tab.texts(css(".message :is(h2, p)")).join(" ") }
@@ -136,27 +94,24 @@ pub fn Player.solve_first_puddle(self) {
   @tap("B4", :west)
 }
 
-// The first letters of the headings whose arrows are drawn in a cell.
-pub fn Player.arrows(self, name: Str) -> Text { @arrows_where(name, 0.26, color => color.a > 115) }
-
-// And of those that have only left a faint trace.
-pub fn Player.traces(self, name: Str) -> Text {
-  @arrows_where(name, 0.26, color => 50 < color.a <= 115)
+// The rest read one cell of the canvas, by its name.
+pub fn Player.color(self, name: Str, right: F64, down: F64) -> TestColor {
+  @reader().color(cell_at(name), right, down)
 }
 
-pub fn is_gold(color: TestColor) -> Bool { color == (TestColor { r: 255, g: 217, b: 90, a: 255 }) }
+pub fn Player.plant(self, name: Str) -> Text { @reader().plant(cell_at(name)) }
+pub fn Player.digit(self, name: Str) -> Int { @reader().digit(cell_at(name)) }
+pub fn Player.bill(self, name: Str) -> Heading? { @reader().bill(cell_at(name)) }
 
-pub fn is_coral(color: TestColor) -> Bool {
-  color == (TestColor { r: 255, g: 155, b: 133, a: 255 })
-}
+// The arrows that are drawn, those that have only left a faint trace, and those that are lit.
+pub fn Player.arrows(self, name: Str) -> Text { initials(@reader().arrows(cell_at(name))) }
+pub fn Player.traces(self, name: Str) -> Text { initials(@reader().traces(cell_at(name))) }
+pub fn Player.gold(self, name: Str) -> Text { initials(@reader().lit_in(cell_at(name), is_gold)) }
+pub fn Player.coral(self, name: Str) -> Text { initials(@reader().lit_in(cell_at(name), is_coral)) }
 
-// The arrows that are lit in gold, and in coral.
-pub fn Player.gold(self, name: Str) -> Text { @arrows_where(name, 0.38, is_gold) }
-pub fn Player.coral(self, name: Str) -> Text { @arrows_where(name, 0.38, is_coral) }
+fn initials(arrows: [Duck]) -> Text { arrows.map(arrow => arrow.heading.name[..1]).join("") }
 
-fn Player.arrows_where(self, name: Str, distance: F64, passes: fn(TestColor) -> Bool) -> Text {
-  Heading.all
-    .filter(heading => passes(@color(name, distance * F64(heading.dx), distance * F64(heading.dy))))
-    .map(heading => heading.name[..1])
-    .join("")
+// The cells that pass a test, in reading order.
+pub fn Player.cells_where(self, passes: fn(Str) -> Bool) -> Text {
+  @reader().cells().map(cell => cell.name()).filter(name => passes(name)).join(" ")
 }

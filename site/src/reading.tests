@@ -1,10 +1,24 @@
-// Reads a whole canvas back from its pixels, as rows of symbols.
+// Reads a canvas back from its pixels: one cell, or all of them as rows of symbols.
 import math { pi }
 import test_tabs { BrowserTab, TestColor, css }
-import ./grid { Cell, Duck }
+import ./grid { Cell, Duck, Heading }
 import ./layout { Point }
-import ./playing { Player, is_coral, leaf_state, mud }
 import ./sketches { names }
+
+const mud = TestColor { r: 39, g: 76, b: 54, a: 255 }
+
+fn leaf_state(leaf: TestColor) -> Text? {
+  if leaf == (TestColor { r: 185, g: 221, b: 124, a: 255 }) { return "waiting" }
+  if leaf == (TestColor { r: 60, g: 143, b: 85, a: 255 }) { return "full" }
+  if leaf == (TestColor { r: 200, g: 80, b: 46, a: 255 }) { return "flooded" }
+  none
+}
+
+pub fn is_gold(color: TestColor) -> Bool { color == (TestColor { r: 255, g: 217, b: 90, a: 255 }) }
+
+pub fn is_coral(color: TestColor) -> Bool {
+  color == (TestColor { r: 255, g: 155, b: 133, a: 255 })
+}
 
 // A grid of cells on a canvas. `bank` and `cell_width` are in pixels.
 pub data Reader {
@@ -16,23 +30,40 @@ pub data Reader {
   cell_width: F64,
 }
 
-pub fn Reader.new(player: Player) -> Reader {
-  width = player.tab.bounding_box(css("#pond")).width
-  Reader {
-    tab: player.tab,
-    canvas: css("#pond"),
-    columns: player.size,
-    rows: player.size,
-    bank: 0.08 * width,
-    cell_width: 0.84 * width / F64(player.size),
-  }
+pub fn Reader.of_pond(tab: BrowserTab, size: Int) -> Reader {
+  canvas = css("#pond")
+  width = tab.bounding_box(canvas).width
+  cell_width = 0.84 * width / F64(size)
+  Reader { tab, canvas, columns: size, rows: size, bank: 0.08 * width, cell_width }
 }
 
-// The color that's `right` and `down` from the middle of a cell, where 1 is the cell's width.
-fn Reader.color(self, cell: Cell, right: F64, down: F64) -> TestColor {
+// The cells, in reading order.
+pub fn Reader.cells(self) -> List<Cell> {
+  List.filled_by(@rows * @columns, at => Cell { column: at % @columns, row: at / @columns })
+}
+
+// The pixel that's `right` and `down` from the middle of a cell, where 1 is the cell's width.
+pub fn Reader.pixel(self, cell: Cell, right: F64, down: F64) -> (F64, F64) {
   x = @bank + @cell_width * (F64(cell.column) + 0.5 + right)
   y = @bank + @cell_width * (F64(cell.row) + 0.5 + down)
+  (x, y)
+}
+
+pub fn Reader.color(self, cell: Cell, right: F64, down: F64) -> TestColor {
+  (x, y) = @pixel(cell, right, down)
   @tab.color_at(@canvas, x, y)
+}
+
+// What grows in a cell, going by the color of its leaf or its mud.
+pub fn Reader.plant(self, cell: Cell) -> Text {
+  if leaf_state(@color(cell, 0.27, 0.05)) is some(state) { return state }
+  if @color(cell, 0.0, 0.37) == mud { "reeds" } else { "nothing" }
+}
+
+// Which way the duck in a cell is drawn, going by where its orange or yellow bill is.
+pub fn Reader.bill(self, cell: Cell) -> Heading? {
+  @arrows_where(cell, 0.38, color => color.a == 255 and color.r > 230 and color.b < 70)
+    .first()?.heading
 }
 
 // Whether there's a ripple of the swimming flock's trails at a point. A glint is fainter and
@@ -43,10 +74,7 @@ pub fn Reader.has_foam(self, at: Point) -> Bool {
 }
 
 fn Reader.symbols(self, symbol: fn(Cell) -> Text) -> List<Text> {
-  List.filled_by(
-    @rows,
-    row => List.filled_by(@columns, column => symbol(Cell { column, row })).join(""),
-  )
+  @cells().map(symbol).chunks(@columns).map(row => row.join(""))
 }
 
 // The wakes of the placed ducks. A passing arm's ripples can stray into a corner, but they're too
@@ -89,22 +117,33 @@ table wake_symbol(top_left: Bool, top_right: Bool, low_left: Bool, low_right: Bo
   _     | _     | _     | _     => "?"
 }
 
-// The arrows that are lit in some color, and those that are crossed out.
-pub fn Reader.lit(self, is_lit: fn(TestColor) -> Bool) -> List<Text> { @arrows_where(0.38, is_lit) }
-pub fn Reader.crossed(self) -> List<Text> { @arrows_where(0.26, is_coral) }
+// The arrows that are drawn in a cell, and those that have only left a faint trace.
+pub fn Reader.arrows(self, cell: Cell) -> List<Duck> {
+  @arrows_where(cell, 0.26, color => color.a > 115)
+}
 
-fn Reader.arrows_where(self, distance: F64, passes: fn(TestColor) -> Bool) -> List<Text> {
-  var found = List<Duck>()
-  for row in 0..@rows {
-    for column in 0..@columns {
-      cell = Cell { column, row }
-      found += cell.ducks().filter(arrow => {
-        passes(@color(cell, distance * F64(arrow.heading.dx), distance * F64(arrow.heading.dy)))
-      })
-    }
-  }
+pub fn Reader.traces(self, cell: Cell) -> List<Duck> {
+  @arrows_where(cell, 0.26, color => 50 < color.a <= 115)
+}
 
-  names(found)
+// The arrows that are lit in some color, in a cell or anywhere.
+pub fn Reader.lit_in(self, cell: Cell, is_lit: fn(TestColor) -> Bool) -> List<Duck> {
+  @arrows_where(cell, 0.38, is_lit)
+}
+
+pub fn Reader.lit(self, is_lit: fn(TestColor) -> Bool) -> List<Text> {
+  names(@cells().flat_map(cell => @lit_in(cell, is_lit)))
+}
+
+pub fn Reader.crossed(self) -> List<Text> {
+  names(@cells().flat_map(cell => @arrows_where(cell, 0.26, is_coral)))
+}
+
+// Goes by the color that's `distance` from the cell's middle, along each heading.
+fn Reader.arrows_where(self, cell: Cell, distance: F64, passes: fn(TestColor) -> Bool) -> List<Duck> {
+  cell.ducks().filter(arrow => {
+    passes(@color(cell, distance * F64(arrow.heading.dx), distance * F64(arrow.heading.dy)))
+  })
 }
 
 // The pond as `sketch` would take it: a digit for a pad, "#" for reeds and "." for open water.
@@ -144,7 +183,7 @@ const digit_shapes = [
 ]
 
 // Fonts differ, so this stretches each shape over the ink, and picks the one that fits best.
-fn Reader.digit(self, cell: Cell) -> Int {
+pub fn Reader.digit(self, cell: Cell) -> Int {
   leaf = @leaf(cell)
   var ink = List<(Int, Int)>()
   for down in -7..=5 {
