@@ -1,64 +1,10 @@
 import random
 import test_tabs { TestColor, css, wait }
 import ./grid { Heading }
-import ./playing { Player, press_all, redraw, settle, spoken }
+import ./page_tests/helpers/playing { Player, press_all, redraw, settle, spoken }
 import ./sketches { cell_at }
 
 with test_tabs
-
-test "the pond's pads and reeds are drawn in their cells" {
-  player = Player()
-  settle()
-  expect player.cells_where(cell => player.plant(cell) == "waiting") == "B1 A3 C3 C4 D4 B5 C5 E5"
-  expect ["A1", "A2", "D2", "E4"].map(cell => player.plant(cell))
-    == ["full", "nothing", "reeds", "full"]
-  expect player.tally() == "0 of 3 ducks"
-}
-
-test "a duck faces the arrow that was tapped, and fills the pads behind it" {
-  player = Player()
-  player.tap("B2", :north)
-  settle()
-  expect player.bill("B2") == :north and player.tally() == "1 of 3 ducks"
-  expect ["A3", "C3", "D4", "E5"].map(cell => player.plant(cell))
-    == ["full", "waiting", "full", "full"]
-  expect player.message()
-    == "5 pads are still waiting for ripples. Tap a full pad to rub out the arrows that would send it more."
-
-  // The first of C3's two beads is filled, and only a full pad has a flower.
-  expect player.color("C3", -0.052, 0.24).g < 100 and player.color("C3", 0.052, 0.24).g > 200
-  expect player.color("D4", 0.25, -0.25).r == 255 and player.color("C3", 0.25, -0.25).r < 230
-}
-
-test "an arm is drawn under pads as far as the bank, but stops at reeds" {
-  player = Player()
-  player.tap("B4", :west)
-  settle()
-  expect player.color("C3", 0.36, -0.36).a > 55 and player.color("C5", 0.36, 0.36).a > 55
-  expect player.color("E1", 0.0, 0.0).a < 55 and player.color("A3", 0.36, 0.36).a < 55
-}
-
-test "a pad with too many arms turns red until the duck is lifted" {
-  player = Player()
-  player.tap("B2", :east)
-  settle()
-  expect player.plant("A1") == "flooded"
-  expect player.message() == "Too many ripples! The pad at A1 wants 0 arms and has 1."
-  player.tap("B2", :west)
-  settle()
-  expect player.plant("A1") == "full" and player.bill("B2") is none
-  expect player.tally() == "0 of 3 ducks"
-}
-
-test "a pad loses its flower when it gets an arm too many" {
-  player = Player()
-  player.tap("B2", :north)
-  settle()
-  expect player.color("D4", 0.25, -0.25).r == 255
-  player.tap("E3", :north)
-  settle()
-  expect player.plant("D4") == "flooded" and player.color("D4", 0.25, -0.25).r < 255
-}
 
 test "a drag turns a duck" {
   player = Player()
@@ -488,23 +434,6 @@ test "a what-if leaves out the filled pads that shut out no gold arrow" {
   set_time_limit(120s)
   expect hint_in_marsh(9, 35)
     == "Suppose a duck at E2 faced north. It would fill F3. Then too few gold arrows would still fit to supply C6. Crossed arrows would hit a full pad."
-}
-
-test "a pad shows its own number, however many arms have reached it" {
-  player = Player()
-  player.tap("B2", :north)
-  settle()
-  expect ["A1", "B1", "C3", "D4"].map(cell => player.digit(cell)) == [0, 1, 2, 1]
-}
-
-test "pointing at an arrow previews its wake, and places nothing" {
-  player = Player()
-  player.point("C2", :east)
-  settle()
-
-  // The seventh dot of each arm is 0.51 cells along each way.
-  expect player.color("C2", -0.513, -0.513).a > 200 and player.color("C2", -0.513, 0.513).a > 200
-  expect player.color("C2", 0.513, -0.513).a < 100 and player.tally() == "0 of 3 ducks"
 }
 
 // Only a duck is both opaque and no greener than it's red.

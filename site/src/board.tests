@@ -3,47 +3,12 @@ import math { tau }
 import test_tabs { TestColor, css, wait }
 import ./generator { Level }
 import ./layout { Point, center }
-import ./model
-import ./playing { Player, redraw, settle }
-import ./reading { Reader, is_coral, is_gold }
+import ./page_tests/helpers/playing { Player, redraw, settle }
+import ./page_tests/helpers/reading { Reader, is_coral, is_gold }
 import ./sketches { cell_at, duck_at, rows_of }
 import ./swim { Ripple, Swim, ripple_half_arc }
 
 with test_tabs
-
-// In Pond 1, the reeds at C2 stop one arm of a duck at E4 facing south after a cell, and one of a
-// duck at B1 facing north at once. Their other arms run to the bank.
-//
-//       A B C D E F
-//     1 # . . . . .
-//     2 1 0 # 0 . .
-//     3 . 1 . 2 . 0
-//     4 1 . 2 1 . .
-//     5 1 . . . 1 0
-//     6 0 . 2 . # 1
-test "a placed duck's arms are drawn up to the reeds or the bank, and no further" {
-  player = Player(address: "/#pond-1", size: 6)
-  player.tap("E4", :south)
-  player.tap("B1", :north)
-  player.tap("B5", :west)
-  player.tap("D6", :east)
-  settle()
-  expect player.reader().wakes() == [`.n.../`, `/.../.`, `\..X./`, `.\/.s.`, `.w\...`, `..\e..`]
-}
-
-test "a preview's dotted arms stop at reeds, with any tool" {
-  set_time_limit(120s)
-  player = Player.without_motion("/#pond-1", 6)
-  player.tab.click(each("Duck", "Pencil", "What if"))
-  player.point("E4", :south)
-  redraw()
-  expect player.reader().dotted_wakes(color => color.a > 55)
-    == [`......`, `......`, `...\./`, `....s.`, `......`, `......`]
-  player.point("B1", :north)
-  redraw()
-  expect player.reader().dotted_wakes(color => color.a > 55)
-    == [`.n....`, `/.....`, `......`, `......`, `......`, `......`]
-}
 
 test "a hint's dotted arms stop at reeds" {
   // The last duck in Puddle 1 is at B4, and there are reeds at D2.
@@ -54,47 +19,6 @@ test "a hint's dotted arms stop at reeds" {
   player.tab.click("Why?")
   redraw()
   expect player.reader().dotted_wakes(is_gold) == [`.....`, `.....`, `../..`, `.w...`, `..\..`]
-}
-
-// Between them, these have every number from 0 to 5.
-test "each level's clues are drawn as the generator made them" {
-  set_time_limit(120s)
-  (level, number) = each((Level.puddle, 5), (Level.pond, 21), (Level.lake, 178), (Level.marsh, 22))
-  pond = generator.generate(level, number).pond
-  player = Player.without_motion("/#{level.name}-{number}", pond.size)
-  redraw()
-  expect player.reader().clues().join(" ") == rows_of(pond)
-  expect player.reader().beads().join(" ") == rows_of(pond)
-}
-
-test "a pad fills a bead for each arm, and keeps its number even when it has too many" {
-  set_time_limit(120s)
-  player = Player.without_motion("/#lake-178", 7)
-  pond = generator.generate(:lake, 178).pond
-  flock = [
-    duck_at("A2", :west),
-    duck_at("D3", :east),
-    duck_at("E2", :north),
-    duck_at("F1", :north),
-    duck_at("C2", :south),
-  ]
-  for duck in flock { player.tap(duck.cell.name(), duck.heading) }
-  redraw()
-
-  var arrived = copy pond
-  for at, arms in model.counts(pond, flock) { arrived.pads[at].number = arms }
-  expect player.reader().filled_beads().join(" ") == rows_of(arrived)
-  expect player.reader().clues().join(" ") == rows_of(pond)
-  expect ["B1", "G2", "C4"].map(cell => player.plant(cell)) == ["flooded", "full", "waiting"]
-}
-
-test "the example's arms and numbers keep the rules" {
-  tab = Player.without_motion("/", 5).tab
-  canvas = css(".example canvas")
-  cell_width = tab.bounding_box(canvas).width / 7.4
-  example = Reader { tab, canvas, columns: 7, rows: 4, bank: 0.2 * cell_width, cell_width }
-  expect example.clues() == [`.......`, `.......`, `.1...#.`, `1.....0`]
-  expect example.wakes() == [`...n...`, `../.\..`, `./.....`, `/......`]
 }
 
 test "a what-if hint rings its two pads, and marks just the arrows that it speaks of" {

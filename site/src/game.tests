@@ -2,8 +2,8 @@
 import random
 import test_tabs { css, wait }
 import ./grid { Heading }
-import ./playing { Player, press_all, settle, unsaved_warning }
-import ./saves { play_elsewhere, saved_marks, saved_work }
+import ./page_tests/helpers/playing { Player, press_all, settle, unsaved_warning }
+import ./page_tests/helpers/saves { play_elsewhere, saved_marks, saved_work }
 import ./sketches { cell_at, duck_at, names }
 
 with test_tabs

@@ -4,9 +4,9 @@ import ./generator
 import ./journal { PondName }
 import ./needs
 import ./notes { Notes }
-import ./playing { Player }
+import ./page_tests/helpers/playing { Player }
 import ./puzzle { Puzzle }
-import ./saves { journal_of, saved_marks }
+import ./page_tests/helpers/saves { journal_of, saved_marks }
 import ./trials { Work }
 
 with test_tabs

@@ -5,9 +5,9 @@ import ./generator
 import ./journal { PondName }
 import ./needs
 import ./notes { Notes }
-import ./playing { Player, press_all, settle, spoken }
+import ./page_tests/helpers/playing { Player, press_all, settle, spoken }
 import ./pond { Pond }
-import ./saves { journal_of, saved_marks }
+import ./page_tests/helpers/saves { journal_of, saved_marks }
 import ./sketches { duck_at }
 import ./trials { Work }
 

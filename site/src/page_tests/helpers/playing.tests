@@ -1,8 +1,8 @@
 // Helpers for page tests, which point at the canvas and read it as a person would.
 import test_tabs { BrowserTab, TestColor, css, open_blank_tab, open_tab, wait }
-import ./grid { Duck, Heading }
+import ../../grid { Duck, Heading }
+import ../../sketches { cell_at }
 import ./reading { Reader, is_coral, is_gold }
-import ./sketches { cell_at }
 
 // A tab, and how many cells wide its pond is.
 pub data Player { tab: BrowserTab, size: Int = 5 }

@@ -1,9 +1,9 @@
 // Reads a canvas back from its pixels: one cell, or all of them as rows of symbols.
 import math { pi }
 import test_tabs { BrowserTab, TestColor, css }
-import ./grid { Cell, Duck, Heading }
-import ./layout { Point }
-import ./sketches { names }
+import ../../grid { Cell, Duck, Heading }
+import ../../layout { Point }
+import ../../sketches { names }
 
 const mud = TestColor { r: 39, g: 76, b: 54, a: 255 }
 
@@ -140,7 +140,12 @@ pub fn Reader.crossed(self) -> List<Text> {
 }
 
 // Goes by the color that's `distance` from the cell's middle, along each heading.
-fn Reader.arrows_where(self, cell: Cell, distance: F64, passes: fn(TestColor) -> Bool) -> List<Duck> {
+fn Reader.arrows_where(
+  self,
+  cell: Cell,
+  distance: F64,
+  passes: fn(TestColor) -> Bool,
+) -> List<Duck> {
   cell.ducks().filter(arrow => {
     passes(@color(cell, distance * F64(arrow.heading.dx), distance * F64(arrow.heading.dy)))
   })

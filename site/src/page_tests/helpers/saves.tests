@@ -1,12 +1,12 @@
 // Helpers for page tests, which write the browser's journal and read it back.
 import json
-import ./generator
-import ./journal { Journal, PondName }
-import ./moves { Move }
+import ../../generator
+import ../../journal { Journal, PondName }
+import ../../moves { Move }
+import ../../pond { Pond }
+import ../../sketches { marks }
+import ../../trials { Work }
 import ./playing { Player }
-import ./pond { Pond }
-import ./sketches { marks }
-import ./trials { Work }
 
 pub fn pond_named(name: PondName) -> Pond { generator.generate(name.level, name.number).pond }
 
