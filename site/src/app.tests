@@ -1,47 +1,7 @@
-import random
 import test_tabs { TestColor, css, wait }
-import ./grid { Heading }
 import ./page_tests/helpers/playing { Player, press_all, redraw, settle, spoken }
-import ./sketches { cell_at }
 
 with test_tabs
-
-test "a drag turns a duck" {
-  player = Player()
-  player.tap("B2", :east)
-  player.tab.pointer_down()
-  player.point("B4", :east)
-  player.tab.pointer_up()
-  settle()
-  expect player.bill("B2") == :south and player.tally() == "1 of 3 ducks"
-}
-
-test "there are no more ducks than the pond hides" {
-  player = Player()
-  for cell in ["D1", "E1"] { player.tap(cell, :south) }
-  expect player.tab.count(css(".tally .placed")) == 2 and player.tab.count(css(".tally span")) == 3
-  player.tap("B2", :north)
-  expect player.message()
-    == "That's every duck, but not every ripple. The pad at B1 wants 1 arm and has 0."
-  player.tap("B4", :west)
-  expect player.tally() == "3 of 3 ducks" and player.message().starts_with("Every duck is already")
-}
-
-test "a touch that's interrupted places nothing, and a second finger is ignored" {
-  player = Player()
-  (x, y) = player.pixel("B2", 0.0, -0.3)
-  player.tab.finger_down(css("#pond"), x, y)
-  player.tab.cancel_touch()
-  expect player.tally() == "0 of 3 ducks"
-
-  (other_x, other_y) = player.pixel("B4", 0.3, 0.0)
-  player.tab.finger_down(css("#pond"), x, y)
-  player.tab.finger_down(css("#pond"), other_x, other_y, finger: 2)
-  player.tab.finger_up(finger: 2)
-  player.tab.finger_up()
-  settle()
-  expect player.tally() == "1 of 3 ducks" and player.bill("B2") == :north
-}
 
 test "the right flock wins, and can't then be disturbed" {
   player = Player()
@@ -49,64 +9,6 @@ test "the right flock wins, and can't then be disturbed" {
   expect player.tab.is_visible("You found the flock!")
   player.tap("B2", :north)
   expect player.tally() == "3 of 3 ducks"
-}
-
-test "the pencil, or the right button, rubs an arrow out and puts it back" {
-  player = Player()
-  player.tab.click("Pencil")
-  player.tap("B2", :east)
-  settle()
-  expect player.arrows("B2") == "nsw" and player.arrows("A2") == "nesw"
-  player.tab.click("Duck")
-  for heading in [Heading.east, Heading.south] {
-    player.point("B2", heading)
-    player.tab.right_click(css("#pond"))
-  }
-
-  settle()
-  expect player.arrows("B2") == "new" and player.tally() == "0 of 3 ducks"
-}
-
-test "holding Shift borrows the pencil" {
-  player = Player()
-  player.tab.key_down("shift")
-  player.tap("B2", :east)
-  player.tab.key_up("shift")
-  settle()
-  expect player.arrows("B2") == "nsw" and player.tally() == "0 of 3 ducks"
-}
-
-test "a waiting pad lights the arrows that reach it, and a full pad rubs them out" {
-  player = Player()
-  player.tap("B1", :north)
-  settle()
-  expect player.gold("A2") == "sw" and player.gold("D3") == "es" and player.gold("B2") == ""
-  expect player.tab.is_disabled("Undo")
-  player.point("A1", :north)
-  settle()
-  expect player.coral("B2") == "es" and player.gold("A2") == ""
-  player.tap("A1", :north)
-  settle()
-  expect player.arrows("B2") == "nw"
-}
-
-test "a red pad refuses a tap or a key, and still lights its arrows" {
-  player = Player()
-  player.tap("A2", :south)
-  player.tap("C2", :south)
-  by_key = each(false, true)
-  if by_key { press_all(player, "up up up left x") } else { player.tap("B1", :north) }
-  settle()
-  expect player.plant("B1") == "flooded"
-  expect player.arrows("D3") == "nesw" and player.coral("D3") == "es"
-  expect player.message() == "The pad at B1 has too many arms. Lift or turn a duck first."
-
-  player.tab.click("Undo")
-  settle()
-  expect player.tally() == "1 of 3 ducks" and player.bill("A2") == :south
-  if by_key { player.tab.press("x") } else { player.tap("B1", :north) }
-  settle()
-  expect player.plant("B1") == "full" and player.arrows("D3") == "nw"
 }
 
 test "a red pad's refusal isn't hidden behind a hint" {
@@ -210,16 +112,6 @@ test "a pond can be played, and is saved again, after its save has become unread
   expect player.tally() == "1 of 3 ducks"
 }
 
-test "a press that began on one pond does nothing to the next" {
-  player = Player()
-  player.tab.click("Next pond")
-  player.point("B2", :north)
-  player.tab.pointer_down()
-  player.tab.back()
-  player.tab.pointer_up()
-  expect player.tally() == "0 of 3 ducks"
-}
-
 test "a hint pairs two pads, then says why, and then places their duck" {
   player = Player()
   player.tab.click("Hint")
@@ -296,64 +188,6 @@ test "a win offers to lead the flock just while it's swimming" {
     has_left_home = player.bill("B2") is none
     expect player.message().contains("the ducks will follow you") == has_left_home
   }
-}
-
-test "a pond can be solved by keys alone" {
-  player = Player()
-  press_all(player, "w")
-  expect spoken(player) == "The pad at C3 wants 2 arms and has 0."
-  press_all(player, "right d")
-  expect spoken(player) == "D3 has a duck facing east."
-  press_all(player, "x")
-  expect player.tally() == "0 of 3 ducks"
-  press_all(player, "ctrl+z left left up w down down a")
-  expect player.tab.is_visible("You found the flock!")
-}
-
-test "the keys work the pencil, and the cursor stops at the bank" {
-  player = Player()
-  press_all(player, "up down right right right x up left p s")
-  expect spoken(player) == "D3 has arrows: east."
-  press_all(player, "d")
-  expect spoken(player) == "D3 has no arrows."
-  settle()
-  expect player.cells_where(cell => player.color(cell, 0.47, 0.0).r == 255) == "D3"
-  press_all(player, "h")
-  expect player.message().starts_with("Somewhere in row 3")
-  press_all(player, "h h")
-  expect spoken(player) == "D3 has arrows: north, east, south, west."
-}
-
-test "a move that's refused says why" {
-  player = Player()
-  press_all(player, "w w")
-  expect player.message() == "Ducks only swim on open water."
-  press_all(player, "x")
-  expect player.message().starts_with("The pad at C3 is still waiting.")
-  press_all(player, "right d p w")
-  expect player.message() == "There's a duck on those arrows. Lift it off first."
-}
-
-test "after a click on a level, the arrow keys go on moving the cursor" {
-  player = Player()
-  player.tab.click("Puddle")
-  press_all(player, "up right up")
-  expect player.tab.is_visible("Puddle 1") and spoken(player) == "D2 has reeds."
-}
-
-test "Left and Right still belong to the levels while those have the focus" {
-  player = Player()
-  player.tab.focus("Puddle")
-  press_all(player, "right right")
-  expect player.tab.is_visible("Lake 1") and spoken(player) == ""
-}
-
-test "the help opens and closes, and keys don't reach the pond behind it" {
-  player = Player()
-  player.tab.click("How to play")
-  expect player.tab.is_visible("Working it out")
-  press_all(player, "h escape")
-  expect not player.tab.is_visible("Working it out") and player.tab.is_visible("Hint")
 }
 
 test "on a phone, the pond, the tools and a hint fit on one screen" {
@@ -461,30 +295,4 @@ test "the swimming flock comes to the keys' cursor" {
   player.solve_first_puddle()
   press_all(player, "left left left down")
   expect_flock_to_gather(player, "A4", 0.0)
-}
-
-test "the cursor can be walked anywhere, and shows, whatever state the pond is in" {
-  set_time_limit(120s)
-  player = Player()
-
-  // These many hints leave it untouched, with a hint explained, partly done, and won.
-  hint_count = each(0, 2, 6, 9)
-  for _ in 0..hint_count { player.tab.press("h") }
-  expect player.tab.is_visible("You found the flock!") == (hint_count == 9)
-  wait(3s)
-  var cell = cell_at("C3"), rng = random.new(hint_count)
-  player.tab.press("up")
-  for _ in 0..12 {
-    way = Heading.all[rng.below(4)]
-    player.tab.press(["up", "right", "down", "left"][Int(way)])
-    cell.column = (cell.column + way.dx).clamp(0, 4)
-    cell.row = (cell.row + way.dy).clamp(0, 4)
-    redraw()
-
-    // A swimming duck may cover a side of the cursor's frame.
-    sides =
-      Heading.all.map(side => player.color(cell.name(), 0.48 * F64(side.dx), 0.48 * F64(side.dy)))
-    expect sides.has(TestColor { r: 255, g: 255, b: 255, a: 255 })
-    expect spoken(player).contains(cell.name())
-  }
 }

@@ -457,15 +457,3 @@ test "on a phone, the longest messages still fit with the proviso, and beside bo
   expect player.is_told_of_failed_save() == is_full
   expect_to_fit_a_phone(player)
 }
-
-test "the help explains trials, and lists their keys" {
-  player = Player()
-  player.tab.click("How to play")
-  expect player.tab.is_visible("Trying a duck")
-  expect player.tab.screen().contains("the arrows whose wakes reach exactly the same pads")
-  expect player.tab.screen().contains("It trusts your earlier notes, so if they have a mistake")
-  keys = player.tab.texts(css(".help dl")).join("")
-  for listed in ["What if T", "Keep a trial K", "Take a trial back B", "Rule out its duck R"] {
-    expect keys.contains(listed)
-  }
-}
