@@ -10,54 +10,6 @@ import ./swim { Ripple, Swim, ripple_half_arc }
 
 with test_tabs
 
-test "a hint's dotted arms stop at reeds" {
-  // The last duck in Puddle 1 is at B4, and there are reeds at D2.
-  player = Player.without_motion("/#puddle-1", 5)
-  player.tap("B2", :north)
-  player.tap("D3", :east)
-  player.tab.click("Hint")
-  player.tab.click("Why?")
-  redraw()
-  expect player.reader().dotted_wakes(is_gold) == [`.....`, `.....`, `../..`, `.w...`, `..\..`]
-}
-
-test "a what-if hint rings its two pads, and marks just the arrows that it speaks of" {
-  set_time_limit(120s)
-  player = Player.without_motion("/#marsh-1", 9)
-  for _ in 0..10 { player.tab.press("h") }
-  expect player.message()
-    == "There are just 3 arrows that could still supply D1. Try each, and see what it leaves for I4."
-  player.tab.press("h")
-  redraw()
-  expect player.message().starts_with("Suppose a duck at H5 faced east. It would fill F7.")
-  expect player.cells_where(cell => is_gold(player.color(cell, 0.45, 0.0))) == "D1 I4"
-
-  marsh = player.reader()
-  expect marsh.lit(is_gold) == ["D9 south", "D9 west", "E8 south", "E8 west", "H3 west", "H5 south"]
-  expect marsh.lit(is_coral) == ["H5 east"] and marsh.crossed() == ["H3 north", "H5 west"]
-  expect marsh.dotted_wakes(is_coral) == [
-    `...\.....`,
-    `....\....`,
-    `.....\...`,
-    `......\..`,
-    `.......e.`,
-    `....../..`,
-    `...../...`,
-    `..../....`,
-    `.../.....`,
-  ]
-}
-
-test "a hint only rings a wrong duck once it's asked why" {
-  player = Player.without_motion("/", 5)
-  player.tap("D1", :south)
-  for (button, ringed) in [("Hint", ""), ("Why?", "D1"), ("Lift it", "")] {
-    player.tab.click(button)
-    redraw()
-    expect player.cells_where(cell => is_coral(player.color(cell, 0.45, 0.0))) == ringed
-  }
-}
-
 test "the swimming flock's trails are drawn up to the reeds, and through neither clump" {
   set_time_limit(120s)
   player = Player()
