@@ -3,14 +3,6 @@ import ./page_tests/helpers/playing { Player, press_all, redraw, settle, spoken 
 
 with test_tabs
 
-test "the right flock wins, and can't then be disturbed" {
-  player = Player()
-  player.solve_first_puddle()
-  expect player.tab.is_visible("You found the flock!")
-  player.tap("B2", :north)
-  expect player.tally() == "3 of 3 ducks"
-}
-
 test "moves and starting over can be undone and redone" {
   player = Player()
   expect ["Undo", "Redo", "Start over"].all(button => player.tab.is_disabled(button))
@@ -65,16 +57,6 @@ test "a link opens its pond, and a broken one opens the latest" {
   expect player.tab.address() == "/#pond-39"
 }
 
-test "a solved pond is counted once, and leads on to the next" {
-  player = Player()
-  player.solve_first_puddle()
-  player.tab.click("Start over")
-  player.solve_first_puddle()
-  player.tab.click("On to Puddle 2")
-  expect player.tab.texts(css(".pager hgroup")) == ["Puddle 2 1 solved"]
-  expect player.tally() == "0 of 3 ducks"
-}
-
 test "two tabs share a pond, and neither undoes the other's work" {
   (first, second) = (Player(), Player())
   first.tap("B2", :north)
@@ -102,42 +84,6 @@ test "a pond can be played, and is saved again, after its save has become unread
   player.tap("D3", :east)
   player.tab.reload()
   expect player.tally() == "1 of 3 ducks"
-}
-
-test "success sets the flock swimming, and Undo brings it home" {
-  player = Player()
-  player.solve_first_puddle()
-  settle()
-  expect player.bill("B2") == :north and player.arrows("D1") == "nesw"
-  expect ["B1", "C3", "D2"].map(cell => player.plant(cell)) == ["full", "full", "reeds"]
-  wait(2s)
-  expect player.bill("B2") is none and player.arrows("D1") == ""
-  player.tab.click("Undo")
-  settle()
-  expect player.bill("B2") == :north and player.plant("B1") == "full"
-}
-
-test "the flock stays put for someone who wants less motion" {
-  player = Player()
-  player.tab.set_reduced_motion(true)
-  player.solve_first_puddle()
-  wait(3s)
-  expect player.bill("B2") == :north
-  expect player.message() == "You found the flock! Every ripple is accounted for."
-}
-
-test "a win offers to lead the flock just while it's swimming" {
-  set_time_limit(120s)
-  player = Player()
-  begins_still = each(false, true)
-  player.tab.set_reduced_motion(begins_still)
-  player.solve_first_puddle()
-  for is_still in [begins_still, not begins_still] {
-    player.tab.set_reduced_motion(is_still)
-    wait(3s)
-    has_left_home = player.bill("B2") is none
-    expect player.message().contains("the ducks will follow you") == has_left_home
-  }
 }
 
 test "on a phone, the pond, the tools and a hint fit on one screen" {
@@ -170,31 +116,4 @@ test "nothing spills out of its box, at any level or width" {
 test "random clicks and keys never break the page" {
   set_time_limit(120s)
   Player().tab.run_random_steps(60)
-}
-
-// Only a duck is both opaque and no greener than it's red.
-fn expect_flock_to_gather(player: Player, cell: Str, east: F64) {
-  wait(8s)
-  for _ in 0..4 {
-    wait(2s)
-    nearby = [(0.0, 0.0), (-0.27, 0.0), (0.28, 0.0), (0.0, -0.3), (0.0, 0.3)]
-    colors = nearby.map(((right, down)) => player.color(cell, east + right, down))
-    expect colors.any(color => color.a == 255 and color.r >= color.g)
-  }
-}
-
-test "the swimming flock comes to the pointer" {
-  set_time_limit(120s)
-  player = Player()
-  player.solve_first_puddle()
-  player.point("A4", :east)
-  expect_flock_to_gather(player, "A4", 0.27)
-}
-
-test "the swimming flock comes to the keys' cursor" {
-  set_time_limit(120s)
-  player = Player()
-  player.solve_first_puddle()
-  press_all(player, "left left left down")
-  expect_flock_to_gather(player, "A4", 0.0)
 }

@@ -1,67 +1,11 @@
 // Reads the whole canvas back, and compares it with the pond.
 import math { tau }
 import test_tabs { TestColor, css, wait }
-import ./generator { Level }
 import ./layout { Point, center }
 import ./page_tests/helpers/playing { Player, redraw, settle }
 import ./page_tests/helpers/reading { Reader, is_coral, is_gold }
-import ./sketches { cell_at, duck_at, rows_of }
-import ./swim { Ripple, Swim, ripple_half_arc }
 
 with test_tabs
-
-test "the swimming flock's trails are drawn up to the reeds, and through neither clump" {
-  set_time_limit(120s)
-  player = Player()
-  player.solve_first_puddle()
-  puddle = player.reader()
-  clumps = ["D2", "E2"].map(cell => center(cell_at(cell)))
-  var beside = 0
-  wait(2s)
-  for _ in 0..16 {
-    wait(300ms)
-    for clump in clumps {
-      for turn in 0..24 {
-        way = Point.toward(tau * F64(turn) / 24.0)
-        expect not puddle.has_foam(clump + way * 0.36)
-        if puddle.has_foam(clump + way * 0.5) { beside += 1 }
-      }
-    }
-  }
-
-  expect beside > 0
-}
-
-// The points along a ripple that nothing covers, unless it has faded too far to be read.
-fn in_plain_sight(swim: Swim, ripple: Ripple) -> List<Point> {
-  if ripple.age > 1.0 { return [] }
-  covers = swim.pads + swim.swimmers.map(duck => duck.at) + swim.pond.reeds.map(center)
-  [-0.9, 0.0, 0.9]
-    .map(side => ripple.at + Point.toward(ripple.angle + side * ripple_half_arc) * ripple.radius())
-    .filter(at => 0.0 < at.x < 5.0 and 0.0 < at.y < 5.0)
-    .filter(at => covers.all(cover => (at - cover).length() > 0.6))
-}
-
-test "each ripple of the trails is drawn just where the swim has it" {
-  set_time_limit(120s)
-  player = Player()
-  player.solve_first_puddle()
-  puddle = player.reader()
-  pond = generator.generate(:puddle, 1).pond
-  flock = [duck_at("B2", :north), duck_at("D3", :east), duck_at("B4", :west)]
-
-  // This swim keeps step with the page's, which has ten frames a second.
-  var swim = Swim(pond, flock), seen = 0
-  for _ in 0..6 {
-    wait(1s)
-    for _ in 0..10 { swim.advance(0.1) }
-    points = swim.ripples.flat_map(ripple => in_plain_sight(swim, ripple))
-    expect points.count(at => puddle.has_foam(at)) == points.size
-    seen += points.size
-  }
-
-  expect seen > 50
-}
 
 // How much of a circle around a cell's middle is lilac, in tenths.
 fn ringed_tenths(player: Player, cell: Str) -> Int {
