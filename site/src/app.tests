@@ -3,34 +3,6 @@ import ./page_tests/helpers/playing { Player, press_all, redraw, settle, spoken 
 
 with test_tabs
 
-test "moves and starting over can be undone and redone" {
-  player = Player()
-  expect ["Undo", "Redo", "Start over"].all(button => player.tab.is_disabled(button))
-  player.tap("B2", :north)
-  player.tap("B4", :east)
-  player.tab.click("Start over")
-  expect player.tally() == "0 of 3 ducks"
-  player.tab.click("Undo")
-  player.tab.click("Undo")
-  expect player.tally() == "1 of 3 ducks"
-  player.tab.click("Redo")
-  expect player.tally() == "2 of 3 ducks"
-
-  // One pond's moves mean nothing on another.
-  player.tab.click("Lake")
-  expect player.tab.is_disabled("Undo") and player.tab.is_disabled("Redo")
-}
-
-test "placing a duck just as it already sits is no move to undo" {
-  player = Player()
-  player.tap("D3", :east)
-  player.tap("B4", :west)
-  press_all(player, "right right d")
-  expect spoken(player) == "D3 has a duck facing east."
-  player.tab.click("Undo")
-  expect player.tally() == "1 of 3 ducks"
-}
-
 test "each pond keeps its notes, and the page opens where it was left" {
   player = Player()
   player.tap("B2", :north)
@@ -55,15 +27,6 @@ test "a link opens its pond, and a broken one opens the latest" {
   expect player.tab.address() == "/#pond-40"
   player.tab.click("Previous pond")
   expect player.tab.address() == "/#pond-39"
-}
-
-test "two tabs share a pond, and neither undoes the other's work" {
-  (first, second) = (Player(), Player())
-  first.tap("B2", :north)
-  second.tap("D3", :east)
-  expect first.tally() == "2 of 3 ducks" and first.tab.is_disabled("Undo")
-  second.tab.click("Lake")
-  expect first.tab.is_visible("Puddle 1")
 }
 
 test "a pond can be played when nothing can be saved" {

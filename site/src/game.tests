@@ -2,102 +2,12 @@
 import random
 import test_tabs { css, wait }
 import ./grid { Heading }
+import ./page_tests/helpers/model_pond { ModelPond, toggled }
 import ./page_tests/helpers/playing { Player, press_all, settle, unsaved_warning }
 import ./page_tests/helpers/saves { play_elsewhere, saved_marks, saved_work }
 import ./sketches { cell_at, duck_at, names }
 
 with test_tabs
-
-test "starting over can still be undone after a look at another pond" {
-  player = Player()
-  player.tap("B2", :north)
-  player.tab.click("Start over")
-  player.tab.click("Next pond")
-  player.tab.back()
-  player.tab.press("ctrl+z")
-  expect player.tally() == "1 of 3 ducks"
-}
-
-test "starting over can still be undone after another tab opens" {
-  player = Player()
-  player.tap("B2", :north)
-  player.tab.click("Start over")
-  _ = Player(address: each("/#puddle-1", "/#puddle-2"))
-  player.tab.press("ctrl+z")
-  expect player.tally() == "1 of 3 ducks"
-}
-
-// Marks are rubbed-out arrows. This tab makes its own at C2, which is open in both puddles.
-type Marks = List<Text>
-
-data ModelPond {
-  name: PondName,
-  marks: Marks = [],
-  earlier: List<Marks> = [],
-  later: List<Marks> = [],
-}
-
-fn toggled(marks: Marks, mark: Str) -> Marks {
-  if marks.has(mark) {
-    marks.filter(other => other != mark)
-  } else {
-    (marks + [Text(mark)]).sorted()
-  }
-}
-
-fn ModelPond.step_to(edit self, take marks: Marks) {
-  @earlier.push(replace(edit @marks, marks))
-  @later = []
-}
-
-type Deed = mark | start_over | undo | redo | change_pond | mark_elsewhere
-
-test "each pond's moves can be undone until another tab changes that pond" {
-  set_time_limit(120s)
-  player = Player()
-  player.tab.set_frame_rate(1)
-  player.tab.click("Pencil")
-  var ponds = [1, 2].map(number => ModelPond { name: PondName { number } }), showing = 0
-  var rng = random.new(each(0..8))
-  var spare_arrows = ["E1", "B4", "D5"].flat_map(cell => cell_at(cell).ducks())
-  var deeds = (Deed.all[..] + [Deed.mark]).flat_map(deed => [deed; 6])
-  rng.shuffle(edit deeds)
-  for deed in deeds {
-    edit model = ponds[if deed == :mark_elsewhere { rng.below(2) } else { showing }]
-    match deed {
-      :mark => {
-        heading = Heading.all[rng.below(4)]
-        player.tap("C2", heading)
-        model.step_to(toggled(model.marks, "C2 {heading.name}"))
-      }
-      :start_over => if player.tab.is_enabled("Start over") {
-        player.tab.click("Start over")
-        model.step_to([])
-      }
-      :undo => {
-        player.tab.press("ctrl+z")
-        if model.earlier.pop() is some(marks) { model.later.push(replace(edit model.marks, marks)) }
-      }
-      :redo => {
-        player.tab.press("ctrl+shift+z")
-        if model.later.pop() is some(marks) { model.earlier.push(replace(edit model.marks, marks)) }
-      }
-      :change_pond => {
-        player.tab.click(["Next pond", "Previous pond"][showing])
-        showing = 1 - showing
-      }
-      :mark_elsewhere => {
-        arrow = spare_arrows.remove(0)
-        play_elsewhere(player, model.name, :toggle_arrow(arrow))
-        model = ModelPond { name: model.name, marks: toggled(model.marks, names([arrow])[0]) }
-      }
-    }
-
-    for expected in ponds { expect saved_marks(player, expected.name) == expected.marks }
-    expect player.tab.is_disabled("Undo") == ponds[showing].earlier.is_empty()
-    expect player.tab.is_disabled("Redo") == ponds[showing].later.is_empty()
-  }
-}
 
 test "a tab that missed a save keeps the other tab's duck, and adds its own" {
   player = Player()
