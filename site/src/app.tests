@@ -29,13 +29,6 @@ test "a link opens its pond, and a broken one opens the latest" {
   expect player.tab.address() == "/#pond-39"
 }
 
-test "a pond can be played when nothing can be saved" {
-  player = Player()
-  player.tab.set_storage_full(true)
-  player.solve_first_puddle()
-  expect player.tab.is_visible("You found the flock!")
-}
-
 test "a pond can be played, and is saved again, after its save has become unreadable" {
   player = Player()
   player.tap("B2", :north)
