@@ -75,6 +75,10 @@ pub const unsaved_warning = "Your changes couldn't be saved on this device."
 
 pub fn Player.is_told_of_failed_save(self) -> Bool { @tab.screen().contains(unsaved_warning) }
 
+pub fn Player.is_told_of_lost_work(self) -> Bool {
+  @message().contains("Some saved work couldn't be read")
+}
+
 pub fn press_all(player: Player, keys: Str) {
   for key in keys.words() { player.tab.press(key) }
 }
