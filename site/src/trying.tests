@@ -5,7 +5,9 @@ import ./generator
 import ./journal { PondName }
 import ./needs
 import ./notes { Notes }
-import ./page_tests/helpers/playing { Player, press_all, settle, spoken }
+import ./page_tests/helpers/playing {
+  Player, expect_to_fit_a_phone, press_all, proviso, settle, spoken,
+}
 import ./pond { Pond }
 import ./page_tests/helpers/saves { journal_of, saved_marks }
 import ./sketches { duck_at }
@@ -56,8 +58,6 @@ test "a trial is taken back whole, brought back by Undo, and ruled out with its 
   player.tab.click("Take back")
   expect changes(player) == "" and player.tab.is_disabled("Start over")
 }
-
-const proviso = ", but only if the earlier notes are right."
 
 test "a dead end that rests on an earlier duck says so, and Rule out trusts that duck" {
   set_time_limit(120s)
@@ -353,107 +353,4 @@ test "a screen reader is told what a trial's marks show" {
     press_all(player, keys)
     expect spoken(player) == told
   }
-}
-
-fn expect_to_fit_a_phone(player: Player) {
-  for part in ["#pond", ".endings", ".message"] {
-    box = player.tab.bounding_box(css(part))
-    expect box.y >= 0.0 and box.y + box.height <= 800.0
-  }
-
-  expect not player.tab.overflows_horizontally(css("html"))
-}
-
-test "on a phone, the pond, the three buttons and the longest messages show together" {
-  set_time_limit(120s)
-
-  // This duck forces all of the other seven before it fails.
-  pond = generator.generate(:marsh, 23).pond
-  var work = Work(Notes(pond))
-  work.play(pond, :suppose(duck_at("F2", :east)))
-  for cell in ["B6", "B8", "C2", "D3", "D7", "E1"] { work.play(pond, :place(duck_at(cell, :west))) }
-  work.play(pond, :place(duck_at("F8", :east)))
-  player =
-    Player.with_journal(journal_of([(PondName { level: :marsh, number: 23 }, work)]), size: 9)
-  player.tab.resize(390, 800)
-  expect player.message().contains(
-    "That forces the ducks at E1, C2, D3, B6, D7, B8 and F8. Then H1 needs 1 arm with 0 ducks left."
-  )
-  expect_to_fit_a_phone(player)
-
-  waiting = pond.pads.first_where(pad => work.notes.missing(pond, pad) > 0) else panic("none waits")
-  player.tap(waiting.cell.name(), :north)
-  expect player.message().contains("is still waiting")
-  expect_to_fit_a_phone(player)
-
-  saved = player.tab.stored(:local, "journal") else panic("nothing is saved")
-  player.tab.store(:local, "journal", saved.replace(`"sheets":{`, `"sheets":{"lake-1":7,`))
-  expect player.message().starts_with("Some saved work") and player.is_in_trial()
-  expect_to_fit_a_phone(player)
-
-  for width in [320, 360, 600, 832, 833, 1280] {
-    player.tab.resize(width, 700)
-    for box in ["html", ".panel", ".panel > *", ".panel button"] {
-      expect not player.tab.overflows_horizontally(css(box))
-    }
-  }
-}
-
-// In Marsh 56, this duck has twins, and forces six others before it fails.
-fn play_long_trial(edit work: Work, pond: Pond) {
-  work.play(pond, :suppose(duck_at("A3", :north)))
-  for cell in ["C5", "E4", "G8"] { work.play(pond, :place(duck_at(cell, :south))) }
-  for cell in ["D6", "E8"] { work.play(pond, :place(duck_at(cell, :east))) }
-  work.play(pond, :place(duck_at("H2", :north)))
-}
-
-test "on a phone, the longest messages still fit with twins in them" {
-  set_time_limit(120s)
-  pond = generator.generate(:marsh, 56).pond
-  var work = Work(Notes(pond))
-  play_long_trial(edit work, pond)
-  player =
-    Player.with_journal(journal_of([(PondName { level: :marsh, number: 56 }, work)]), size: 9)
-  player.tab.resize(390, 800)
-  expect player.message().contains("That forces the ducks") and player.message().ends_with("twins.")
-  expect_to_fit_a_phone(player)
-
-  saved = player.tab.stored(:local, "journal") else panic("nothing is saved")
-  player.tab.store(:local, "journal", saved.replace(`"sheets":{`, `"sheets":{"lake-1":7,`))
-  expect player.message().starts_with("Some saved work") and player.message().ends_with("twins.")
-  expect_to_fit_a_phone(player)
-
-  waiting = pond.pads.first_where(pad => work.notes.missing(pond, pad) > 0) else panic("none waits")
-  player.tap(waiting.cell.name(), :north)
-  expect player.message().starts_with("Some saved work") and player.message().ends_with("twins.")
-  expect player.message().contains("is still waiting")
-  expect_to_fit_a_phone(player)
-}
-
-test "on a phone, the longest messages still fit with the proviso, and beside both warnings" {
-  set_time_limit(120s)
-  pond = generator.generate(:marsh, 56).pond
-  var work = Work(Notes(pond))
-  work.play(pond, :tidy(pond.pads.first_where(pad => pad.number == 0) else panic("there's no 0")))
-  play_long_trial(edit work, pond)
-  journal = journal_of([(PondName { level: :marsh, number: 56 }, work)], latest: PondName {})
-  (is_damaged, is_full) = (each(false, true), each(false, true))
-  damage = if is_damaged { `"lake-1":7,` } else { "" }
-
-  // A touch screen has taller buttons. Opening the pond is a change to save.
-  player = Player { ..Player.on_touch_screen(390, 800), size: pond.size }
-  player.tab.visit("/#marsh-56")
-  player.tab.store(:local, "journal", journal.replace(`"sheets":{`, `"sheets":{` + damage))
-  player.tab.set_storage_full(is_full)
-  player.tab.reload()
-  expect player.message().contains("That forces the ducks")
-  expect_to_fit_a_phone(player)
-
-  waiting = pond.pads.first_where(pad => work.notes.missing(pond, pad) > 0) else panic("none waits")
-  player.tap(waiting.cell.name(), :north)
-  expect player.message().contains("is still waiting")
-    and player.message().ends_with("twins{proviso}")
-  expect player.message().starts_with("Some saved work") == is_damaged
-  expect player.is_told_of_failed_save() == is_full
-  expect_to_fit_a_phone(player)
 }

@@ -92,6 +92,19 @@ pub fn Player.suppose(self, name: Str, heading: Heading) {
 
 pub fn Player.is_in_trial(self) -> Bool { @tab.is_visible("Take back") }
 
+// How Rule out's verdict ends when there are earlier notes.
+pub const proviso = ", but only if the earlier notes are right."
+
+// The pond, a trial's buttons and the message all show on a screen of 390 by 800.
+pub fn expect_to_fit_a_phone(player: Player) {
+  for part in ["#pond", ".endings", ".message"] {
+    box = player.tab.bounding_box(css(part))
+    expect box.y >= 0.0 and box.y + box.height <= 800.0
+  }
+
+  expect not player.tab.overflows_horizontally(css("html"))
+}
+
 pub fn Player.solve_first_puddle(self) {
   @tap("B2", :north)
   @tap("D3", :east)

@@ -19,6 +19,11 @@ pub fn journal_of(sheets: [(PondName, Work)], latest: PondName? = none) -> Text 
   json.encode(journal)
 }
 
+// The same journal, with one more sheet, which can't be read.
+pub fn with_damaged_sheet(journal: Str) -> Text {
+  journal.replace(`"sheets":{`, `"sheets":{"lake-1":7,`)
+}
+
 fn saved_journal(player: Player) -> Journal {
   json.decode<Journal>(player.tab.stored(:local, "journal") else panic("nothing is saved"))
 }
