@@ -3,7 +3,6 @@ import math { tau }
 import test_tabs { TestColor, css, wait }
 import ./layout { Point, center }
 import ./page_tests/helpers/playing { Player, redraw, settle }
-import ./page_tests/helpers/reading { Reader, is_coral, is_gold }
 
 with test_tabs
 
@@ -12,15 +11,6 @@ fn ringed_tenths(player: Player, cell: Str) -> Int {
   ways = List.filled_by(70, turn => Point.toward(tau * F64(turn) / 70.0) * 0.46)
   lilac = TestColor { r: 220, g: 205, b: 255, a: 255 }
   (ways.count(way => player.color(cell, way.x, way.y) == lilac) + 3) / 7
-}
-
-// How much of the badge in a cell's corner is dark, in hundredths. It's none if there's no badge.
-fn badge_ink(player: Player, cell: Str) -> Int? {
-  colors = List.filled_by(100, at => {
-    player.color(cell, 0.23 + 0.02 * F64(at % 10), -0.41 + 0.02 * F64(at / 10))
-  })
-
-  if colors.all(color => color.a == 255) { colors.count(color => color.g < 128) } else { none }
 }
 
 test "a trial's three kinds of duck differ in shape, until it's kept" {
@@ -34,10 +24,10 @@ test "a trial's three kinds of duck differ in shape, until it's kept" {
   expect cells.map(cell => ringed_tenths(player, cell)) == [0, 10, 6]
 
   // A padlock is mostly ink, and a question mark mostly isn't.
-  expect cells.map(cell => badge_ink(player, cell)) is [some(50..=80), some(15..=45), none]
+  expect cells.map(cell => player.badge_ink(cell)) is [some(50..=80), some(15..=45), none]
   player.tab.click("Keep")
   redraw()
-  expect cells.all(cell => ringed_tenths(player, cell) == 0 and badge_ink(player, cell) is none)
+  expect cells.all(cell => ringed_tenths(player, cell) == 0 and player.badge_ink(cell) is none)
 }
 
 test "arrows that a trial rubs out leave a trace, and those that went earlier don't" {
@@ -53,17 +43,4 @@ test "arrows that a trial rubs out leave a trace, and those that went earlier do
   player.tab.click("Keep")
   redraw()
   expect player.arrows("E1") == "ne" and player.traces("E1") == ""
-}
-
-test "the pad at a dead end is ringed and crossed, just while Rule out is allowed" {
-  set_time_limit(120s)
-  player = Player.without_motion("/#puddle-1", 5)
-  player.suppose("D1", :south)
-  for ringed in ["C3", ""] {
-    player.tap("D3", :east)
-    redraw()
-    expect player.cells_where(cell => is_coral(player.color(cell, -0.46, 0.0))) == ringed
-    expect (badge_ink(player, "C3") is none) == ringed.is_empty()
-    expect player.tab.count(css(".tally.failing")) == 0
-  }
 }

@@ -85,6 +85,8 @@ pub fn press_all(player: Player, keys: Str) {
 
 pub fn spoken(player: Player) -> Text { player.tab.texts(css("#cursor")).join("") }
 
+pub fn Player.has_chosen(self, tool: Str) -> Bool { @tab.attribute(tool, "aria-pressed") == "true" }
+
 pub fn Player.suppose(self, name: Str, heading: Heading) {
   @tab.click("What if")
   @tap(name, heading)
@@ -118,6 +120,7 @@ pub fn Player.color(self, name: Str, right: F64, down: F64) -> TestColor {
 
 pub fn Player.plant(self, name: Str) -> Text { @reader().plant(cell_at(name)) }
 pub fn Player.digit(self, name: Str) -> Int { @reader().digit(cell_at(name)) }
+pub fn Player.badge_ink(self, name: Str) -> Int? { @reader().badge_ink(cell_at(name)) }
 pub fn Player.bill(self, name: Str) -> Heading? { @reader().bill(cell_at(name)) }
 
 // The arrows that are drawn, those that have only left a faint trace, and those that are lit.
@@ -131,4 +134,17 @@ fn initials(arrows: [Duck]) -> Text { arrows.map(arrow => arrow.heading.name[..1
 // The cells that pass a test, in reading order.
 pub fn Player.cells_where(self, passes: fn(Str) -> Bool) -> Text {
   @reader().cells().map(cell => cell.name()).filter(name => passes(name)).join(" ")
+}
+
+// What's drawn in each of Puddle 1's open cells that isn't fresh: a duck, or its remaining arrows.
+pub fn Player.changes(self) -> Text {
+  settle()
+  "D1 E1 A2 B2 C2 D3 E3 A4 B4 D5".words()
+    .list()
+    .filter_map(cell => {
+      if @bill(cell) is some(heading) { return some("{cell} duck {heading.name}") }
+      arrows = @arrows(cell)
+      if arrows == "nesw" { none } else { some("{cell} {arrows}") }
+    })
+    .join(", ")
 }

@@ -66,6 +66,15 @@ pub fn Reader.bill(self, cell: Cell) -> Heading? {
     .first()?.heading
 }
 
+// How much of the badge in a cell's corner is dark, in hundredths. It's none if there's no badge.
+pub fn Reader.badge_ink(self, cell: Cell) -> Int? {
+  colors = List.filled_by(100, at => {
+    @color(cell, 0.23 + 0.02 * F64(at % 10), -0.41 + 0.02 * F64(at / 10))
+  })
+
+  if colors.all(color => color.a == 255) { colors.count(color => color.g < 128) } else { none }
+}
+
 // Whether there's a ripple of the swimming flock's trails at a point. A glint is fainter and
 // whiter, and the water around a duck is greener.
 pub fn Reader.has_foam(self, at: Point) -> Bool {
