@@ -1,19 +1,29 @@
-// Turning pages by pressing one spot on the screen, as someone does who doesn't look again.
+// Going from pond to pond, by address and by the pager. test/scrollbars.py turns pages too.
 import test_tabs { BoundingBox, css, role, wait }
-import ./generator
-import ./journal { PondName }
-import ./needs
-import ./notes { Notes }
-import ./page_tests/helpers/playing { Player }
-import ./puzzle { Puzzle }
-import ./page_tests/helpers/saves { journal_of, saved_marks }
-import ./trials { Work }
+import ../generator
+import ../journal { PondName }
+import ../needs
+import ../notes { Notes }
+import ../puzzle { Puzzle }
+import ../trials { Work }
+import ./helpers/playing { Player }
+import ./helpers/saves { journal_of, saved_marks }
 
 with test_tabs
 
+test "a link opens its pond, and a broken one opens the latest" {
+  player = Player(address: "/#pond-40")
+  expect player.tab.is_visible("Pond 40")
+  player.tab.visit("/#ocean-0")
+  expect player.tab.address() == "/#pond-40"
+  player.tab.click("Previous pond")
+  expect player.tab.address() == "/#pond-39"
+}
+
 type Pressing = slowly_by_finger | quickly_by_mouse
 
-// Finds the button once, and then presses whatever is at that spot.
+// Finds the button once, and then presses whatever is at that spot, as someone does who doesn't
+// look again.
 fn press_spot(player: Player, button: Str, times: Int, pressing: Pressing) {
   player.tab.hover(role(:button, button))
   spot = player.tab.bounding_box(role(:button, button))
