@@ -6,6 +6,7 @@ from chromium import built_page
 CTRL, SHIFT = 2, 8
 LETTERS = "wasdxphztkbr"
 US_POSITIONS = "KeyW KeyA KeyS KeyD KeyX KeyP KeyH KeyZ KeyT KeyK KeyB KeyR"
+STATE = "[document.body.innerText, localStorage.journal]"
 
 # For each of LETTERS, where the key that should act as it is, and what that key types. Thai and
 # Hindi write some of their letters as combining marks.
@@ -77,9 +78,21 @@ def press_two_letter_key(tab):
     tab.expect("0 of 3 ducks")
 
 
-def play(tab):
+# This begins on a fresh pond.
+def press_sign_in_z_position(tab):
+    for key in ["ArrowUp", "ArrowUp", "ArrowLeft"]:
+        tab.press(key, key)
+    tab.press("KeyW", "w")
+    tab.expect("B2 has a duck facing north.")
+    before = tab.evaluate(STATE)
+    tab.press("KeyZ", "«")
+    tab.wait_for_frames()
+    assert tab.evaluate(STATE) == before, "« did something without Ctrl"
+    tab.press("KeyZ", "«", CTRL)
     tab.expect("0 of 3 ducks")
 
+
+def play(tab):
     # The first key only shows the cursor, at C3.
     tab.press("ArrowRight", "ArrowRight")
     tab.press("ArrowRight", "ArrowRight")
@@ -90,5 +103,7 @@ def play(tab):
     press_two_letter_key(tab)
 
 
-with built_page() as tab:
-    play(tab)
+for session in [play, press_sign_in_z_position]:
+    with built_page() as tab:
+        tab.expect("0 of 3 ducks")
+        session(tab)

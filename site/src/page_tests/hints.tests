@@ -48,6 +48,19 @@ test "a finger can study a hint's pad without losing the hint" {
   expect player.gold("A2") == "sw" and player.message().starts_with("One duck sends an arm to B1")
 }
 
+test "a pad lights its arrows beside a hint, but not once the hint has lit its own" {
+  set_time_limit(120s)
+  player = Player()
+  player.tab.click("Hint")
+  player.point("C3", :north)
+  settle()
+  expect player.reader().lit(is_gold) == ["B2 north", "B2 west", "B4 south", "B4 west"]
+  player.tab.click("Why?")
+  player.point("C3", :north)
+  settle()
+  expect player.reader().lit(is_gold) == ["D3 east"]
+}
+
 test "a hint finds a wrong duck, and goes once the player has mended it" {
   player = Player()
   player.tap("D1", :south)

@@ -1,6 +1,6 @@
 // Playing by keys. test/layouts.py has the other keyboard layouts.
 import random
-import test_tabs { TestColor, wait }
+import test_tabs { TestColor, css, wait }
 import ../grid { Heading }
 import ../sketches { cell_at }
 import ./helpers/playing { Player, press_all, redraw, settle, spoken }
@@ -31,6 +31,17 @@ test "the keys work the pencil, and the cursor stops at the bank" {
   expect player.message().starts_with("Somewhere in row 3")
   press_all(player, "h h")
   expect spoken(player) == "D3 has arrows: north, east, south, west."
+}
+
+test "holding H down asks for a hint just once" {
+  player = Player()
+  player.tab.key_down("h")
+  for _ in 0..5 {
+    player.tab.key_repeat("h")
+    expect player.message()
+      == "One duck sends an arm to B1 and its other arm to C4. Follow the diagonals back to find it."
+    expect player.tab.texts(css(".hint")) == ["Why?"] and player.tally() == "0 of 3 ducks"
+  }
 }
 
 test "the cursor can be walked anywhere, and shows, whatever state the pond is in" {

@@ -77,6 +77,18 @@ test "holding Shift borrows the pencil" {
   expect player.arrows("B2") == "nsw" and player.tally() == "0 of 3 ducks"
 }
 
+test "holding Ctrl borrows the pencil, until it's let go" {
+  player = Player()
+  player.tab.key_down("ctrl")
+  player.tap("B2", :east)
+  player.tab.key_up("ctrl")
+  settle()
+  expect player.arrows("B2") == "nsw" and player.tally() == "0 of 3 ducks"
+  player.tap("B2", :north)
+  settle()
+  expect player.bill("B2") == :north and player.tally() == "1 of 3 ducks"
+}
+
 test "a waiting pad lights the arrows that reach it, and a full pad rubs them out" {
   player = Player()
   player.tap("B1", :north)

@@ -20,6 +20,17 @@ test "a link opens its pond, and a broken one opens the latest" {
   expect player.tab.address() == "/#pond-39"
 }
 
+test "the last pond leads on to no other, and there's no address beyond it" {
+  player = Player(address: "/#puddle-999999")
+  player.tap("C2", :east)
+  player.tap("D3", :east)
+  player.tap("C4", :north)
+  expect player.tab.is_visible("You found the flock!") and player.tab.is_visible("1 solved")
+  expect player.tab.is_disabled("Next pond") and not player.tab.screen().contains("On to")
+  player.tab.visit("/#puddle-1000000")
+  expect player.tab.address() == "/#puddle-999999"
+}
+
 type Pressing = slowly_by_finger | quickly_by_mouse
 
 // Finds the button once, and then presses whatever is at that spot, as someone does who doesn't

@@ -70,6 +70,16 @@ test "a trial holds the earlier notes and gives no hint, and finding the flock k
   expect player.is_in_trial() and player.tally() == "2 of 3 ducks" and player.changes() == held
 }
 
+test "with every duck on the pond, a trial's refusal of another offers to end the trial" {
+  player = Player()
+  player.suppose("B2", :north)
+  for cell in ["D1", "E1"] { player.tap(cell, :south) }
+  player.tap("B4", :west)
+  expect player.message()
+    == "Supposing B2 north. Every duck is already on the pond. Tap one to lift it off first. Or end the trial."
+  expect player.changes() == "D1 duck south, E1 duck south, B2 duck north"
+}
+
 // How much of a circle around a cell's middle is lilac, in tenths.
 fn ringed_tenths(player: Player, cell: Str) -> Int {
   ways = List.filled_by(70, turn => Point.toward(tau * F64(turn) / 70.0) * 0.46)

@@ -1,4 +1,4 @@
-// Undo, Redo and Start over.
+// Undo, Redo and Start over. test/long_undo.py has the limit of 1,000 moves.
 import random
 import test_tabs
 import ../grid { Heading }

@@ -27,6 +27,14 @@ test "a solved pond is counted once, and leads on to the next" {
   expect player.tally() == "0 of 3 ducks"
 }
 
+test "a pond stays solved after the winning move is undone, and after a reload" {
+  player = Player()
+  player.solve_first_puddle()
+  player.tab.click("Undo")
+  player.tab.reload()
+  expect player.tally() == "2 of 3 ducks" and player.tab.is_visible("1 solved")
+}
+
 test "success sets the flock swimming, and Undo brings it home" {
   player = Player()
   player.solve_first_puddle()
