@@ -9,7 +9,7 @@ import ./keyboard
 import ./panel { Panel }
 
 // No control saves a pond's notes without first reading what other tabs have saved.
-claim before game.keep(_) { game.catch_up called }
+claim before game.save(_) { game.catch_up called }
 
 view Page() {
   // A pond with a shorter panel mustn't shorten a scrolled page, which would slide down the screen.

@@ -11,7 +11,7 @@ import ./wording
 
 pub view Board() {
   <div class="board">
-    <canvas aria-hidden="true" on.mount={await keep_backdrop(element)}></canvas>
+    <canvas aria-hidden="true" on.mount={await paint_backdrop(element)}></canvas>
     <canvas
       id="pond"
       role="application"
@@ -44,7 +44,7 @@ pub view Board() {
 
 // The backdrop has a canvas of its own, so that it's only painted when its size changes, or when
 // the browser has wiped it by resetting its graphics.
-fn keep_backdrop(canvas: HTMLCanvasElement) {
+fn paint_backdrop(canvas: HTMLCanvasElement) {
   pen = canvas.get_context("2d") else return
   canvas.on_contextrestored(_ => picture.draw_backdrop(pen, fit(canvas)))
   loop {

@@ -14,13 +14,13 @@ pub type Step =
   // Every source of `first` also reaches `second` and leaves it no room, so its other sources go.
   | same_source(first: Need, second: Need, others: List<Duck>)
   // If this source of the need were a duck, `starved` would be left with too few sources.
-  | dead_end(need: Need, arrow: Duck, starved: Need)
+  | what_if(need: Need, arrow: Duck, starved: Need)
 
 pub spec fn is_right(step: Step, answer: [Duck]) -> Bool {
   match step {
     :only_source(_, duck) => answer.has(duck)
     :same_source(_, _, others) => every duck in answer { not others.has(duck) }
-    :dead_end(_, arrow, _) => not answer.has(arrow)
+    :what_if(_, arrow, _) => not answer.has(arrow)
   }
 }
 
@@ -35,7 +35,7 @@ pub spec fn is_justified(step: Step, pond: Pond, notes: Notes) -> Bool {
       and first.missing >= second.missing
       and (every arrow in first.sources { second.sources.has(arrow) })
       and others == second.sources.filter(arrow => not first.sources.has(arrow))
-    :dead_end(need, arrow, starved) => is_accurate(need, pond, notes)
+    :what_if(need, arrow, starved) => is_accurate(need, pond, notes)
       and need.sources.has(arrow)
       and starves(arrow, starved, pond, notes)
   }
@@ -69,7 +69,7 @@ pub fn next_step(pond: Pond, notes: Notes, skill: Skill) -> Step? {
 
   if skill == :pairing { return none }
   for need in waiting {
-    if dead_end(pond, notes, need) is some(step) { return step }
+    if what_if(pond, notes, need) is some(step) { return step }
   }
 
   none
@@ -87,7 +87,7 @@ pub fn Step.apply(self, edit notes: Notes) {
   match self {
     :only_source(_, duck) => notes.place(duck)
     :same_source(_, _, others) => notes.rub_out(others)
-    :dead_end(_, arrow, _) => notes.rub_out([arrow])
+    :what_if(_, arrow, _) => notes.rub_out([arrow])
   }
 }
 
@@ -130,8 +130,8 @@ fn same_source(first: Need, second: Need) -> Step? {
   :same_source(first, second, others)
 }
 
-// As a person would, this only supposes where one dead end would settle the need.
-fn dead_end(pond: Pond, notes: Notes, need: Need) -> Step? {
+// As a person would, this only supposes where ruling out one arrow would settle the need.
+fn what_if(pond: Pond, notes: Notes, need: Need) -> Step? {
   claim if result is some(step) and is_accurate(need, pond, notes) {
     is_justified(step, pond, notes)
   }
@@ -144,7 +144,7 @@ fn dead_end(pond: Pond, notes: Notes, need: Need) -> Step? {
 
   if need.sources.size != need.missing + 1 { return none }
   for arrow in need.sources {
-    if starved_by(pond, notes, arrow) is some(starved) { return :dead_end(need, arrow, starved) }
+    if starved_by(pond, notes, arrow) is some(starved) { return :what_if(need, arrow, starved) }
   }
 
   none

@@ -21,7 +21,7 @@ test "a pad with room for another arm isn't paired" {
   expect same_source(waiting[0], waiting[1]) is none
 }
 
-test "an arrow is a dead end if it would leave a pad with no source" {
+test "a what-if rules out an arrow that would leave a pad with no source" {
   pond = sketch(2, ["1.1.", "....", "0.#.", "...."])
   expect starved_by(pond, Notes(pond), duck_at("D2", :east))?.pad == cell_at("A1")
   expect starved_by(pond, Notes(pond), duck_at("B2", :south)) is none

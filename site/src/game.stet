@@ -42,9 +42,9 @@ pub live trial = @work.trial
 pub live refutation = @work.refutation(@pond)
 pub live failing_pad = @refutation?.dead_end.pad()
 
-pub live is_solved = @notes.solve(@pond)
+pub live is_solved = @notes.is_solution(@pond)
 pub live next_hint = if @trial is none { hints.choose(@puzzle, @notes) } else { none }
-pub live is_untouched = @notes.is_fresh(@pond)
+pub live is_fresh = @notes.is_fresh(@pond)
 pub live solved_count = @saved.value.solved_count(@name.level)
 
 // Undo must never erase what was done in another tab, so it's off once the notes have moved on.
@@ -125,13 +125,13 @@ pub fn start_over() {
 pub fn undo_move() {
   catch_up()
   var earlier = copy @work
-  if @is_own_work and @pasts[@name].history.undo(edit earlier) { keep(earlier) }
+  if @is_own_work and @pasts[@name].history.undo(edit earlier) { save(earlier) }
 }
 
 pub fn redo_move() {
   catch_up()
   var later = copy @work
-  if @is_own_work and @pasts[@name].history.redo(edit later) { keep(later) }
+  if @is_own_work and @pasts[@name].history.redo(edit later) { save(later) }
 }
 
 fn step_to(changed: Work) {
@@ -141,7 +141,7 @@ fn step_to(changed: Work) {
   }
 
   @pasts[@name].history.record(@work)
-  keep(changed)
+  save(changed)
 }
 
 // A tab that was frozen hasn't heard what the others saved meanwhile.
@@ -161,7 +161,7 @@ action warn_of_lost_work() {
   @has_lost_work = true
 }
 
-fn keep(changed: Work) {
+fn save(changed: Work) {
   (open_name, open_pond) = (@name, @pond)
   @saved.change(it => it.write(open_name, open_pond, changed))
   forget_refusal()

@@ -51,7 +51,7 @@ spec fn leaves_arrow(hint: Hint, notes: Notes, arrow: Duck) -> Bool {
   match hint {
     :lost_arrow(lost) if lost.cell == arrow.cell => true
     :deduce(:same_source(_, _, others)) if others.has(arrow) => false
-    :deduce(:dead_end(_, tried, _)) if tried == arrow => false
+    :deduce(:what_if(_, tried, _)) if tried == arrow => false
     else => notes.arrows.has(arrow)
   }
 }

@@ -24,7 +24,7 @@ test "hints finish a pond from any notes, and each one changes something" {
     notes.rub_out(rng.sample(notes.arrows, mess * 6))
     for duck in rng.sample(puzzle.flock, mess / 3) { notes.place(duck) }
     for duck in rng.sample(puzzle.pond.possible_ducks(), mess % 2) { notes.place(duck) }
-    while not notes.solve(puzzle.pond) {
+    while not notes.is_solution(puzzle.pond) {
       before = copy notes
       hint = choose(puzzle, notes) else panic("there's no hint")
       hint.follow(edit notes)

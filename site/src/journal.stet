@@ -144,7 +144,7 @@ pub fn Journal.write(edit self, name: PondName, pond: Pond, work: Work) {
     rubbed_out: rubbed_out_codes(pond, work.notes),
   })
 
-  if work.notes.solve(pond) { sheet.was_solved = true }
+  if work.notes.is_solution(pond) { sheet.was_solved = true }
   @has_lost_sheet = false
 }
 

@@ -40,8 +40,8 @@ pub fn Lesson.of(hint: Hint, pond: Pond, notes: Notes) -> Lesson {
       only_source(pond, need, duck).crossing_out(need, pond, notes)
     :deduce(:same_source(first, second, others)) =>
       same_source(first, second, others).crossing_out(first, pond, notes)
-    :deduce(:dead_end(need, arrow, starved)) =>
-      dead_end(pond, notes, need, arrow, starved).crossing_out(starved, pond, notes)
+    :deduce(:what_if(need, arrow, starved)) =>
+      what_if(pond, notes, need, arrow, starved).crossing_out(starved, pond, notes)
   }
 }
 
@@ -89,7 +89,7 @@ fn same_source(first: Need, second: Need, others: [Duck]) -> Lesson {
   }
 }
 
-fn dead_end(pond: Pond, notes: Notes, need: Need, arrow: Duck, starved: Need) -> Lesson {
+fn what_if(pond: Pond, notes: Notes, need: Need, arrow: Duck, starved: Need) -> Lesson {
   gold = gold_for(starved, pond, notes)
   causes = Causes.of(pond, notes, arrow, gold)
   var reason = "Suppose a duck at {arrow.cell.name()} faced {arrow.heading.name}."
@@ -189,7 +189,7 @@ pub proof fn causes_explain_the_shortage(
   pond: Pond,
   notes: Notes,
 ) {
-  require is_justified(:dead_end(need, arrow, starved), pond, notes)
+  require is_justified(:what_if(need, arrow, starved), pond, notes)
   claim if supposing(notes, arrow) returns _ and gold_for(starved, pond, notes) returns gold {
     causes = Causes.of(pond, notes, arrow, gold)
     starved.sources.size < starved.missing and every source in gold {

@@ -27,11 +27,11 @@ test "a pairing names both pads, or the number of ducks" {
   expect count.reason.starts_with("A1 still needs 1 arm, with 1 duck left to place.")
 }
 
-test "a dead end shows the supposed duck and the sources that it spoils" {
+test "a what-if shows the supposed duck and the sources that it spoils" {
   notes = Notes(corner)
   [starved, need, _] = needs.all(corner, notes) else panic("two pads are waiting")
   lesson = Lesson.of(
-    :deduce(:dead_end(need, duck_at("D2", :east), Need { ..starved, sources: [] })),
+    :deduce(:what_if(need, duck_at("D2", :east), Need { ..starved, sources: [] })),
     corner,
     notes,
   )
@@ -43,7 +43,7 @@ test "a dead end shows the supposed duck and the sources that it spoils" {
 // Follows hints to the end, has the tutor check each lesson, and returns the kinds that it met.
 fn check_lessons(puzzle: Puzzle, take notes: Notes) -> List<Text> {
   var kinds = List<Text>()
-  while not notes.solve(puzzle.pond) {
+  while not notes.is_solution(puzzle.pond) {
     hint = hints.choose(puzzle, notes) else panic("there's no hint")
     checker = Tutor {
       pond: puzzle.pond,

@@ -27,8 +27,8 @@ pub fn Notes.is_fresh(self, pond: Pond) -> Bool {
   @ducks.is_empty() and pond.possible_ducks().all(arrow => @arrows.has(arrow))
 }
 
-// The game is won when this is true.
-pub fn Notes.solve(self, pond: Pond) -> Bool {
+// Whether the placed ducks solve the pond, which wins the game.
+pub fn Notes.is_solution(self, pond: Pond) -> Bool {
   claim result == is_answer(pond, @ducks)
 
   pond.is_solved_by(@ducks)

@@ -126,7 +126,7 @@ view Message() {
         }
       </p>
     } else if game.refutation is some(found) {
-      <p>{wording.dead_end(found)}</p>
+      <p>{wording.refutation(found)}</p>
     } else {
       <p>{wording.progress(game.pond, game.notes)}</p>
     }
@@ -190,7 +190,7 @@ view History() {
     <button class="ghost" disabled={not game.can_redo} on.click={game.redo_move()}>
       <Icon name={icons.redo_2}/>"Redo"
     </button>
-    <button class="ghost" disabled={game.is_untouched} on.click={game.start_over()}>
+    <button class="ghost" disabled={game.is_fresh} on.click={game.start_over()}>
       <Icon name={icons.rotate_ccw}/>"Start over"
     </button>
   </div>

@@ -90,7 +90,7 @@ pub fn Work.play(edit self, pond: Pond, move: Move) {
   if @trial is some(trial) and trial.objection(pond, move) is some(reason) { fail reason }
   var notes = copy @notes
   moves.play(pond, edit notes, move)
-  trial = if notes.solve(pond) {
+  trial = if notes.is_solution(pond) {
     none
   } else if move is :suppose(supposed) {
     some(Trial { earlier: @notes, supposed })

@@ -57,7 +57,7 @@ test "finding the flock keeps the trial, even with the supposed duck" {
   (third, last) = (duck_at("D3", :east), duck_at("B4", :west))
   finish = each([Move.suppose(third), Move.place(last)], [Move.place(third), Move.suppose(last)])
   work = after(groundwork + finish)
-  expect work.notes.solve(puddle) and work.trial is none
+  expect work.notes.is_solution(puddle) and work.trial is none
 }
 
 fn random_move(pond: Pond, edit rng: random.Rng) -> Move {
@@ -77,7 +77,7 @@ test "whatever a trial did, Take back undoes it all and Keep leaves it" (seed: u
   work.play(puddle, :suppose(rng.sample(work.notes.showing_arrows(), 1)[0]))
   for _ in 0..40 {
     work.play(puddle, random_move(puddle, edit rng)) catch _ { continue }
-    if work.notes.solve(puddle) { return }
+    if work.notes.is_solution(puddle) { return }
   }
 
   var kept = copy work
@@ -256,7 +256,7 @@ fn try_every_what_if(number: Int) -> Int {
   while hints.choose(puzzle, notes) is some(hint) {
     var work = Work(notes)
     hint.follow(edit notes)
-    :deduce(:dead_end(_, arrow, _)) = hint else continue
+    :deduce(:what_if(_, arrow, _)) = hint else continue
     work.play(puzzle.pond, :suppose(arrow))
     for pad in puzzle.pond.pads {
       work.play(puzzle.pond, :tidy(pad)) catch _ { continue }

@@ -67,7 +67,7 @@ pub fn trial_title(supposed: Duck, refutation: Refutation?) -> Text {
 }
 
 // It names the ducks that were counted, since the trial may have others.
-pub fn dead_end(found: Refutation) -> Text {
+pub fn refutation(found: Refutation) -> Text {
   cells = found.forced.map(duck => duck.cell.name())
   cause = match cells {
     [] => ""

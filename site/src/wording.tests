@@ -38,7 +38,7 @@ test "Rule out sounds certain just on a fresh pond, whether other notes are righ
     seen.add(if is_fresh { "fresh" } else if is_right { "right" } else { "wrong" })
     if takes_real_duck { seen.add("harmful") }
 
-    for message in [dead_end(found), refusal_in_trial(:hint_is_off, found)] {
+    for message in [refutation(found), refusal_in_trial(:hint_is_off, found)] {
       if not message.contains("can be ruled out") { continue }
       expect message.contains(proviso) or not takes_real_duck
       expect message.contains(proviso) == not is_fresh

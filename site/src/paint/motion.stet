@@ -13,7 +13,7 @@ pub data Motion {
 
 pub fn Motion.advance(edit self, pond: Pond, notes: Notes, seconds: F64) {
   @grow(pond, notes, seconds)
-  if not notes.solve(pond) {
+  if not notes.is_solution(pond) {
     @swim = none
   } else if edit @swim is some(swim) and swim.pond == pond {
     swim.advance(seconds)
@@ -30,7 +30,7 @@ pub fn Motion.settle(edit self, pond: Pond, notes: Notes) {
 
 fn Motion.grow(edit self, pond: Pond, notes: Notes, seconds: F64) {
   // The zeros are right from the start, so they save their flowers for the end.
-  is_solved = notes.solve(pond)
+  is_solved = notes.is_solution(pond)
   flowering =
     pond.pads.filter(pad => is_solved or (pad.number > 0 and notes.missing(pond, pad) == 0))
   @ducks = Map.of(notes.ducks, duck => (duck, (@ducks.get(duck) else 0.0) + seconds))
