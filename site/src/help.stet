@@ -15,7 +15,7 @@ pub view Help() {
       height="440"
       role="img"
       aria-label="A duck faces north. One arm of its wake crosses two pads that show 1. Reeds stop the other before a pad that shows 0."
-      on.mount={await paint_example(element)}
+      on.mount={paint_example(element)}
     ></canvas>
     <button on.click={@is_open = true}>
       <Icon name={icons.book_open}/>"How to play"
@@ -104,8 +104,6 @@ view Trials() {
 // The browser wipes a canvas when it resets its graphics.
 fn paint_example(canvas: HTMLCanvasElement) {
   pen = canvas.get_context("2d") else return
-  loop {
-    example.draw(pen, F64(canvas.width))
-    _ = await canvas.next_contextrestored()
-  }
+  canvas.on_contextrestored(_ => example.draw(pen, F64(canvas.width)))
+  example.draw(pen, F64(canvas.width))
 }
