@@ -69,13 +69,7 @@ pub fn find(pond: Pond, notes: Notes) -> DeadEnd? {
     return :too_few_ducks(pad, notes.missing(pond, pad), ducks_left)
   }
 
-  waiting = needs.all(pond, notes)
-  starved = try waiting.first_where(need => need.sources.size < need.missing)
-  prove every answer: List<Duck> { not is_met(starved, answer) } by {
-    pigeonhole(answer.filter(duck => starved.sources.has(duck)), duck => duck, starved.sources)
-  }
-
-  :too_few_arrows(starved)
+  :too_few_arrows(try needs.first_starved(pond, notes))
 }
 
 // The duck is among the fitting arrows of a clue that has exactly as many as it needs.

@@ -158,13 +158,7 @@ fn starved_by(pond: Pond, notes: Notes, arrow: Duck) -> Need? {
     }
   }
 
-  supposed = supposing(notes, arrow)
-  starved = try needs.all(pond, supposed).first_where(need => need.sources.size < need.missing)
-  prove every answer: List<Duck> { not is_met(starved, answer) } by {
-    pigeonhole(answer.filter(duck => starved.sources.has(duck)), duck => duck, starved.sources)
-  }
-
-  starved
+  needs.first_starved(pond, supposing(notes, arrow))
 }
 
 pub fn supposing(notes: Notes, arrow: Duck) -> Notes {

@@ -87,6 +87,24 @@ pub fn all(pond: Pond, notes: Notes) -> List<Need> {
   found
 }
 
+// The first need that has too few sources. Notes that are right leave none.
+pub fn first_starved(pond: Pond, notes: Notes) -> Need? {
+  claim if result is some(need) {
+    is_accurate(need, pond, notes) and need.sources.size < need.missing
+  }
+
+  claim every answer: List<Duck> {
+    if lead_to(notes, pond, answer) { result is none }
+  }
+
+  starved = try all(pond, notes).first_where(need => need.sources.size < need.missing)
+  prove every answer: List<Duck> { not is_met(starved, answer) } by {
+    pigeonhole(answer.filter(duck => starved.sources.has(duck)), duck => duck, starved.sources)
+  }
+
+  starved
+}
+
 fn of_pad(pond: Pond, notes: Notes, arrows: [Duck], pad: Pad) -> Need {
   proved require pond.pads.has(pad) and has_the_hidden(arrows, pond, notes)
   claim every answer: List<Duck> {
