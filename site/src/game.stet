@@ -5,9 +5,10 @@ import storage
 import extra/undo
 import ./generator { Level }
 import ./hints { Hint }
-import ./journal { Journal, PondName }
+import ./journal { Journal }
 import ./moves { Move, Refusal }
 import ./notes { Notes }
+import ./pond_names { PondName }
 import ./trials { Ending, Work }
 
 // This tab's moves on a pond, and the work that they led to.

@@ -5,27 +5,8 @@ import ./grid { Duck }
 import ./moves { is_lawful }
 import ./notes { Notes }
 import ./pond { Pond, is_answer }
+import ./pond_names { PondName }
 import ./trials { Trial, Work }
-
-pub type PondNumber = Int where 1 <= it <= 999_999
-
-pub data PondName { level: Level = :puddle, number: PondNumber = 1 }
-
-// The name in addresses and in storage, such as "lake-12".
-pub fn PondName.slug(self) -> Text { "{@level.name}-{@number}" }
-
-pub fn PondName.parse(slug: Str) -> PondName? {
-  (level, some(digits)) = slug.cut('-') else return none
-  PondName { level: try Level.from_name(level), number: try PondNumber.of(try digits.to_int()) }
-}
-
-pub fn PondName.next(self) -> PondName? {
-  PondName { ..self, number: try PondNumber.of(@number + 1) }
-}
-
-pub fn PondName.previous(self) -> PondName? {
-  PondName { ..self, number: try PondNumber.of(@number - 1) }
-}
 
 // One pond's notes. Ducks and arrows are written as in "B2n", for B2 facing north. In a trial,
 // these are the earlier notes, so a page that knows nothing of trials doesn't keep its guesses.

@@ -1,12 +1,7 @@
+import ./pond_names { PondName }
 import ./sketches { duck_at, names, puddle, sketch }
 
 const small = sketch(1, ["...", "1.0", ".#."])
-
-test "a pond's name reads back" (name: PondName) { expect PondName.parse(name.slug()) == name }
-
-test "nonsense names no pond" {
-  expect PondName.parse(each("", "lake", "lake-0", "lake--1", "sea-1", "lake-1000000")) is none
-}
 
 test "notes read back, and a pond still counts as solved after it's started over" {
   var journal = Journal(), notes = Notes(small)

@@ -1,6 +1,6 @@
 import random { Rng }
 import ./generator { Level }
-import ./journal { PondNumber }
+import ./pond_names { PondNumber }
 import ./puzzle { Puzzle }
 import ./sketches { cell_at, duck_at, names, sketch }
 import ./tutor { Tutor }

@@ -3,8 +3,8 @@ import browser
 import icons { Icon }
 import ./game
 import ./hinting
-import ./journal { PondName }
 import ./pointer
+import ./pond_names { PondName }
 import ./wording
 
 // How far down the page was scrolled when the pager was last pressed, in pixels.

@@ -1,6 +1,6 @@
 import random
 import ./generator { Level }
-import ./journal { PondNumber }
+import ./pond_names { PondNumber }
 
 test "each duck waits, and then sets off the way that it faces" {
   puzzle = generator.generate(:puddle, 1)

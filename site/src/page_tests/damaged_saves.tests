@@ -1,6 +1,6 @@
 // What a damaged journal costs, and when the page warns of lost work.
 import test_tabs
-import ../journal { PondName }
+import ../pond_names { PondName }
 import ../sketches { duck_at }
 import ./helpers/playing { Player }
 import ./helpers/saves { saved_work }

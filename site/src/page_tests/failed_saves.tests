@@ -2,7 +2,7 @@
 import random
 import test_tabs { css, wait }
 import ../grid { Heading }
-import ../journal { PondName }
+import ../pond_names { PondName }
 import ../sketches { cell_at, names }
 import ./helpers/model_pond { ModelPond, toggled }
 import ./helpers/playing { Player, press_all, settle, unsaved_warning }
@@ -64,7 +64,8 @@ test "whenever a reload would lose a move, the page is saying so" {
   player = Player()
   player.tab.set_frame_rate(1)
   player.tab.click("Pencil")
-  var own = ModelPond { name: PondName {} }, other = ModelPond { name: PondName { number: 2 } }
+  var own = ModelPond { name: PondName {} }
+  var other = ModelPond { name: PondName { number: 2 } }
   var is_full = true, spare_arrows = cell_at("E1").ducks().reversed()
   player.tab.set_storage_full(is_full)
 

@@ -1,9 +1,9 @@
 // Going from pond to pond, by address and by the pager. test/scrollbars.py turns pages too.
 import test_tabs { BoundingBox, css, role, wait }
 import ../generator
-import ../journal { PondName }
 import ../needs
 import ../notes { Notes }
+import ../pond_names { PondName }
 import ../puzzle { Puzzle }
 import ../trials { Work }
 import ./helpers/playing { Player }

@@ -2,9 +2,9 @@
 import test_tabs { css }
 import ../deduction { supposing }
 import ../generator
-import ../journal { PondName }
 import ../needs
 import ../notes { Notes }
+import ../pond_names { PondName }
 import ../sketches { duck_at }
 import ../trials { Work }
 import ./helpers/playing { Player, expect_to_fit_a_phone, proviso, redraw, settle }

@@ -2,8 +2,8 @@
 import test_tabs
 import ../generator
 import ../hints
-import ../journal { PondName }
 import ../notes { Notes }
+import ../pond_names { PondName }
 import ../sketches { duck_at, names }
 import ./helpers/playing { Player, press_all, settle }
 import ./helpers/saves { play_elsewhere, saved_marks, saved_work }

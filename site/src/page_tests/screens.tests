@@ -1,8 +1,8 @@
 // What has to fit on a phone's screen, or in a window of any width.
 import test_tabs { css }
-import ../journal { PondName, PondNumber }
 import ../notes { Notes }
 import ../pond { Pond }
+import ../pond_names { PondName, PondNumber }
 import ../sketches { duck_at }
 import ../trials { Work }
 import ./helpers/playing { Player, expect_to_fit_a_phone, press_all }

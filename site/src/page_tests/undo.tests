@@ -2,7 +2,7 @@
 import random
 import test_tabs
 import ../grid { Heading }
-import ../journal { PondName }
+import ../pond_names { PondName }
 import ../sketches { cell_at, names }
 import ./helpers/model_pond { ModelPond, toggled }
 import ./helpers/playing { Player, press_all, spoken }

@@ -1,6 +1,6 @@
 // A plain model of a pond on which only the pencil is used, for tests of shuffled sessions. Their
 // tab makes its own marks at C2, which is open in Puddles 1 and 2.
-import ../../journal { PondName }
+import ../../pond_names { PondName }
 
 // The rubbed-out arrows, as `saved_marks` lists them.
 pub type Marks = List<Text>

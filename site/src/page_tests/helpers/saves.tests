@@ -1,9 +1,10 @@
 // Helpers for page tests, which write the browser's journal and read it back.
 import json
 import ../../generator
-import ../../journal { Journal, PondName }
+import ../../journal { Journal }
 import ../../moves { Move }
 import ../../pond { Pond }
+import ../../pond_names { PondName }
 import ../../sketches { marks }
 import ../../trials { Work }
 import ./playing { Player }
