@@ -8,6 +8,8 @@ import ./pond { Pond, is_answer }
 import ./pond_names { PondName }
 import ./trials { Trial, Work }
 
+part salvage
+
 // One pond's notes. Ducks and arrows are written as in "B2n", for B2 facing north. In a trial,
 // these are the earlier notes, so a page that knows nothing of trials doesn't keep its guesses.
 data Sheet is Json {
@@ -37,27 +39,6 @@ pub fn Journal.new() -> Journal { Journal {} }
 
 pub fn Journal.read(text: Str) -> Journal? {
   if json.try_decode<Journal>(text) is some(whole) { whole } else { salvage(text) }
-}
-
-// Reads each part by itself, so that damage to one costs no other. It's none if the sheets can't
-// even be told apart.
-fn salvage(text: Str) -> Journal? {
-  lenient = json.Options { allow_duplicates: true, keep_deeper_raw: true }
-  saved = json.parse_with(text, lenient) catch _ { return none }
-  if saved.root().as_object() is none { return none }
-
-  var journal = Journal { recent: json.try_decode<List<Text>>(saved.at("recent").json()) else [] }
-  if not saved.at("sheets").has_value() { return journal }
-  for member in try saved.at("sheets").as_object() {
-    if json.try_decode<Sheet>(member.value.json()) is some(sheet)
-        and not journal.sheets.has(member.name) {
-      journal.sheets[member.name] = sheet
-    } else {
-      journal.has_lost_sheet = true
-    }
-  }
-
-  journal
 }
 
 fn code(duck: Duck) -> Text { "{duck.cell.name()}{duck.heading.name[..1]}" }
