@@ -9,7 +9,7 @@ import ./journal { Journal }
 import ./moves { Move, Refusal }
 import ./notes { Notes }
 import ./pond_names { PondName }
-import ./trials { Ending, Work }
+import ./work { Ending, Work }
 
 // This tab's moves on a pond, and the work that they led to.
 data Past { history: undo.History<Work>, led_to: Work }

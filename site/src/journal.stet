@@ -6,7 +6,7 @@ import ./notes { Notes }
 import ./pond { Pond, is_answer }
 import ./pond_names { PondName }
 import ./sheets { Sheet, is_same_work }
-import ./trials { Work }
+import ./work { Work }
 
 part salvage
 

@@ -6,7 +6,7 @@ import ./grid { Cell, Duck, Heading }
 import ./hinting
 import ./moves { Move }
 import ./pointer
-import ./trials { Ending }
+import ./work { Ending }
 
 pub type Action =
   | go(Heading)

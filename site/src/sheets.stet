@@ -4,7 +4,8 @@ import ./moves { is_lawful }
 import ./notation { are_listed, code, read_notes, reads_as, rubbed_out_codes }
 import ./notes { Notes }
 import ./pond { Pond, is_answer }
-import ./trials { Trial, Work }
+import ./trials { Trial }
+import ./work { Work, settled_notes_are_lawful }
 
 // In a trial, `ducks` and `rubbed_out` are the earlier notes, so a page that knows nothing of
 // trials doesn't keep its guesses.
@@ -56,7 +57,7 @@ pub fn Sheet.work(self, pond: Pond) -> Work {
   claim every saved: Work {
     if @has(pond, saved) and is_lawful(saved.notes, pond) { is_same_work(result, saved, pond) }
   } by {
-    trials.settled_notes_are_lawful(saved, pond)
+    settled_notes_are_lawful(saved, pond)
   }
 
   earlier = read_notes(pond, @ducks, @rubbed_out)
@@ -67,7 +68,7 @@ pub fn Sheet.work(self, pond: Pond) -> Work {
   prove every saved: Work {
     if @has(pond, saved) and is_lawful(saved.notes, pond) { trial.underlies(notes) }
   } by {
-    trials.settled_notes_are_lawful(saved, pond)
+    settled_notes_are_lawful(saved, pond)
     a_trial_still_underlies(saved, trial, notes, pond)
   }
 

@@ -1,7 +1,9 @@
 // Short ways for tests to write ponds, cells and ducks.
 import ./grid { Cell, Duck, Heading }
+import ./moves { Move }
 import ./notes { Notes }
 import ./pond { Pad, Pond }
+import ./work { Work }
 
 // Reads rows such as "1.#", where a digit is a pad, "#" is reeds and "." is open water.
 pub fn sketch(duck_count: Size, rows: [Str]) -> Pond {
@@ -26,6 +28,13 @@ pub fn sketch(duck_count: Size, rows: [Str]) -> Pond {
 //     4 . . 1 1 0
 //     5 0 1 1 . 1
 pub const puddle = sketch(3, ["010..", "...##", "102..", "..110", "011.1"])
+
+// The work on Puddle 1 once these moves have been played.
+pub fn after(played: [Move]) -> Work {
+  var work = Work(Notes(puddle))
+  for move in played { work.play(puddle, move) }
+  work
+}
 
 // The rows that `sketch` would read as this pond, with a space between them.
 pub fn rows_of(pond: Pond) -> Text {

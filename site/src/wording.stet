@@ -4,7 +4,8 @@ import ./grid { Cell, Duck }
 import ./moves { Refusal }
 import ./notes { Notes }
 import ./pond { Pad, Pond }
-import ./trials { Refutation, Trial }
+import ./refutations { Refutation }
+import ./trials { Trial }
 
 pub fn refusal(reason: Refusal) -> Text {
   match reason {

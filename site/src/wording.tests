@@ -1,7 +1,7 @@
 import random
 import ./generator { Level }
 import ./moves { Move }
-import ./trials { Work }
+import ./work { Work }
 
 const proviso = "only if the earlier notes are right"
 

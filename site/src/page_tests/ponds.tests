@@ -5,7 +5,7 @@ import ../needs
 import ../notes { Notes }
 import ../pond_names { PondName }
 import ../puzzle { Puzzle }
-import ../trials { Work }
+import ../work { Work }
 import ./helpers/playing { Player }
 import ./helpers/saves { journal_of, saved_marks }
 

@@ -6,7 +6,7 @@ import ../needs
 import ../notes { Notes }
 import ../pond_names { PondName }
 import ../sketches { duck_at }
-import ../trials { Work }
+import ../work { Work }
 import ./helpers/playing { Player, expect_to_fit_a_phone, proviso, redraw, settle }
 import ./helpers/reading { is_coral }
 import ./helpers/saves { journal_of, saved_marks }

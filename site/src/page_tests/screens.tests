@@ -4,7 +4,7 @@ import ../notes { Notes }
 import ../pond { Pond }
 import ../pond_names { PondName, PondNumber }
 import ../sketches { duck_at }
-import ../trials { Work }
+import ../work { Work }
 import ./helpers/playing { Player, expect_to_fit_a_phone, press_all }
 import ./helpers/saves { journal_of, pond_named, with_damaged_sheet }
 

@@ -6,7 +6,7 @@ import ../../moves { Move }
 import ../../pond { Pond }
 import ../../pond_names { PondName }
 import ../../sketches { marks }
-import ../../trials { Work }
+import ../../work { Work }
 import ./playing { Player }
 
 pub fn pond_named(name: PondName) -> Pond { generator.generate(name.level, name.number).pond }
