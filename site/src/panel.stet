@@ -3,9 +3,9 @@ import browser
 import icons { Icon }
 import ./game
 import ./hinting
+import ./message { Message, Situation }
 import ./pointer
 import ./pond_names { PondName }
-import ./wording
 
 // How far down the page was scrolled when the pager was last pressed, in pixels.
 pub var scroll_at_paging = 0.0
@@ -21,7 +21,7 @@ pub view Panel() {
     <Tally/>
     if not game.is_solved { <Tools/> }
     if game.trial is not none { <Endings/> }
-    <Message/>
+    <MessageBox/>
     // A trial's buttons take the tip's room, so that Undo stays about where it was.
     if game.is_solved { <NextPond/> } else if game.trial is none { <Tip/> }
     <History/>
@@ -85,51 +85,35 @@ view Tally() {
   </div>
 }
 
-view Message() {
-  live has_twins = game.refutation is some(found) and not found.twins.is_empty()
-  live has_warning = game.has_lost_work or game.has_failed_to_save
-  live is_crowded =
-    game.trial is not none and (@has_warning or (@has_twins and game.refusal is not none))
+view MessageBox() {
+  live shown = Message.of(Situation {
+    pond: game.pond,
+    notes: game.notes,
+    trial: game.trial,
+    refutation: game.refutation,
+    is_solved: game.is_solved,
+    lesson: hinting.shown,
+    is_explained: hinting.is_explained,
+    refusal: game.refusal,
+    has_lost_work: game.has_lost_work,
+    has_failed_to_save: game.has_failed_to_save,
+  })
 
   <div
     class="message"
     class.hinting={hinting.shown is not none}
     class.trying={game.trial is not none}
-    class.crowded={@is_crowded}
+    class.crowded={@shown.is_crowded}
     class.won={game.is_solved}
     role="status"
   >
-    if game.has_lost_work {
-      <p class="lost-work">"Some saved work couldn't be read, and has been dropped."</p>
-    }
-
-    if game.trial is some(trial) {
-      <p class="trial-title">{wording.trial_title(trial.supposed, game.refutation)}</p>
-    }
-
-    if game.is_solved {
-      <h2>"You found the flock!"</h2>
-      <p>
-        "Every ripple is accounted for."
-        <span class="needs-motion">" Point at the water, and the ducks will follow you."</span>
-      </p>
-    } else if hinting.shown is some(lesson) {
-      <p>
-        if hinting.is_explained { {lesson.reason} } else { {lesson.nudge} }
-      </p>
-    } else if game.refusal is some(reason) {
-      <p>
-        if game.trial is none {
-          {wording.refusal(reason)}
-        } else {
-          {wording.refusal_in_trial(reason, game.refutation)}
-        }
-      </p>
-    } else if game.refutation is some(found) {
-      <p>{wording.refutation(found)}</p>
-    } else {
-      <p>{wording.progress(game.pond, game.notes)}</p>
-    }
+    if @shown.warning is some(warning) { <p class="lost-work">{warning}</p> }
+    if @shown.trial_title is some(title) { <p class="trial-title">{title}</p> }
+    if @shown.heading is some(heading) { <h2>{heading}</h2> }
+    <p>
+      {@shown.text}
+      if @shown.aside_in_motion is some(aside) { <span class="needs-motion">" {aside}"</span> }
+    </p>
   </div>
 }
 

@@ -1,4 +1,4 @@
-// What the page says about the state of play.
+// The words for the state of play. message.stet chooses which of them the panel shows.
 import ./dead_ends { DeadEnd }
 import ./grid { Cell, Duck }
 import ./moves { Refusal }
@@ -6,6 +6,14 @@ import ./notes { Notes }
 import ./pond { Pad, Pond }
 import ./refutations { Refutation }
 import ./trials { Trial }
+
+pub const lost_work = "Some saved work couldn't be read, and has been dropped."
+
+pub const win_heading = "You found the flock!"
+pub const win = "Every ripple is accounted for."
+pub const offer_to_lead = "Point at the water, and the ducks will follow you."
+
+pub const way_out_of_trial = "Or end the trial."
 
 pub fn refusal(reason: Refusal) -> Text {
   match reason {
@@ -28,19 +36,6 @@ pub fn refusal(reason: Refusal) -> Text {
     :no_dead_end_yet => "No dead end follows from the supposed duck yet. Place the ducks that it forces, since only those count."
     :hint_is_off => "Hint is off in a trial, since it would give the answer away."
   }
-}
-
-// The ducks that a refusal says to lift may be ones that the trial holds. It takes the place of the
-// dead end's message, but mustn't hide that Rule out would take more than one arrow.
-pub fn refusal_in_trial(reason: Refusal, refutation: Refutation?) -> Text {
-  way_out = if reason is :no_ducks_left | :too_many_arms(_) { " Or end the trial." } else { "" }
-  twins = if refutation is some(found) and not found.twins.is_empty() {
-    " {verdict(found)}"
-  } else {
-    ""
-  }
-
-  refusal(reason) + way_out + twins
 }
 
 pub fn progress(pond: Pond, notes: Notes) -> Text {
@@ -79,7 +74,7 @@ pub fn refutation(found: Refutation) -> Text {
   "{cause}Then {failure(found.dead_end)}. {verdict(found)}"
 }
 
-fn verdict(found: Refutation) -> Text {
+pub fn verdict(found: Refutation) -> Text {
   var sentence = "The supposed duck can be ruled out"
   if not found.twins.is_empty() {
     sentence += ", along with {found.twins.size.with_noun("twin", "twins")}"

@@ -1,7 +1,33 @@
 import random
 import ./generator { Level }
+import ./grid { Duck }
 import ./moves { Move }
+import ./sketches { after, duck_at, puddle }
 import ./work { Work }
+
+fn situation(pond: Pond, work: Work, refusal: Refusal? = none) -> Situation {
+  Situation {
+    pond,
+    notes: work.notes,
+    trial: work.trial,
+    refutation: work.refutation(pond),
+    refusal,
+  }
+}
+
+test "a trial's message is crowded just by a warning, or by twins after a refusal" {
+  (supposed, has_twins) = each((duck_at("C2", :south), true), (duck_at("B2", :north), false))
+  trying = situation(puddle, after([Move.suppose(supposed)]))
+  expect not Message.of(trying).is_crowded
+  expect Message.of(Situation { ..trying, has_lost_work: true }).is_crowded
+  expect Message.of(Situation { ..trying, has_failed_to_save: true }).is_crowded
+
+  refused = Message.of(Situation { ..trying, refusal: :hint_is_off })
+  expect refused.is_crowded == has_twins and refused.text.ends_with("twins.") == has_twins
+
+  warned = Situation { ..situation(puddle, after([])), has_lost_work: true }
+  expect not Message.of(warned).is_crowded
+}
 
 const proviso = "only if the earlier notes are right"
 
@@ -38,7 +64,8 @@ test "Rule out sounds certain just on a fresh pond, whether other notes are righ
     seen.add(if is_fresh { "fresh" } else if is_right { "right" } else { "wrong" })
     if takes_real_duck { seen.add("harmful") }
 
-    for message in [refutation(found), refusal_in_trial(:hint_is_off, found)] {
+    for refusal in [none, some(Refusal.hint_is_off)] {
+      message = Message.of(situation(pond, work, refusal: refusal)).text
       if not message.contains("can be ruled out") { continue }
       expect message.contains(proviso) or not takes_real_duck
       expect message.contains(proviso) == not is_fresh
