@@ -7,9 +7,10 @@ import ./generator { Level }
 import ./help { Help }
 import ./keyboard
 import ./panel { Panel }
+import ./saving
 
 // No control saves a pond's notes without first reading what other tabs have saved.
-claim before game.save(_) { game.catch_up called }
+claim before saving.write(_, _, _) { saving.catch_up called }
 
 view Page() {
   // A pond with a shorter panel mustn't shorten a scrolled page, which would slide down the screen.

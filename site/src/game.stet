@@ -1,14 +1,13 @@
 // The game that's being played, and every way to change it. The address says which pond is open,
 // and the notes on it are read from the saved journal.
 import router
-import storage
 import extra/undo
 import ./generator { Level }
 import ./hints { Hint }
-import ./journal { Journal }
 import ./moves { Move, Refusal }
 import ./notes { Notes }
 import ./pond_names { PondName }
+import ./saving
 import ./work { Ending, Work }
 
 // This tab's moves on a pond, and the work that they led to.
@@ -19,25 +18,10 @@ var pasts = Map<PondName, Past>()
 // Why the latest move did nothing.
 pub var refusal: Refusal? = none
 
-// Whether saved work has been dropped since the last move or change of pond.
-pub var has_lost_work = false
-
-live saved = storage.slot(
-  "journal",
-  Journal(),
-  from_text: Journal.read,
-  shows_notice: false,
-  on.outside_change: forget_refusal(),
-)
-
-// The slot keeps the changes that it couldn't save, and its next save includes them.
-pub live has_failed_to_save = @saved.has_failed
-live is_damaged = @saved.is_unreadable or @saved.value.has_lost_sheet
-
-pub live name = PondName.parse(router.fragment()) else @saved.value.latest()
+pub live name = PondName.parse(router.fragment()) else saving.journal.latest()
 pub live puzzle = generator.generate(@name.level, @name.number)
 pub live pond = @puzzle.pond
-live work = @saved.value.work_on(@name, @pond)
+live work = saving.journal.work_on(@name, @pond)
 pub live notes = @work.notes
 pub live trial = @work.trial
 pub live refutation = @work.refutation(@pond)
@@ -46,33 +30,20 @@ pub live failing_pad = @refutation?.dead_end.pad()
 pub live is_solved = @notes.is_solution(@pond)
 pub live next_hint = if @trial is none { hints.choose(@puzzle, @notes) } else { none }
 pub live is_fresh = @notes.is_fresh(@pond)
-pub live solved_count = @saved.value.solved_count(@name.level)
+pub live solved_count = saving.journal.solved_count(@name.level)
 
 // Undo must never erase what was done in another tab, so it's off once the notes have moved on.
 live is_own_work = @pasts.get(@name)?.led_to == @work
 pub live can_undo = @is_own_work and @pasts[@name].history.can_undo()
 pub live can_redo = @is_own_work and @pasts[@name].history.can_redo()
 
-// This has to come before `arrive`, whose save replaces a damaged journal.
-task watch_for_damage {
-  restart on @is_damaged
-
-  if @is_damaged { warn_of_lost_work() }
-}
-
-task drop_warning_between_ponds {
-  restart on @name
-
-  @has_lost_work = false
-}
-
 task arrive {
   restart on router.fragment()
 
-  catch_up()
+  saving.catch_up()
   opened = @name
   forget_refusal()
-  @saved.change(it => it.visit(opened))
+  saving.visit(opened)
   if router.fragment() != opened.slug() { router.replace("#{opened.slug()}") }
 }
 
@@ -80,11 +51,11 @@ pub fn open(chosen: PondName?) {
   if chosen is some(other) and other != @name { router.step("#{other.slug()}") }
 }
 
-pub fn choose_level(level: Level) { open(@saved.value.latest_at(level)) }
+pub fn choose_level(level: Level) { open(saving.journal.latest_at(level)) }
 
 // Returns whether the move was allowed.
 pub fn play(move: Move) -> Bool {
-  catch_up()
+  saving.catch_up()
   if @is_solved { return false }
   var changed = copy @work
   changed.play(@pond, move) catch reason {
@@ -99,7 +70,7 @@ pub fn play(move: Move) -> Bool {
 // A tab that missed a save mustn't end a trial that it has never shown.
 pub fn end_trial(ending: Ending) {
   shown = copy @trial
-  catch_up()
+  saving.catch_up()
   if @trial is none or @trial != shown { return }
   var changed = copy @work
   changed.end_trial(@pond, ending) catch reason { return refuse(reason) }
@@ -108,7 +79,7 @@ pub fn end_trial(ending: Ending) {
 
 // A hint is only safe for the notes that it was chosen for.
 pub fn follow(hint: Hint) {
-  catch_up()
+  saving.catch_up()
   if hint != @next_hint { return }
   var changed = copy @notes
   hint.follow(edit changed)
@@ -119,18 +90,18 @@ pub fn refuse(reason: Refusal) { @refusal = reason }
 pub fn forget_refusal() { @refusal = none }
 
 pub fn start_over() {
-  catch_up()
+  saving.catch_up()
   step_to(Work(Notes(@pond)))
 }
 
 pub fn undo_move() {
-  catch_up()
+  saving.catch_up()
   var earlier = copy @work
   if @is_own_work and @pasts[@name].history.undo(edit earlier) { save(earlier) }
 }
 
 pub fn redo_move() {
-  catch_up()
+  saving.catch_up()
   var later = copy @work
   if @is_own_work and @pasts[@name].history.redo(edit later) { save(later) }
 }
@@ -145,28 +116,9 @@ fn step_to(changed: Work) {
   save(changed)
 }
 
-// A tab that was frozen hasn't heard what the others saved meanwhile.
-fn catch_up() {
-  was_damaged = @is_damaged
-  @saved.read_again()
-
-  // The save that follows would replace the damage before `watch_for_damage` saw it.
-  if @is_damaged and not was_damaged { warn_of_lost_work() }
-}
-
-// It waits, so that a move or a change of pond that finds the damage doesn't end its own warning.
-action warn_of_lost_work() {
-  overlap if running
-
-  await next_draw()
-  @has_lost_work = true
-}
-
 fn save(changed: Work) {
-  (open_name, open_pond) = (@name, @pond)
-  @saved.change(it => it.write(open_name, open_pond, changed))
+  saving.write(@name, @pond, changed)
   forget_refusal()
-  @has_lost_work = false
 
   // The journal gives notes back in an order of its own, so these may not equal `changed`.
   @pasts[@name].led_to = @work

@@ -6,6 +6,7 @@ import ./hinting
 import ./message { Message, Situation }
 import ./pointer
 import ./pond_names { PondName }
+import ./saving
 
 // How far down the page was scrolled when the pager was last pressed, in pixels.
 pub var scroll_at_paging = 0.0
@@ -14,7 +15,7 @@ pub view Panel() {
   <div class="panel">
     // All that can change height goes below the pager, so that its buttons never move.
     <Pager/>
-    if game.has_failed_to_save {
+    if saving.has_failed {
       <p class="failed-save" role="alert">"Your changes couldn't be saved on this device."</p>
     }
 
@@ -95,8 +96,8 @@ view MessageBox() {
     lesson: hinting.shown,
     is_explained: hinting.is_explained,
     refusal: game.refusal,
-    has_lost_work: game.has_lost_work,
-    has_failed_to_save: game.has_failed_to_save,
+    has_lost_work: saving.has_lost_work,
+    has_failed_to_save: saving.has_failed,
   })
 
   <div
