@@ -112,12 +112,14 @@ Saving has these limits:
 
 ## The proofs in detail
 
+This table adds to the short account above.
+
 | | Proved | Not proved |
 |-|-|-|
 | Puzzles | One flock gives each pad exactly its number, and no other does. A pond has its level's size and ducks, and no pad on the bank or in reeds. The easier steps can't finish a lake or a marsh. | That a puzzle is found, or needs no harder step than its level's. Its number of reeds, and that its address always gives it. |
 | Arms | An arm skips no cell, crosses no reeds, and covers just the cells where a pad would count it. Its drawn length stops at reeds. | Which ducks get a wake, which way a solid arm points, and that its ripples keep to that length. |
 | Drawing | When pads are drawn, each gets its own number. Drawing the swimming flock's trails skips no ripple. | The rest of the picture. |
-| Moves | A move is refused just when it's against the rules, and then changes nothing. None puts a duck on a pad or in reeds, two in a cell, or one too many. Only a full pad rubs out arrows, and it keeps right notes right. | The reason given for a refusal. |
+| Moves | A move is refused just when it's against the rules, and then changes nothing. None puts a duck on a pad or in reeds, two in a cell, or one too many. Tapping a pad only rubs out arrows if it's full, and keeps right notes right. | The reason given for a refusal. |
 | Hints | The counts and arrows that a hint reasons from are true. It never rejects or crosses out a real duck's arrow, or lifts a right duck, and its move changes just what it's about. A "what if" finds causes enough to leave its clue short, and blames no pad that plays no part. | That hints alone finish a pond, and that one goes once it's out of date. |
 | Trials | A trial always has the supposed duck and the earlier ducks, and no arrow that was rubbed out earlier. No move on the pond changes the earlier notes, or ends the trial without a win. Keep leaves the trial's notes. | That Hint is off. |
 | Dead ends | The tests for a dead end and for a forced duck are exact. Right notes are never at a dead end. | That a trial's message names the right clue, counts and ducks. |
