@@ -18,10 +18,10 @@ var pasts = Map<PondName, Past>()
 // Why the latest move did nothing.
 pub var refusal: Refusal? = none
 
-pub live name = PondName.parse(router.fragment()) else saving.journal.latest()
+pub live name = PondName.parse(router.fragment()) else saving.latest()
 pub live puzzle = generator.generate(@name.level, @name.number)
 pub live pond = @puzzle.pond
-live work = saving.journal.work_on(@name, @pond)
+live work = saving.work_on(@name, @pond)
 pub live notes = @work.notes
 pub live trial = @work.trial
 pub live refutation = @work.refutation(@pond)
@@ -30,7 +30,7 @@ pub live failing_pad = @refutation?.dead_end.pad()
 pub live is_solved = @notes.is_solution(@pond)
 pub live next_hint = if @trial is none { hints.choose(@puzzle, @notes) } else { none }
 pub live is_fresh = @notes.is_fresh(@pond)
-pub live solved_count = saving.journal.solved_count(@name.level)
+pub live solved_count = saving.solved_count(@name.level)
 
 // Undo must never erase what was done in another tab, so it's off once the notes have moved on.
 live is_own_work = @pasts.get(@name)?.led_to == @work
@@ -51,7 +51,7 @@ pub fn open(chosen: PondName?) {
   if chosen is some(other) and other != @name { router.step("#{other.slug()}") }
 }
 
-pub fn choose_level(level: Level) { open(saving.journal.latest_at(level)) }
+pub fn choose_level(level: Level) { open(saving.latest_at(level)) }
 
 // Returns whether the move was allowed.
 pub fn play(move: Move) -> Bool {

@@ -1,6 +1,7 @@
 // The journal in the browser's storage, and the two warnings about it.
 import storage
 import ./game
+import ./generator { Level }
 import ./journal { Journal }
 import ./pond { Pond }
 import ./pond_names { PondName }
@@ -14,7 +15,10 @@ live slot = storage.slot(
   on.outside_change: game.forget_refusal(),
 )
 
-pub live journal = @slot.value
+pub fn latest() -> PondName { @slot.value.latest() }
+pub fn latest_at(level: Level) -> PondName { @slot.value.latest_at(level) }
+pub fn work_on(name: PondName, pond: Pond) -> Work { @slot.value.work_on(name, pond) }
+pub fn solved_count(level: Level) -> Int { @slot.value.solved_count(level) }
 
 // The slot keeps the changes that it couldn't save, and its next save includes them.
 pub live has_failed = @slot.has_failed
