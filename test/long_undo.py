@@ -1,5 +1,6 @@
 #!/usr/bin/env python3
 # Undo goes back 1,000 moves, and no further. A page test would take minutes over so many steps.
+import json
 from chromium import built_page
 
 CTRL = 2
@@ -7,18 +8,23 @@ SHOWING = "D3 has arrows: north, east, south, west."
 RUBBED_OUT = "D3 has arrows: east, south, west."
 IS_UNDO_OFF = "document.querySelector('.history button').disabled"
 
+
+# The page sends itself these keys, since each real press would wait for a frame to be drawn.
+def press_many(tab, count, **key):
+    event = f"new KeyboardEvent('keydown', {json.dumps({**key, 'bubbles': True})})"
+    tab.evaluate(f"for (let i = 0; i < {count}; i++) document.activeElement.dispatchEvent({event})")
+
+
 with built_page() as tab:
     tab.expect("0 of 3 ducks")
     for position, typed in [("KeyP", "p"), ("ArrowUp", "ArrowUp"), ("ArrowRight", "ArrowRight")]:
         tab.press(position, typed)
     tab.expect(SHOWING)
 
-    for _ in range(1001):
-        tab.press("KeyW", "w")
+    press_many(tab, 1001, key="w")
     tab.expect(RUBBED_OUT)
 
-    for _ in range(999):
-        tab.press("KeyZ", "z", CTRL)
+    press_many(tab, 999, key="z", ctrlKey=True)
     tab.expect(SHOWING)
     assert not tab.evaluate(IS_UNDO_OFF), "Undo went back fewer than 1,000 moves"
 
